@@ -1,0 +1,14 @@
+# Notes
+
+## Open questions about the spec
+- **What are coordinates?** The spec says only that directions are integers. Points are pairs of Ints too, over the whole 64-bit range, so that every comparison is exact. A caller with floats picks a unit, such as millimeters.
+- **Is a point on the boundary inside?** Here it is, since the outline is made of points that were visited.
+- **What is "width"?** Here it's the narrowest gap between two parallel lines that hold every point, at any angle, and not the extent along x.
+
+## Rules that must always hold
+1. Every point that I've added lies within the outer polygon.
+2. Every vertex of the inner polygon is a point that I added.
+3. The same points give me the same summary, in whatever order they arrive and however they're split up and merged.
+4. I'm told "inside" or "outside" only when that's true of the full convex outline, and I'm told "undecided" only between the two polygons.
+5. The true width, diameter and area are never below their lower bounds or above their upper ones, even by a rounding error.
+6. A summary keeps one point for each direction, however long the stream is.
