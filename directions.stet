@@ -1,0 +1,60 @@
+// The fixed set of directions in which an outline keeps points.
+
+import ./plane { Component, Direction }
+
+// The list runs counterclockwise from the positive x axis, and has each direction once, in lowest
+// terms. So two sets are equal however they were written.
+pub type Directions { pub readonly list: List<Direction> }
+  claim has_no_gap(@list)
+
+pub Directions is Equal
+
+// The directions leave a gap of a half turn or more, so lines across them wouldn't enclose
+// anything.
+pub data Unbounded {}
+
+Unbounded is Shown {
+  fn text(self) -> Text { "the directions leave a gap of a half turn or more" }
+}
+
+pub type PerQuadrant = Component where it >= 1
+
+// Makes a set from directions in any order. Those that point the same way count as one.
+pub fn Directions.of(directions: [Direction]) -> Directions fails Unbounded {
+  var list = directions.map(direction => direction.reduced())
+  list.sort_with(has_smaller_angle)
+  list.dedup()
+  if not has_no_gap(list) { fail Unbounded {} }
+  Directions { list }
+}
+
+// Returns `4 * per_quadrant` directions, spread roughly evenly and including the axes. With 1 the
+// outer polygon is the bounding box, and 2 adds the diagonals.
+pub fn Directions.spread(per_quadrant: PerQuadrant) -> Directions {
+  var list = List<Direction>()
+  for step in 0..per_quadrant {
+    first = Direction { x: per_quadrant - step, y: step }
+    list.extend([first, first.left(), first.left().left(), first.left().left().left()])
+  }
+
+  Directions.of(list) catch _ { panic("the four axes leave no gap") }
+}
+
+// Whether each direction is followed by one that's less than a half turn counterclockwise from it.
+fn has_no_gap(list: [Direction]) -> Bool {
+  list.size >= 3 and every i in 0..list.size { list[i].cross(list[after(i, list.size)]) > 0 }
+}
+
+// Returns the next position in a ring of `size` items.
+pub fn after(at: Size, size: Size) -> Size {
+  if at + 1 < size { at + 1 } else { 0 }
+}
+
+fn has_smaller_angle(a: Direction, b: Direction) -> Bool {
+  if is_in_upper_half(a) == is_in_upper_half(b) { a.cross(b) > 0 } else { is_in_upper_half(a) }
+}
+
+// The upper half includes the positive x axis, and not the negative one.
+fn is_in_upper_half(direction: Direction) -> Bool {
+  direction.y > 0 or (direction.y == 0 and direction.x > 0)
+}

@@ -1,0 +1,42 @@
+fn toward(pairs: [(Component, Component)]) -> List<Direction> {
+  pairs.map(((x, y)) => Direction { x, y })
+}
+
+test "a set is reduced, sorted by angle and has no repeats" {
+  directions = Directions.of(toward([(0, -7), (-4, 6), (3, 3), (1, 1), (-1, 0), (0, -1)]))
+  expect directions.list == toward([(1, 1), (-2, 3), (-1, 0), (0, -1)])
+}
+
+test "three directions are enough" {
+  expect Directions.of(toward([(1, 0), (0, 1), (-1, -1)])) succeeds
+}
+
+test "directions that enclose nothing are refused" {
+  expect Directions.of([]) fails Unbounded {}
+  expect Directions.of(toward([(1, 0), (2, 0), (3, 0)])) fails Unbounded {}
+  expect Directions.of(toward([(1, 0), (-1, 0)])) fails Unbounded {}
+  expect Directions.of(toward([(1, 0), (0, 1), (-1, 0)])) fails Unbounded {}
+  expect Directions.of(toward([(1, 1), (1, 0), (1, -1)])) fails Unbounded {}
+  expect "{Unbounded {}}" == "the directions leave a gap of a half turn or more"
+}
+
+test "a set is refused exactly when it fits in one half of the plane" (given: List<Direction>) {
+  is_one_sided = given.is_empty() or given.any(edge => given.all(other => edge.cross(other) >= 0))
+  if is_one_sided {
+    expect Directions.of(given) fails Unbounded {}
+  } else {
+    directions = Directions.of(given)
+    expect Set.of(directions.list) == Set.of(given.map(direction => direction.reduced()))
+    expect directions == Directions.of(given.reversed() + given)
+  }
+}
+
+test "a spread starts with the axes, and then adds the diagonals" {
+  expect Directions.spread(1).list == toward([(1, 0), (0, 1), (-1, 0), (0, -1)])
+  expect Directions.spread(2).list[..3] == toward([(1, 0), (1, 1), (0, 1)])
+}
+
+test "a spread has as many directions as were asked for" {
+  per_quadrant = each(1..40)
+  expect Directions.spread(per_quadrant).list.size == 4 * per_quadrant
+}
