@@ -4,12 +4,63 @@ pub module
 
 import ./directions
 import ./plane
-
-pub type PerQuadrant = directions.PerQuadrant
-
-pub type Component = plane.Component
+import ./terms { is_farthest }
 
 pub type Point = plane.Point
+pub type Component = plane.Component
 pub type Direction = plane.Direction
 pub type Directions = directions.Directions
+pub type PerQuadrant = directions.PerQuadrant
 pub type Unbounded = directions.Unbounded
+
+// A summary of a stream of points. Summaries of the same points in the same directions are `==`.
+pub type Outline {
+  pub readonly directions: Directions,
+  // The farthest point in each of `directions.list`. It's empty until a point has been added.
+  pub readonly farthest: List<Point>,
+}
+  claim @farthest.size == 0 or @farthest.size == @directions.list.size
+
+pub Outline is Equal
+
+pub fn Outline.new(directions: Directions) -> Outline {
+  claim result.directions == directions and result.summarizes([])
+
+  Outline { directions, farthest: [] }
+}
+
+// Adds a point, in time proportional to the number of directions.
+pub fn Outline.add(edit self, point: Point) {
+  claim @directions == old @directions
+  claim every seen: List<Point> {
+    if (old self).summarizes(seen) { @summarizes(seen + [point]) }
+  }
+
+  @add_all([point])
+}
+
+pub fn Outline.add_all(edit self, points: [Point]) {
+  claim @directions == old @directions
+  claim every seen: List<Point> {
+    if (old self).summarizes(seen) { @summarizes(seen + points) }
+  }
+
+  first = points.first() else return
+  if @farthest.is_empty() { @farthest.grow_to(@directions.list.size, first) }
+  spec before = @farthest
+  for i, direction in @directions.list {
+    invariant @farthest.size == before.size and @farthest[i..] == before[i..]
+    invariant every k in 0..i {
+      is_farthest(@farthest[k], @directions.list[k], [before[k]] + points)
+    }
+
+    @farthest[i] = direction.farthest(@farthest[i], points)
+  }
+}
+
+// Whether this is the summary of the points in `seen`. The claims use it to speak of the whole
+// stream, which isn't stored.
+pub spec fn Outline.summarizes(self, seen: [Point]) -> Bool {
+  @farthest.size == (if seen.size == 0 { 0 } else { @directions.list.size })
+    and every i, kept in @farthest { is_farthest(kept, @directions.list[i], seen) }
+}

@@ -1,6 +1,8 @@
 // Points and directions in the plane, with exact arithmetic for all of them. The y axis points up,
 // so a left turn is counterclockwise.
 
+import ./terms { is_farthest }
+
 pub data Point { x: Int, y: Int }
 
 // With this range, the crossing of two lines through any Points has coordinates that fit in an
@@ -20,3 +22,25 @@ pub fn Direction.left(self) -> Direction { Direction { x: -@y, y: @x } }
 
 // Returns the cross product, which is positive if `next` is less than a half turn counterclockwise.
 pub fn Direction.cross(self, next: Direction) -> Int { @x * next.y - @y * next.x }
+
+// Returns how far a point is in this direction, times the direction's length.
+pub fn Direction.reach(self, point: Point) -> i128 { i128(@x) * point.x + i128(@y) * point.y }
+
+// Returns whichever of `start` and `points` is farthest in this direction. A tie goes to the point
+// on the left, which is a corner of the convex outline, and doesn't depend on which point came
+// first.
+pub fn Direction.farthest(self, start: Point, points: [Point]) -> Point {
+  claim is_farthest(result, self, [start] + points)
+
+  var best = start, best_reach = @reach(start)
+  for i, point in points {
+    invariant best_reach == @reach(best) and is_farthest(best, self, [start] + points[..i])
+
+    reach = @reach(point)
+    if reach > best_reach or (reach == best_reach and @left().reach(point) > @left().reach(best)) {
+      (best, best_reach) = (point, reach)
+    }
+  }
+
+  best
+}

@@ -1,0 +1,46 @@
+// Inputs that several modules' tests share.
+
+import ./directions { Directions }
+import ./plane { Direction, Point }
+
+pub fn points_at(pairs: [(Int, Int)]) -> List<Point> { pairs.map(((x, y)) => Point { x, y }) }
+
+pub const far_corners: List<Point> = points_at([
+  (Int.max_value(), Int.min_value()),
+  (Int.max_value(), Int.max_value()),
+  (Int.min_value(), Int.max_value()),
+  (Int.min_value(), Int.min_value()),
+])
+
+// On a small grid, generated points often tie, repeat and line up.
+pub type Small = Int where -4 <= it <= 4
+pub type Spot = near(Small, Small) | anywhere(Point)
+pub type Stream = small(List<(Small, Small)>) | mixed(List<Spot>)
+
+pub fn Spot.point(self) -> Point {
+  match self {
+    :near(x, y) => Point { x, y }
+    :anywhere(point) => point
+  }
+}
+
+pub fn Stream.points(self) -> List<Point> {
+  match self {
+    :small(pairs) => pairs.map(((x, y)) => Point { x, y })
+    :mixed(spots) => spots.map(spot => spot.point())
+  }
+}
+
+pub type FewPerQuadrant = Int where 1 <= it <= 5
+pub type Choice = spread(FewPerQuadrant) | custom(List<Direction>)
+
+// Custom directions that leave a gap get three more, so that no generated input is wasted.
+pub fn Choice.directions(self) -> Directions {
+  match self {
+    :spread(per_quadrant) => Directions.spread(per_quadrant)
+    :custom(given) => Directions.of(given) catch _ {
+      tripod = [Direction { x: 2, y: 1 }, Direction { x: -3, y: 2 }, Direction { x: 1, y: -4 }]
+      Directions.of(given + tripod) catch _ { panic("the tripod leaves no gap") }
+    }
+  }
+}

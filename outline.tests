@@ -1,0 +1,36 @@
+import ./helpers { Choice, Stream, far_corners, points_at }
+
+fn summary(directions: Directions, points: [Point]) -> Outline {
+  var outline = Outline.new(directions)
+  for point in points { outline.add(point) }
+  outline
+}
+
+test "it keeps the farthest point in each direction" {
+  outline = summary(Directions.spread(1), points_at([(0, 0), (5, 1), (1, 1), (2, 7), (-3, -2)]))
+  expect outline.farthest == points_at([(5, 1), (2, 7), (-3, -2), (-3, -2)])
+}
+
+test "a tie goes to the point on the left, so a box keeps all four corners" {
+  points = points_at([(2, 1), (0, 0), (1, 2), (2, 2), (0, 1), (2, 0), (0, 2), (1, 0)])
+  outline = summary(Directions.spread(1), points)
+  expect outline.farthest == points_at([(2, 2), (0, 2), (0, 0), (2, 0)])
+}
+
+test "coordinates can be any Ints" {
+  outline = summary(Directions.spread(2), far_corners)
+  expect Set.of(outline.farthest) == Set.of(far_corners)
+}
+
+test "an empty batch changes nothing" {
+  var outline = Outline.new(Directions.spread(1))
+  outline.add_all([])
+  expect outline.farthest.is_empty()
+}
+
+test "order, repeats and batching don't change the summary" (choice: Choice, stream: Stream) {
+  points = stream.points()
+  var batched = Outline.new(choice.directions())
+  batched.add_all(points.reversed())
+  expect batched == summary(choice.directions(), points + points)
+}
