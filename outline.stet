@@ -23,6 +23,13 @@ pub type Outline {
 
 pub Outline is Equal
 
+// Two summaries can't be merged, since neither knows how far it reaches in the other's directions.
+pub data DifferentDirections {}
+
+DifferentDirections is Shown {
+  fn text(self) -> Text { "can't merge outlines that have different directions" }
+}
+
 pub fn Outline.new(directions: Directions) -> Outline {
   claim result.directions == directions and result.summarizes([])
 
@@ -55,6 +62,36 @@ pub fn Outline.add_all(edit self, points: [Point]) {
     }
 
     @farthest[i] = direction.farthest(@farthest[i], points)
+  }
+}
+
+// Makes this the summary of both streams. If it fails, nothing has changed.
+pub fn Outline.merge(edit self, other: Outline) fails DifferentDirections {
+  claim fails == (old @directions != other.directions)
+  claim if fails { self == old self } else { @directions == old @directions }
+  claim every ours: List<Point> {
+    every theirs: List<Point> {
+      if succeeds and (old self).summarizes(ours) and other.summarizes(theirs) {
+        @summarizes(ours + theirs)
+      }
+    }
+  }
+
+  if @directions != other.directions { fail DifferentDirections {} }
+  if other.farthest.is_empty() { return }
+  if @farthest.is_empty() {
+    @farthest = other.farthest
+    return
+  }
+
+  spec before = @farthest
+  for i, direction in @directions.list {
+    invariant @farthest.size == before.size and @farthest[i..] == before[i..]
+    invariant every k in 0..i {
+      is_farthest(@farthest[k], @directions.list[k], [before[k], other.farthest[k]])
+    }
+
+    @farthest[i] = direction.farthest(@farthest[i], [other.farthest[i]])
   }
 }
 

@@ -34,3 +34,28 @@ test "order, repeats and batching don't change the summary" (choice: Choice, str
   batched.add_all(points.reversed())
   expect batched == summary(choice.directions(), points + points)
 }
+
+test "a merge is the summary of both streams, either way round" (
+  choice: Choice,
+  ours: Stream,
+  theirs: Stream,
+) {
+  a = summary(choice.directions(), ours.points())
+  b = summary(choice.directions(), theirs.points())
+  whole = summary(choice.directions(), ours.points() + theirs.points())
+  expect merged(a, b) == whole and merged(b, a) == whole and merged(whole, a) == whole
+}
+
+fn merged(take outline: Outline, other: Outline) -> Outline {
+  outline.merge(other)
+  outline
+}
+
+test "a merge with other directions fails, and changes nothing" {
+  before = summary(Directions.spread(1), points_at([(1, 2)]))
+  var outline = copy before
+  other = summary(Directions.spread(2), points_at([(9, 9)]))
+  expect outline.merge(other) fails DifferentDirections {}
+  expect outline == before
+  expect "{DifferentDirections {}}" == "can't merge outlines that have different directions"
+}
