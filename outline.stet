@@ -2,9 +2,10 @@
 
 pub module
 
+import ./convex
 import ./directions
 import ./plane
-import ./terms { is_farthest }
+import ./terms { is_beyond, is_farthest, is_within }
 
 pub type Point = plane.Point
 pub type Component = plane.Component
@@ -29,6 +30,9 @@ pub data DifferentDirections {}
 DifferentDirections is Shown {
   fn text(self) -> Text { "can't merge outlines that have different directions" }
 }
+
+// Where a point is, compared with the convex outline of the whole stream. Its boundary is inside.
+pub type Verdict = inside | outside | undecided
 
 pub fn Outline.new(directions: Directions) -> Outline {
   claim result.directions == directions and result.summarizes([])
@@ -95,9 +99,35 @@ pub fn Outline.merge(edit self, other: Outline) fails DifferentDirections {
   }
 }
 
+// Returns `:inside` for a point of the inner polygon, `:outside` for one that's beyond the outer
+// polygon, and `:undecided` for one between them.
+pub fn Outline.locate(self, query: Point) -> Verdict {
+  claim every seen: List<Point> {
+    if @summarizes(seen) and result == :inside { is_within(query, seen) }
+  }
+
+  claim every seen: List<Point> {
+    if @summarizes(seen) and result == :outside { not is_within(query, seen) }
+  }
+
+  claim (result == :outside) == (@farthest.size == 0 or @cuts_off(query))
+
+  if @farthest.is_empty() { return :outside }
+  for i, direction in @directions.list {
+    if direction.reach(query) > direction.reach(@farthest[i]) { return :outside }
+  }
+
+  if convex.polygon_has(@farthest, query) { :inside } else { :undecided }
+}
+
 // Whether this is the summary of the points in `seen`. The claims use it to speak of the whole
 // stream, which isn't stored.
 pub spec fn Outline.summarizes(self, seen: [Point]) -> Bool {
   @farthest.size == (if seen.size == 0 { 0 } else { @directions.list.size })
     and every i, kept in @farthest { is_farthest(kept, @directions.list[i], seen) }
+}
+
+// Whether the line through one of the kept points cuts `query` off.
+pub spec fn Outline.cuts_off(self, query: Point) -> Bool {
+  any i, kept in @farthest { is_beyond(query, kept, @directions.list[i]) }
 }

@@ -1,4 +1,5 @@
-import ./helpers { Choice, Stream, far_corners, points_at }
+import ./helpers { Choice, Spot, Stream, far_corners, points_at }
+import ./model
 
 fn summary(directions: Directions, points: [Point]) -> Outline {
   var outline = Outline.new(directions)
@@ -58,4 +59,48 @@ test "a merge with other directions fails, and changes nothing" {
   expect outline.merge(other) fails DifferentDirections {}
   expect outline == before
   expect "{DifferentDirections {}}" == "can't merge outlines that have different directions"
+}
+
+const diamond: List<Point> = points_at([(4, 0), (0, 4), (-4, 0), (0, -4)])
+
+fn verdicts(points: [Point], queries: [(Int, Int)]) -> List<Verdict> {
+  outline = summary(Directions.spread(1), points)
+  points_at(queries).map(query => outline.locate(query))
+}
+
+test "a point between the two polygons is undecided" {
+  expect verdicts(diamond, [(0, 0), (2, 2), (4, 0)]) == [:inside, :inside, :inside]
+  expect verdicts(diamond, [(2, 3), (4, 4)]) == [:undecided, :undecided]
+  expect verdicts(diamond, [(5, 0), (0, -5)]) == [:outside, :outside]
+}
+
+test "an empty outline, a point and a segment have verdicts too" {
+  expect verdicts([], [(0, 0)]) == [:outside]
+  expect verdicts(points_at([(1, 1)]), [(1, 1), (1, 2)]) == [:inside, :outside]
+  expect verdicts(points_at([(0, 0), (4, 2)]), [(2, 1), (2, 2), (6, 3)])
+    == [:inside, :undecided, :outside]
+}
+
+test "verdicts are exact across the whole range of Int" {
+  (low, high) = (Int.min_value(), Int.max_value())
+  expect verdicts(far_corners, [(low, low), (high, 0), (0, 0)]) == [:inside, :inside, :inside]
+  expect verdicts(far_corners[..3], [(0, -1), (-1, -1), (low, low), (high, high)])
+    == [:inside, :undecided, :undecided, :inside]
+}
+
+test "a verdict is true of the full outline, and inside covers the inner polygon" (
+  choice: Choice,
+  stream: Stream,
+  spot: Spot,
+) {
+  outline = summary(choice.directions(), stream.points())
+  full = model.hull(model.places(stream.points()))
+  for query in stream.points().first_items(8) + [spot.point()] {
+    verdict = outline.locate(query)
+    expect (verdict == :inside)
+      == model.hull_has(model.places(outline.farthest), model.place(query))
+    if verdict != :undecided {
+      expect (verdict == :inside) == model.hull_has(full, model.place(query))
+    }
+  }
 }

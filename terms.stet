@@ -3,17 +3,44 @@
 
 import ./plane { Direction, Point }
 
-// How far a point is along the vector (x, y), times that vector's length.
-pub spec fn along(x: Int, y: Int, point: Point) -> Int { x * point.x + y * point.y }
+// A vector of any size.
+pub spec data Vector { x: Int, y: Int }
+
+pub spec fn ahead(direction: Direction) -> Vector { Vector { x: direction.x, y: direction.y } }
+
+spec fn leftward(direction: Direction) -> Vector { Vector { x: -direction.y, y: direction.x } }
+
+// How far a point is along a heading, times that heading's length.
+pub spec fn along(heading: Vector, point: Point) -> Int {
+  heading.x * point.x + heading.y * point.y
+}
+
+// Whether `point` is strictly farther than `other` in this direction.
+pub spec fn is_beyond(point: Point, other: Point, direction: Direction) -> Bool {
+  along(ahead(direction), point) > along(ahead(direction), other)
+}
 
 // Whether `point` is short of `kept` in this direction, or level with it and not to its left.
 pub spec fn is_behind(point: Point, kept: Point, direction: Direction) -> Bool {
-  (x, y) = (direction.x, direction.y)
-  along(x, y, point) < along(x, y, kept)
-    or (along(x, y, point) == along(x, y, kept) and along(-y, x, point) <= along(-y, x, kept))
+  is_beyond(kept, point, direction)
+    or (not is_beyond(point, kept, direction)
+      and along(leftward(direction), point) <= along(leftward(direction), kept))
 }
 
 // Whether `kept` is one of the points, and has them all behind it.
 pub spec fn is_farthest(kept: Point, direction: Direction, points: [Point]) -> Bool {
   points.has(kept) and every point in points { is_behind(point, kept, direction) }
+}
+
+// Whether `query` is in the convex outline of the points, or on its boundary: there's no heading in
+// which it's beyond them all.
+pub spec fn is_within(query: Point, points: [Point]) -> Bool {
+  every heading: Vector {
+    any point in points { along(heading, query) <= along(heading, point) }
+  }
+}
+
+// Twice the area of a triangle, which is negative if its corners run clockwise.
+pub spec fn signed_area(a: Point, b: Point, c: Point) -> Int {
+  (b.x - a.x) * (c.y - a.y) - (b.y - a.y) * (c.x - a.x)
 }
