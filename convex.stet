@@ -8,6 +8,7 @@ import ./terms { Vector, along, is_within, signed_area }
 // Whether a point is in a convex polygon or on its boundary. The vertices run counterclockwise, and
 // may repeat or all be in line.
 pub fn polygon_has(vertices: [Point], query: Point) -> Bool {
+  require vertices.size >= 2
   claim if result { is_within(query, vertices) }
 
   for i in 1..vertices.size {

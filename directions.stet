@@ -1,6 +1,7 @@
 // The fixed set of directions in which an outline keeps points.
 
 import ./plane { Component, Direction }
+import ./ring { after }
 
 // The list runs counterclockwise from the positive x axis, and has each direction once, in lowest
 // terms. So two sets are equal however they were written.
@@ -43,11 +44,6 @@ pub fn Directions.spread(per_quadrant: PerQuadrant) -> Directions {
 // Whether each direction is followed by one that's less than a half turn counterclockwise from it.
 fn has_no_gap(list: [Direction]) -> Bool {
   list.size >= 3 and every i in 0..list.size { list[i].cross(list[after(i, list.size)]) > 0 }
-}
-
-// Returns the next position in a ring of `size` items.
-pub fn after(at: Size, size: Size) -> Size {
-  if at + 1 < size { at + 1 } else { 0 }
 }
 
 fn has_smaller_angle(a: Direction, b: Direction) -> Bool {

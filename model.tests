@@ -49,6 +49,13 @@ pub fn hull_has(vertices: [Place], query: Place) -> Bool {
   hull(vertices + [query]) == hull(vertices)
 }
 
+// Whether two lists are the same ring, wherever each starts.
+pub fn is_same_ring(a: [Place], b: [Place]) -> Bool {
+  first = a.first() else return b.is_empty()
+  start = b.find(first) else return false
+  a == b[start..] + b[..start]
+}
+
 expect hull(places([])) == []
 
 test "the model's hull leaves out inner points, repeats and points on a side" {

@@ -5,6 +5,7 @@ pub module
 import ./convex
 import ./directions
 import ./plane
+import ./ring { without_repeats }
 import ./terms { is_beyond, is_farthest, is_within }
 
 pub type Point = plane.Point
@@ -97,6 +98,20 @@ pub fn Outline.merge(edit self, other: Outline) fails DifferentDirections {
 
     @farthest[i] = direction.farthest(@farthest[i], [other.farthest[i]])
   }
+}
+
+// Returns the vertices of a convex polygon that lies within the outline of the whole stream. They
+// run counterclockwise, with no repeats, so a segment has two and a single point has one.
+pub fn Outline.inner(self) -> List<Point> {
+  claim every seen: List<Point> {
+    if @summarizes(seen) {
+      every vertex in result { seen.has(vertex) }
+    }
+  }
+
+  claim every kept in @farthest { result.has(kept) }
+
+  without_repeats(@farthest)
 }
 
 // Returns `:inside` for a point of the inner polygon, `:outside` for one that's beyond the outer

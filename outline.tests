@@ -104,3 +104,20 @@ test "a verdict is true of the full outline, and inside covers the inner polygon
     }
   }
 }
+
+test "the inner polygon has each kept point once" {
+  points = points_at([(0, 0), (5, 1), (1, 1), (2, 7), (-3, -2)])
+  expect summary(Directions.spread(2), points).inner() == points_at([(5, 1), (2, 7), (-3, -2)])
+  expect summary(Directions.spread(2), points[..2]).inner() == points_at([(5, 1), (0, 0)])
+  expect summary(Directions.spread(2), points[..1]).inner() == points_at([(0, 0)])
+  expect summary(Directions.spread(2), []).inner().is_empty()
+}
+
+test "the inner vertices are corners of the full outline, in order" (
+  choice: Choice,
+  stream: Stream,
+) {
+  inner = model.places(summary(choice.directions(), stream.points()).inner())
+  full = model.hull(model.places(stream.points()))
+  expect model.is_same_ring(inner, full.filter(corner => inner.has(corner)))
+}
