@@ -2,6 +2,7 @@
 // integers of any size, and none of the package's arithmetic.
 
 import big { Integer }
+import ./corner { Corner }
 import ./plane { Point }
 
 pub data Place { x: Integer, y: Integer }
@@ -11,6 +12,23 @@ pub fn place(point: Point) -> Place {
 }
 
 pub fn places(points: [Point]) -> List<Place> { points.map(point => place(point)) }
+
+pub fn Place.times(self, scale: Integer) -> Place { Place { x: @x.mul(scale), y: @y.mul(scale) } }
+
+// A polygon that's been enlarged `scale` times, so that its coordinates are whole.
+pub data Enlarged { vertices: List<Place>, scale: Integer }
+
+pub fn enlarged(corners: [Corner]) -> Enlarged {
+  var vertices = List<Place>(), scale = Integer.from_int(1)
+  for corner in corners {
+    denominator = Integer.from_int(corner.denominator)
+    numerators = Place { x: Integer.from_i128(corner.x), y: Integer.from_i128(corner.y) }
+    vertices = vertices.map(vertex => vertex.times(denominator)) + [numerators.times(scale)]
+    scale = scale.mul(denominator)
+  }
+
+  Enlarged { vertices, scale }
+}
 
 // Twice the area of a triangle, which is negative if its corners run clockwise.
 pub fn turn(a: Place, b: Place, c: Place) -> Integer {

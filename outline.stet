@@ -2,15 +2,23 @@
 
 pub module
 
+part proofs/outline
+
 import ./convex
+import ./corner
 import ./directions
 import ./plane
-import ./ring { without_repeats }
-import ./terms { is_beyond, is_farthest, is_within }
+import ./ring { after, without_repeats }
+import ./terms {
+  Vector, ahead, is_beyond, is_farthest, is_on_line, is_within, is_within_corners, lead,
+}
+
+pub type Denominator = corner.Denominator
 
 pub type Point = plane.Point
 pub type Component = plane.Component
 pub type Direction = plane.Direction
+pub type Corner = corner.Corner
 pub type Directions = directions.Directions
 pub type PerQuadrant = directions.PerQuadrant
 pub type Unbounded = directions.Unbounded
@@ -112,6 +120,31 @@ pub fn Outline.inner(self) -> List<Point> {
   claim every kept in @farthest { result.has(kept) }
 
   without_repeats(@farthest)
+}
+
+// Returns the vertices of a convex polygon that holds every point of the stream. Its sides are the
+// lines across each direction through its kept point. The vertices are listed as `inner`'s are.
+pub fn Outline.outer(self) -> List<Corner> {
+  claim every seen: List<Point> {
+    if @summarizes(seen) {
+      every point in seen { is_within_corners(point, result) }
+    }
+  }
+
+  // Every line touches the outline, so none is cut off, and only neighbors meet at a vertex.
+  list = @directions.list
+  corners = List.filled_by(@farthest.size, i => {
+    next = after(i, list.size)
+    corner.crossing(list[i], @farthest[i], list[next], @farthest[next])
+  })
+
+  prove every point: Point {
+    if @farthest.size > 0 and not @cuts_off(point) { is_within_corners(point, corners) }
+  } by {
+    lines_enclose(list, @farthest, corners, point)
+  }
+
+  without_repeats(corners)
 }
 
 // Returns `:inside` for a point of the inner polygon, `:outside` for one that's beyond the outer

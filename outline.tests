@@ -121,3 +121,65 @@ test "the inner vertices are corners of the full outline, in order" (
   full = model.hull(model.places(stream.points()))
   expect model.is_same_ring(inner, full.filter(corner => inner.has(corner)))
 }
+
+fn whole_corners(pairs: [(Int, Int)]) -> List<Corner> { pairs.map(((x, y)) => Corner { x, y }) }
+
+test "with four directions, the outer polygon is the bounding box" {
+  expect summary(Directions.spread(1), diamond).outer()
+    == whole_corners([(4, 4), (-4, 4), (-4, -4), (4, -4)])
+}
+
+test "an outer vertex is an exact fraction in lowest terms" {
+  outer = summary(Directions.spread(3), points_at([(0, 0), (1, 1)])).outer()
+  expect outer == [
+    Corner { x: 1, y: 1 },
+    Corner { x: 1, y: 2, denominator: 3 },
+    Corner { x: 0, y: 0 },
+    Corner { x: 2, y: 1, denominator: 3 },
+  ]
+  expect outer[1].approximate() == (1.0 / 3.0, 2.0 / 3.0)
+}
+
+test "the outer polygon can be a segment, a point or nothing" {
+  points = points_at([(3, 3), (0, 0)])
+  expect summary(Directions.spread(2), points).outer() == whole_corners([(3, 3), (0, 0)])
+  expect summary(Directions.spread(5), points[..1]).outer() == whole_corners([(3, 3)])
+  expect summary(Directions.spread(2), []).outer().is_empty()
+}
+
+test "nearly parallel lines through the farthest points cross without overflow" {
+  most = 0x7fff_ffff
+  directions = Directions.of([
+    Direction { x: most, y: most - 1 },
+    Direction { x: 1 - most, y: 2 - most },
+    Direction { x: 1, y: -1 },
+  ])
+
+  outline = summary(directions, far_corners)
+  expect outline.outer()[0].y > i128.max_value() / 2
+  expect_outer_to_hold(outline, far_corners)
+}
+
+fn expect_outer_to_hold(outline: Outline, points: [Point]) {
+  outer = model.enlarged(outline.outer())
+  all = outer.vertices + points.map(point => model.place(point).times(outer.scale))
+  expect model.is_same_ring(outer.vertices, model.hull(all))
+}
+
+test "the outer polygon is convex, runs counterclockwise and holds every point" (
+  choice: Choice,
+  stream: Stream,
+) {
+  expect_outer_to_hold(summary(choice.directions(), stream.points()), stream.points())
+}
+
+test "a query is outside exactly when the outer polygon doesn't hold it" (
+  choice: Choice,
+  stream: Stream,
+  spot: Spot,
+) {
+  outline = summary(choice.directions(), stream.points())
+  outer = model.enlarged(outline.outer())
+  expect (outline.locate(spot.point()) != :outside)
+    == model.hull_has(outer.vertices, model.place(spot.point()).times(outer.scale))
+}

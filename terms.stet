@@ -1,6 +1,7 @@
 // The geometry that the claims are written in. It's never compiled, its arithmetic is exact, and it
 // calls none of the code that it describes.
 
+import ./corner { Corner }
 import ./plane { Direction, Point }
 
 // A vector of any size.
@@ -37,6 +38,27 @@ pub spec fn is_farthest(kept: Point, direction: Direction, points: [Point]) -> B
 pub spec fn is_within(query: Point, points: [Point]) -> Bool {
   every heading: Vector {
     any point in points { along(heading, query) <= along(heading, point) }
+  }
+}
+
+// How far a corner is beyond a point along a heading, times a positive number.
+pub spec fn lead(heading: Vector, corner: Corner, point: Point) -> Int {
+  heading.x * corner.x + heading.y * corner.y - corner.denominator * along(heading, point)
+}
+
+// Whether `corner` is on the line that runs across `direction` through `point`.
+pub spec fn is_on_line(corner: Corner, direction: Direction, point: Point) -> Bool {
+  lead(ahead(direction), corner, point) == 0
+}
+
+pub spec fn is_same_place(a: Corner, b: Corner) -> Bool {
+  a.x * b.denominator == b.x * a.denominator and a.y * b.denominator == b.y * a.denominator
+}
+
+// The same as `is_within`, for a polygon whose vertices are fractions.
+pub spec fn is_within_corners(query: Point, corners: [Corner]) -> Bool {
+  every heading: Vector {
+    any corner in corners { lead(heading, corner, query) >= 0 }
   }
 }
 
