@@ -1,0 +1,31 @@
+fn over(numerator: i128, denominator: i128) -> Fraction {
+  Fraction { numerator: Integer.from_i128(numerator), denominator: Integer.from_i128(denominator) }
+}
+
+test "a number that a float holds is both of its bounds" {
+  expect over(0, 7).bounds() == Bounds { low: 0.0, high: 0.0 }
+  expect over(9, 6).bounds() == Bounds { low: 1.5, high: 1.5 }
+  expect over(0, 7).root_bounds() == Bounds { low: 0.0, high: 0.0 }
+  expect over(75, 12).root_bounds() == Bounds { low: 2.5, high: 2.5 }
+}
+
+test "any other number is between two neighboring floats, whichever is nearer" {
+  expect "{over(1, 3).bounds()}" == "0.3333333333333333 to 0.33333333333333337"
+  expect "{over(1, 10).bounds()}" == "0.09999999999999999 to 0.1"
+  expect "{over(2, 1).root_bounds()}" == "1.414213562373095 to 1.4142135623730951"
+  expect "{over(3, 1).root_bounds()}" == "1.7320508075688772 to 1.7320508075688774"
+}
+
+test "a difference that's too small for a float still widens the bounds" {
+  root = 1 << 60
+  square = i128(root) * root
+  expect over(square + 1, 1).root_bounds() == Bounds { low: F64(root), high: F64(root + 256) }
+  expect over(square - 1, 1).root_bounds() == Bounds { low: F64(root - 128), high: F64(root) }
+}
+
+test "the root of a square has the fraction's own bounds" (numerator: u64, denominator: u64) {
+  fraction = over(numerator, i128(denominator) + 1)
+  bounds = fraction.bounds()
+  expect fraction.squared().root_bounds() == bounds
+  expect bounds.low <= bounds.high <= bounds.low.nextafter(F64.infinity())
+}
