@@ -1,9 +1,28 @@
 // Inputs that several modules' tests share.
 
 import ./directions { Directions }
+import ./outline { Outline }
 import ./plane { Direction, Point }
 
 pub fn points_at(pairs: [(Int, Int)]) -> List<Point> { pairs.map(((x, y)) => Point { x, y }) }
+
+pub fn summary(directions: Directions, points: [Point]) -> Outline {
+  var outline = Outline.new(directions)
+  for point in points { outline.add(point) }
+  outline
+}
+
+// Two of these are as close to opposite as directions can be.
+pub fn nearly_parallel() -> Directions {
+  most = 0x7fff_ffff
+  Directions.of([
+    Direction { x: most, y: most - 1 },
+    Direction { x: 1 - most, y: 2 - most },
+    Direction { x: 1, y: -1 },
+  ])
+}
+
+pub const diamond: List<Point> = points_at([(4, 0), (0, 4), (-4, 0), (0, -4)])
 
 pub const far_corners: List<Point> = points_at([
   (Int.max_value(), Int.min_value()),

@@ -74,6 +74,38 @@ pub fn is_same_ring(a: [Place], b: [Place]) -> Bool {
   a == b[start..] + b[..start]
 }
 
+pub data Ratio { top: Integer, bottom: Integer }
+
+pub fn Ratio.is_at_most(self, other: Ratio) -> Bool {
+  @top.mul(other.bottom).compare(other.top.mul(@bottom)) <= 0
+}
+
+// Reads a float's exact value from its bits. Every float is a whole multiple of 2^-1074.
+pub fn ratio_of(number: F64) -> Ratio {
+  require number.is_finite(), number >= 0.0
+
+  (exponent, stored) = (Int(number.bits() >> 52), Int(number.bits() % (1 << 52)))
+  mantissa = if exponent == 0 { stored } else { stored + (1 << 52) }
+  Ratio {
+    top: Integer.from_int(mantissa).shl(max(exponent - 1, 0)),
+    bottom: Integer.from_int(1).shl(1074),
+  }
+}
+
+pub fn outline_of(points: [Point]) -> Enlarged {
+  Enlarged { vertices: hull(places(points)), scale: Integer.from_int(1) }
+}
+
+pub fn area(polygon: Enlarged) -> Ratio {
+  var top = Integer.from_int(0)
+  for i, a in polygon.vertices {
+    b = polygon.vertices[(i + 1) % polygon.vertices.size]
+    top = top.add(a.x.mul(b.y)).sub(a.y.mul(b.x))
+  }
+
+  Ratio { top, bottom: polygon.scale.pow(2).mul_int(2) }
+}
+
 expect hull(places([])) == []
 
 test "the model's hull leaves out inner points, repeats and points on a side" {

@@ -7,6 +7,8 @@ part proofs/outline
 import ./convex
 import ./corner
 import ./directions
+import ./fraction
+import ./measure
 import ./plane
 import ./ring { after, without_repeats }
 import ./terms {
@@ -19,6 +21,7 @@ pub type Point = plane.Point
 pub type Component = plane.Component
 pub type Direction = plane.Direction
 pub type Corner = corner.Corner
+pub type Bounds = fraction.Bounds
 pub type Directions = directions.Directions
 pub type PerQuadrant = directions.PerQuadrant
 pub type Unbounded = directions.Unbounded
@@ -145,6 +148,15 @@ pub fn Outline.outer(self) -> List<Corner> {
   }
 
   without_repeats(corners)
+}
+
+// Bounds the area of the whole stream's convex outline.
+pub fn Outline.area(self) -> Bounds { @bounds_on(measure.area) }
+
+// The outline is between the two polygons, and no polygon measures less than one that it holds.
+fn Outline.bounds_on(self, size_of: fn([Corner]) -> Bounds) -> Bounds {
+  inner = @inner().map(point => Corner { x: point.x, y: point.y })
+  Bounds { low: size_of(inner).low, high: size_of(@outer()).high }
 }
 
 // Returns `:inside` for a point of the inner polygon, `:outside` for one that's beyond the outer

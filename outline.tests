@@ -1,11 +1,5 @@
-import ./helpers { Choice, Spot, Stream, far_corners, points_at }
+import ./helpers { Choice, Spot, Stream, diamond, far_corners, nearly_parallel, points_at, summary }
 import ./model
-
-fn summary(directions: Directions, points: [Point]) -> Outline {
-  var outline = Outline.new(directions)
-  for point in points { outline.add(point) }
-  outline
-}
 
 test "it keeps the farthest point in each direction" {
   outline = summary(Directions.spread(1), points_at([(0, 0), (5, 1), (1, 1), (2, 7), (-3, -2)]))
@@ -60,8 +54,6 @@ test "a merge with other directions fails, and changes nothing" {
   expect outline == before
   expect "{DifferentDirections {}}" == "can't merge outlines that have different directions"
 }
-
-const diamond: List<Point> = points_at([(4, 0), (0, 4), (-4, 0), (0, -4)])
 
 fn verdicts(points: [Point], queries: [(Int, Int)]) -> List<Verdict> {
   outline = summary(Directions.spread(1), points)
@@ -148,14 +140,7 @@ test "the outer polygon can be a segment, a point or nothing" {
 }
 
 test "nearly parallel lines through the farthest points cross without overflow" {
-  most = 0x7fff_ffff
-  directions = Directions.of([
-    Direction { x: most, y: most - 1 },
-    Direction { x: 1 - most, y: 2 - most },
-    Direction { x: 1, y: -1 },
-  ])
-
-  outline = summary(directions, far_corners)
+  outline = summary(nearly_parallel(), far_corners)
   expect outline.outer()[0].y > i128.max_value() / 2
   expect_outer_to_hold(outline, far_corners)
 }
