@@ -13,6 +13,10 @@ Bounds is Shown {
 pub data Fraction { numerator: Integer, denominator: Integer }
   where numerator.sign() >= 0 and denominator.sign() > 0
 
+pub fn Fraction.zero() -> Fraction {
+  Fraction { numerator: Integer.from_int(0), denominator: Integer.from_int(1) }
+}
+
 // Returns -1, 0 or 1, as this fraction is less than, equal to or greater than the other.
 pub fn Fraction.compare(self, other: Fraction) -> Int {
   @numerator.mul(other.denominator).compare(other.numerator.mul(@denominator))
@@ -20,6 +24,15 @@ pub fn Fraction.compare(self, other: Fraction) -> Int {
 
 pub fn Fraction.squared(self) -> Fraction {
   Fraction { numerator: @numerator.mul(@numerator), denominator: @denominator.mul(@denominator) }
+}
+
+pub fn Fraction.divided_by(self, other: Fraction) -> Fraction {
+  require other.numerator.sign() > 0
+
+  Fraction {
+    numerator: @numerator.mul(other.denominator),
+    denominator: @denominator.mul(other.numerator),
+  }
 }
 
 // Returns the nearest float on each side. They're equal if a float holds the fraction exactly.

@@ -4,6 +4,7 @@
 import big { Integer }
 import ./corner { Corner }
 import ./fraction { Bounds, Fraction }
+import ./ring { after }
 
 // A triangle of Corners has an area of at least 2^-190, so this keeps more of its bits than a float
 // can.
@@ -26,6 +27,64 @@ pub fn area(vertices: [Corner]) -> Bounds {
     low: Fraction { numerator: low, denominator }.bounds().low,
     high: Fraction { numerator: high, denominator }.bounds().high,
   }
+}
+
+pub fn diameter(vertices: [Corner]) -> Bounds {
+  var longest = Fraction.zero()
+  for grip in grips(vertices) {
+    for end in [grip.from, grip.to] {
+      squared = squared_distance(end, grip.opposite)
+      if squared.compare(longest) > 0 { longest = squared }
+    }
+  }
+
+  longest.root_bounds()
+}
+
+pub fn width(vertices: [Corner]) -> Bounds {
+  if vertices.size < 3 { return Bounds { low: 0.0, high: 0.0 } }
+  all = grips(vertices)
+  var narrowest = all[0].squared_gap()
+  for grip in all[1..] {
+    squared = grip.squared_gap()
+    if squared.compare(narrowest) < 0 { narrowest = squared }
+  }
+
+  narrowest.root_bounds()
+}
+
+// A side, and the vertex that's farthest from its line. The narrowest gap between parallel lines is
+// one of these, and the two vertices that are farthest apart are both in one.
+data Grip { from: Corner, to: Corner, opposite: Corner }
+
+// Finds each side's grip by rotating calipers. The opposite vertex only moves forward as the sides
+// go round, so this takes linear time.
+fn grips(vertices: [Corner]) -> List<Grip> {
+  var found = List<Grip>(), far = after(0, vertices.size)
+  for i, from in vertices {
+    to = vertices[after(i, vertices.size)]
+    var largest = doubled_area(from, to, vertices[far])
+    loop {
+      next = after(far, vertices.size)
+      triangle = doubled_area(from, to, vertices[next])
+      if triangle.compare(largest) <= 0 { break }
+      (far, largest) = (next, triangle)
+    }
+
+    found.push(Grip { from, to, opposite: vertices[far] })
+  }
+
+  found
+}
+
+// A triangle's height is twice its area over its base.
+fn Grip.squared_gap(self) -> Fraction {
+  doubled_area(@from, @to, @opposite).squared().divided_by(squared_distance(@from, @to))
+}
+
+fn squared_distance(a: Corner, b: Corner) -> Fraction {
+  step = offset(a, b)
+  Fraction { numerator: step.x.pow(2).add(step.y.pow(2)), denominator: step.denominator.pow(2) }
 }
 
 // The corners mustn't run clockwise.

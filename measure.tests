@@ -8,17 +8,23 @@ fn exactly(size: F64) -> Bounds { Bounds { low: size, high: size } }
 test "a diamond is bounded by itself and its box" {
   outline = summary(Directions.spread(1), diamond)
   expect outline.area() == Bounds { low: 32.0, high: 64.0 }
+  expect outline.width() == Bounds { low: 5.65685424949238, high: 8.0 }
+  expect outline.diameter() == Bounds { low: 8.0, high: 11.313708498984761 }
 }
 
 test "the bounds meet when there's a direction across every side" {
   outline = summary(Directions.spread(1), points_at([(0, 0), (4, 0), (4, 3), (0, 3)]))
   expect outline.area() == exactly(12.0)
+  expect outline.width() == exactly(3.0)
+  expect outline.diameter() == exactly(5.0)
 }
 
 test "nothing, a point and a segment have sizes too" {
   count = each(0..=2)
   outline = summary(Directions.spread(2), points_at([(1, 1), (1, 6)])[..count])
   expect outline.area() == exactly(0.0)
+  expect outline.width() == exactly(0.0)
+  expect outline.diameter() == exactly(if count == 2 { 5.0 } else { 0.0 })
 }
 
 test "bounds hold the true sizes, and are as tight as the polygons allow" (
@@ -66,7 +72,11 @@ fn expect_model_sizes(directions: Directions, points: [Point]) {
   }
 
   nest.expect_bounds(outline.area(), model.area, model.ratio_of)
+  nest.expect_bounds(outline.width(), model.squared_width, squared)
+  nest.expect_bounds(outline.diameter(), model.squared_diameter, squared)
 }
+
+fn squared(length: F64) -> Ratio { model.ratio_of(length).squared() }
 
 fn Nest.expect_bounds(
   self,

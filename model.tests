@@ -80,6 +80,8 @@ pub fn Ratio.is_at_most(self, other: Ratio) -> Bool {
   @top.mul(other.bottom).compare(other.top.mul(@bottom)) <= 0
 }
 
+pub fn Ratio.squared(self) -> Ratio { Ratio { top: @top.pow(2), bottom: @bottom.pow(2) } }
+
 // Reads a float's exact value from its bits. Every float is a whole multiple of 2^-1074.
 pub fn ratio_of(number: F64) -> Ratio {
   require number.is_finite(), number >= 0.0
@@ -104,6 +106,37 @@ pub fn area(polygon: Enlarged) -> Ratio {
   }
 
   Ratio { top, bottom: polygon.scale.pow(2).mul_int(2) }
+}
+
+pub fn squared_diameter(polygon: Enlarged) -> Ratio {
+  top = largest(polygon.vertices.flat_map(a => polygon.vertices.map(b => squared_distance(a, b))))
+  Ratio { top, bottom: polygon.scale.pow(2) }
+}
+
+// The narrowest pair of parallel lines has one along a side.
+pub fn squared_width(polygon: Enlarged) -> Ratio {
+  var narrowest = ratio_of(0.0)
+  if polygon.vertices.size < 2 { return narrowest }
+  for i, a in polygon.vertices {
+    b = polygon.vertices[(i + 1) % polygon.vertices.size]
+    gap = Ratio {
+      top: largest(polygon.vertices.map(c => turn(a, b, c))).pow(2),
+      bottom: squared_distance(a, b).mul(polygon.scale.pow(2)),
+    }
+
+    if i == 0 or gap.is_at_most(narrowest) { narrowest = gap }
+  }
+
+  narrowest
+}
+
+fn largest(sizes: [Integer]) -> Integer {
+  var most = Integer.from_int(0)
+  for size in sizes {
+    if size.compare(most) > 0 { most = size }
+  }
+
+  most
 }
 
 expect hull(places([])) == []

@@ -150,6 +150,12 @@ pub fn Outline.outer(self) -> List<Corner> {
   without_repeats(corners)
 }
 
+// Bounds the narrowest gap, at any angle, between two parallel lines that hold the whole stream.
+pub fn Outline.width(self) -> Bounds { @bounds_on(measure.width) }
+
+// Bounds the greatest distance between two points of the stream.
+pub fn Outline.diameter(self) -> Bounds { @bounds_on(measure.diameter) }
+
 // Bounds the area of the whole stream's convex outline.
 pub fn Outline.area(self) -> Bounds { @bounds_on(measure.area) }
 
