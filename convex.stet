@@ -1,5 +1,7 @@
 // Exact tests of whether a point is in a convex polygon.
 
+must not panic
+
 part proofs/convex
 
 import ./plane { Point }

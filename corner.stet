@@ -1,5 +1,7 @@
 // The points where lines cross, whose coordinates are exact fractions.
 
+must not panic
+
 part proofs/corner
 
 import ./plane { Direction, Point }

@@ -1,6 +1,8 @@
 // Points and directions in the plane, with exact arithmetic for all of them. The y axis points up,
 // so a left turn is counterclockwise.
 
+must not panic
+
 import ./terms { is_farthest }
 
 pub data Point { x: Int, y: Int }
