@@ -12,3 +12,8 @@
 4. I'm told "inside" or "outside" only when that's true of the full convex outline, and I'm told "undecided" only between the two polygons.
 5. The true width, diameter and area are never below their lower bounds or above their upper ones, even by a rounding error.
 6. A summary keeps one point for each direction, however long the stream is.
+
+## Other rules
+- An empty summary has a width, diameter and area of 0, and every point is outside it.
+- When points tie in a direction, the one on the left as you face that way is kept, so it's a corner of the full outline.
+- Directions that point the same way count as one, and their order doesn't matter. So summaries merge even if their directions were written differently.
