@@ -5,7 +5,7 @@ must not panic
 part proofs/convex
 
 import ./plane { Point }
-import ./terms { Vector, along, is_within, signed_area }
+import ./terms { is_within, signed_area }
 
 // Whether a point is in a convex polygon or on its boundary. The vertices run counterclockwise, and
 // may repeat or all be in line.

@@ -5,7 +5,7 @@ must not panic
 part proofs/corner
 
 import ./plane { Direction, Point }
-import ./terms { ahead, is_on_line, is_same_place, lead }
+import ./terms { is_on_line, is_same_place }
 
 pub type Denominator = Int where it > 0
 
@@ -40,6 +40,8 @@ fn in_lowest_terms(corner: Corner) -> Corner {
   claim is_same_place(corner, result)
 
   divisor = common_divisor(corner.x, common_divisor(corner.y, corner.denominator))
+
+  // Each coordinate is divided by the same number as the denominator, so its value doesn't change.
   proof dividing_keeps_ratio(corner.x, corner.denominator, divisor)
   proof dividing_keeps_ratio(corner.y, corner.denominator, divisor)
   Corner { x: corner.x / divisor, y: corner.y / divisor, denominator: corner.denominator / divisor }

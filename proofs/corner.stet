@@ -4,11 +4,6 @@ part of corner
 proof fn scaling_keeps_line(corner: Corner, scaled: Corner, direction: Direction, point: Point) {
   require is_same_place(corner, scaled), is_on_line(corner, direction, point)
   claim is_on_line(scaled, direction, point)
-
-  multiply_both_sides(corner.x * scaled.denominator, scaled.x * corner.denominator, direction.x)
-  multiply_both_sides(corner.y * scaled.denominator, scaled.y * corner.denominator, direction.y)
-  prove lead(ahead(direction), scaled, point) * corner.denominator
-    == lead(ahead(direction), corner, point) * scaled.denominator
 }
 
 proof fn dividing_keeps_ratio(a: Int, b: Int, divisor: Int) {

@@ -46,8 +46,6 @@ proof fn leads_between(a: Vector, b: Vector, heading: Vector, vertex: Corner, po
   require lead(a, vertex, point) >= 0, lead(b, vertex, point) >= 0
   claim lead(heading, vertex, point) >= 0
 
-  mul_nonnegative(turn(a, heading), lead(b, vertex, point))
-  mul_nonnegative(-turn(b, heading), lead(a, vertex, point))
   prove turn(a, b) * lead(heading, vertex, point)
     == turn(a, heading) * lead(b, vertex, point) - turn(b, heading) * lead(a, vertex, point)
 }
@@ -60,9 +58,7 @@ proof fn some_pair_flanks(list: [Direction], heading: Vector) {
 
   if every i in 0..list.size { not flanks(list, i, heading) } {
     last = list.size - 1
-    prove not flanks(list, last, heading)
     prove every i in 0..list.size { is_same_side(ahead(list[0]), ahead(list[i]), heading) } by {
-      stays_right(list, heading, 0, i)
       stays_right(list, heading, i, last)
     }
 
@@ -80,10 +76,7 @@ proof fn stays_right(list: [Direction], heading: Vector, from: Int, to: Int) {
     turn(ahead(list[to]), heading) > 0
   }
 
-  if from < to {
-    stays_right(list, heading, from, to - 1)
-    prove not flanks(list, to - 1, heading)
-  }
+  if from < to { stays_right(list, heading, from, to - 1) }
 }
 
 proof fn turns_add_up(list: [Direction], heading: Vector, to: Int) {
