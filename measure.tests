@@ -60,6 +60,35 @@ test "bounds hold for polygons with many sides" {
   expect_model_sizes(Directions.spread(each(2, 3, 8)), points)
 }
 
+// A pentagon with an area of 51, whose vertices have each been moved right by less than a unit.
+// Their denominators have no common factor, and multiply to more than 2^282.
+fn nudged_pentagon(nudges: [Int; 5]) -> List<Corner> {
+  List.filled_by(5, i => {
+    (x, y) = [(0, 0), (10, 1), (13, 4), (5, 5), (-4, 2)][i]
+    denominator = 100_000_000_000_000_000 + [1, 3, 7, 9, 13][i]
+    Corner { x: x * denominator + nudges[i], y: y * denominator, denominator }
+  })
+}
+
+// The Chinese remainder theorem gives nudges that put the area within 2^-283 of a float. That's
+// finer than the fixed point of the sum, so the bounds only hold if each sum rounds the right way.
+test "an area that's a hair from a float is still within its bounds" {
+  just_over = nudged_pentagon([
+    22309027777777778, 22239583333333334, 6336805555555556, 59244791666666672, 54701388888888896,
+  ])
+  just_under = nudged_pentagon([
+    77690972222222223, 77760416666666669, 93663194444444451, 40755208333333337, 45298611111111117,
+  ])
+
+  expect area(just_over).high == F64(49.5).nextafter(F64.infinity())
+  expect area(just_under).low == F64(52.5).nextafter(0.0)
+  for pentagon in [just_over, just_under] {
+    (bounds, exact) = (area(pentagon), model.area(model.enlarged(pentagon)))
+    expect model.ratio_of(bounds.low).is_at_most(exact)
+    expect exact.is_at_most(model.ratio_of(bounds.high))
+  }
+}
+
 // The polygons whose sizes a pair of bounds is compared with.
 data Nest { inner: Enlarged, full: Enlarged, outer: Enlarged }
 
