@@ -40,3 +40,19 @@ test "a spread has as many directions as were asked for" {
   per_quadrant = each(1..40)
   expect Directions.spread(per_quadrant).list.size == 4 * per_quadrant
 }
+
+test "a spread's gaps are all close to an even share of the circle" {
+  per_quadrant = each(1, 2, 3, 4, 5, 16, 39, 1000)
+  list = Directions.spread(per_quadrant).list
+  angles = list.map(direction => F64(direction.y).atan2(F64(direction.x)).to_degrees())
+  even_gap = 90.0 / F64(per_quadrant)
+  for i, angle in angles {
+    gap = (angles[after(i, angles.size)] - angle + 360.0) % 360.0
+    expect 0.63 * even_gap <= gap <= 1.28 * even_gap
+  }
+}
+
+test "a spread equals the set of its own directions" {
+  directions = Directions.spread(each(1..40))
+  expect Directions.of(directions.list.reversed()) == directions
+}
