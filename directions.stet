@@ -1,12 +1,15 @@
 // The fixed set of directions in which an outline keeps points.
 
+part proofs/directions
+
 import ./plane { Component, Direction }
 import ./ring { after }
+import ./terms { Vector, ahead, comes_before, is_in_angle_order, is_upward, leaves_no_gap, turn }
 
 // The list runs counterclockwise from the positive x axis, and has each direction once, in lowest
 // terms. So two sets are equal however they were written.
 pub type Directions { pub readonly list: List<Direction> }
-  claim has_no_gap(@list)
+  claim leaves_no_gap(@list) and is_in_angle_order(@list)
 
 pub Directions is Equal
 
@@ -22,10 +25,20 @@ pub type PerQuadrant = Component where it >= 1
 
 // Makes a set from directions in any order. Those that point the same way count as one.
 pub fn Directions.of(directions: [Direction]) -> Directions fails Unbounded {
+  claim if succeeds {
+    every given in directions { result.list.has(given.reduced()) }
+  }
+
+  claim if succeeds {
+    every kept in result.list { directions.map(given => given.reduced()).has(kept) }
+  }
+
   var list = directions.map(direction => direction.reduced())
+  proof angles_can_be_sorted(list)
   list.sort_with(has_smaller_angle)
   list.dedup()
   if not has_no_gap(list) { fail Unbounded {} }
+  proof neighbors_give_order(list)
   Directions { list }
 }
 
@@ -43,10 +56,14 @@ pub fn Directions.spread(per_quadrant: PerQuadrant) -> Directions {
 
 // Whether each direction is followed by one that's less than a half turn counterclockwise from it.
 fn has_no_gap(list: [Direction]) -> Bool {
+  claim result == leaves_no_gap(list)
+
   list.size >= 3 and every i in 0..list.size { list[i].cross(list[after(i, list.size)]) > 0 }
 }
 
 fn has_smaller_angle(a: Direction, b: Direction) -> Bool {
+  claim result == comes_before(ahead(a), ahead(b))
+
   if is_in_upper_half(a) == is_in_upper_half(b) { a.cross(b) > 0 } else { is_in_upper_half(a) }
 }
 

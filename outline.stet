@@ -13,6 +13,7 @@ import ./plane
 import ./ring { after, without_repeats }
 import ./terms {
   Vector, ahead, is_beyond, is_farthest, is_on_line, is_within, is_within_corners, lead,
+  leaves_no_gap, turn,
 }
 
 pub type Denominator = corner.Denominator

@@ -3,7 +3,7 @@
 
 must not panic
 
-import ./terms { is_farthest }
+import ./terms { ahead, is_farthest, is_same_way }
 
 pub data Point { x: Int, y: Int }
 
@@ -15,6 +15,9 @@ pub data Direction { x: Component, y: Component } where x != 0 or y != 0
 
 // Returns the shortest direction that points the same way.
 pub fn Direction.reduced(self) -> Direction {
+  claim is_same_way(ahead(result), ahead(self))
+  claim ahead(result).times(@x.gcd(@y)) == ahead(self)
+
   divisor = @x.gcd(@y)
   Direction { x: @x / divisor, y: @y / divisor }
 }

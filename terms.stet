@@ -11,6 +11,39 @@ pub spec fn ahead(direction: Direction) -> Vector { Vector { x: direction.x, y: 
 
 spec fn leftward(direction: Direction) -> Vector { Vector { x: -direction.y, y: direction.x } }
 
+// It's positive if `to` is less than a half turn counterclockwise from `from`.
+pub spec fn turn(from: Vector, to: Vector) -> Int { from.x * to.y - from.y * to.x }
+
+pub spec fn dot(a: Vector, b: Vector) -> Int { a.x * b.x + a.y * b.y }
+
+pub spec fn Vector.times(self, factor: Int) -> Vector { Vector { x: @x * factor, y: @y * factor } }
+
+pub spec fn is_same_way(a: Vector, b: Vector) -> Bool { turn(a, b) == 0 and dot(a, b) > 0 }
+
+// Whether its angle is less than a half turn. Angles run counterclockwise from the positive x axis.
+pub spec fn is_upward(heading: Vector) -> Bool {
+  heading.y > 0 or (heading.y == 0 and heading.x > 0)
+}
+
+// Whether `a` has a smaller angle than `b`.
+pub spec fn comes_before(a: Vector, b: Vector) -> Bool {
+  if is_upward(a) == is_upward(b) { turn(a, b) > 0 } else { is_upward(a) }
+}
+
+// Whether the angles only grow, so that the list can't repeat a direction or go round twice.
+pub spec fn is_in_angle_order(list: [Direction]) -> Bool {
+  every j in 0..list.size {
+    every i in 0..j { comes_before(ahead(list[i]), ahead(list[j])) }
+  }
+}
+
+// Whether each direction is followed by one that's less than a half turn counterclockwise from it.
+pub spec fn leaves_no_gap(list: [Direction]) -> Bool {
+  list.size >= 3
+    and turn(ahead(list[list.size - 1]), ahead(list[0])) > 0
+    and every i in 1..list.size { turn(ahead(list[i - 1]), ahead(list[i])) > 0 }
+}
+
 // How far a point is along a heading, times that heading's length.
 pub spec fn along(heading: Vector, point: Point) -> Int {
   heading.x * point.x + heading.y * point.y

@@ -3,7 +3,7 @@ part of outline
 // A point that's behind every line is within the polygon of their crossings. Any heading is between
 // two neighboring directions, and their crossing is at least as far along it as the point.
 proof fn lines_enclose(list: [Direction], kept: [Point], corners: [Corner], point: Point) {
-  require turns_left_throughout(list), kept.size == list.size, corners.size == list.size
+  require leaves_no_gap(list), kept.size == list.size, corners.size == list.size
   require every i in 0..list.size { not is_beyond(point, kept[i], list[i]) }
   require every i in 0..list.size {
     is_on_line(corners[i], list[i], kept[i])
@@ -25,15 +25,6 @@ proof fn lines_enclose(list: [Direction], kept: [Point], corners: [Corner], poin
   }
 }
 
-// It's positive if `to` is less than a half turn counterclockwise from `from`.
-spec fn turn(from: Vector, to: Vector) -> Int { from.x * to.y - from.y * to.x }
-
-spec fn turns_left_throughout(list: [Direction]) -> Bool {
-  list.size >= 3
-    and turn(ahead(list[list.size - 1]), ahead(list[0])) > 0
-    and every i in 1..list.size { turn(ahead(list[i - 1]), ahead(list[i])) > 0 }
-}
-
 // Whether `heading` is between direction `i` and the next one.
 spec fn flanks(list: [Direction], i: Int, heading: Vector) -> Bool {
   0 <= i < list.size
@@ -53,7 +44,7 @@ proof fn leads_between(a: Vector, b: Vector, heading: Vector, vertex: Corner, po
 // Otherwise the directions would all be on one side of the heading, where turning left can never
 // lead back to the start.
 proof fn some_pair_flanks(list: [Direction], heading: Vector) {
-  require turns_left_throughout(list)
+  require leaves_no_gap(list)
   claim any i in 0..list.size { flanks(list, i, heading) }
 
   if every i in 0..list.size { not flanks(list, i, heading) } {
@@ -80,7 +71,7 @@ proof fn stays_right(list: [Direction], heading: Vector, from: Int, to: Int) {
 }
 
 proof fn turns_add_up(list: [Direction], heading: Vector, to: Int) {
-  require turns_left_throughout(list), 1 <= to < list.size
+  require leaves_no_gap(list), 1 <= to < list.size
   require every i in 0..list.size { is_same_side(ahead(list[0]), ahead(list[i]), heading) }
   claim turn(ahead(list[0]), ahead(list[to])) > 0
 
