@@ -1,10 +1,14 @@
 // The fixed set of directions in which an outline keeps points.
 
+must not panic
+
 part proofs/directions
 
 import ./plane { Component, Direction }
 import ./ring { after }
-import ./terms { Vector, ahead, comes_before, is_in_angle_order, is_upward, leaves_no_gap, turn }
+import ./terms {
+  Vector, ahead, comes_before, dot, is_even_gap, is_in_angle_order, is_upward, leaves_no_gap, turn,
+}
 
 // The list runs counterclockwise from the positive x axis, and has each direction once, in lowest
 // terms. So two sets are equal however they were written.
@@ -45,13 +49,25 @@ pub fn Directions.of(directions: [Direction]) -> Directions fails Unbounded {
 // Returns `4 * per_quadrant` directions, spread roughly evenly and including the axes. With 1 the
 // outer polygon is the bounding box, and 2 adds the diagonals.
 pub fn Directions.spread(per_quadrant: PerQuadrant) -> Directions {
-  var list = List<Direction>()
-  for step in 0..per_quadrant {
-    first = Direction { x: per_quadrant - step, y: step }
-    list.extend([first, first.left(), first.left().left(), first.left().left().left()])
+  claim result.list.size == 4 * per_quadrant
+  claim every i, direction in result.list {
+    is_even_gap(ahead(direction), ahead(result.list[after(i, result.list.size)]), per_quadrant)
   }
 
-  Directions.of(list) catch _ { panic("the four axes leave no gap") }
+  list = List.filled_by(4 * per_quadrant, step => on_diamond(step, per_quadrant).reduced())
+  proof diamond_is_even(list, per_quadrant)
+  Directions { list }
+}
+
+// Returns the point that's `step` steps counterclockwise round the diamond |x| + |y| = radius.
+fn on_diamond(step: Size, radius: PerQuadrant) -> Direction {
+  require step < 4 * radius
+
+  if step < 2 * radius {
+    Direction { x: radius - step, y: min(step, 2 * radius - step) }
+  } else {
+    Direction { x: step - 3 * radius, y: max(2 * radius - step, step - 4 * radius) }
+  }
 }
 
 // Whether each direction is followed by one that's less than a half turn counterclockwise from it.

@@ -44,6 +44,12 @@ pub spec fn leaves_no_gap(list: [Direction]) -> Bool {
     and every i in 1..list.size { turn(ahead(list[i - 1]), ahead(list[i])) > 0 }
 }
 
+// Whether the angle from `a` to `b` is close to a quarter turn over n. Its tangent is between
+// 1 / (n - 1) and 2 / (n - 1), so it's a right angle if n is 1.
+pub spec fn is_even_gap(a: Vector, b: Vector, n: Int) -> Bool {
+  turn(a, b) > 0 and dot(a, b) <= (n - 1) * turn(a, b) <= 2 * dot(a, b)
+}
+
 // How far a point is along a heading, times that heading's length.
 pub spec fn along(heading: Vector, point: Point) -> Int {
   heading.x * point.x + heading.y * point.y

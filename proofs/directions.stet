@@ -46,3 +46,80 @@ proof fn order_carries_on(list: [Direction], from: Int, to: Int) {
     angles_are_ordered(ahead(list[from]), ahead(list[to - 1]), ahead(list[to]))
   }
 }
+
+proof fn diamond_is_even(list: [Direction], radius: PerQuadrant) {
+  require list.size == 4 * radius
+  require every i in 0..list.size { list[i] == on_diamond(i, radius).reduced() }
+  claim leaves_no_gap(list) and is_in_angle_order(list)
+  claim every i in 0..list.size {
+    is_even_gap(ahead(list[i]), ahead(list[after(i, list.size)]), radius)
+  }
+
+  prove every i in 0..list.size {
+    is_even_gap(ahead(list[i]), ahead(list[after(i, list.size)]), radius)
+  } by {
+    step_is_even(i, after(i, list.size), radius, list[i], list[after(i, list.size)])
+  }
+
+  prove every i in 1..list.size {
+    turn(ahead(list[i - 1]), ahead(list[i])) > 0
+      and comes_before(ahead(list[i - 1]), ahead(list[i]))
+  } by {
+    step_is_even(i - 1, i, radius, list[i - 1], list[i])
+  }
+
+  step_is_even(list.size - 1, 0, radius, list[list.size - 1], list[0])
+  neighbors_give_order(list)
+}
+
+proof fn step_is_even(from: Size, to: Size, radius: PerQuadrant, a: Direction, b: Direction) {
+  require from < 4 * radius, to < 4 * radius, to == from + 1 or (to == 0 and from == 4 * radius - 1)
+  require a == on_diamond(from, radius).reduced(), b == on_diamond(to, radius).reduced()
+  claim is_even_gap(ahead(a), ahead(b), radius)
+  claim to == 0 or comes_before(ahead(a), ahead(b))
+
+  (long_a, long_b) = (on_diamond(from, radius), on_diamond(to, radius))
+  side = if from < radius {
+    0
+  } else if from < 2 * radius {
+    radius
+  } else if from < 3 * radius {
+    2 * radius
+  } else {
+    3 * radius
+  }
+
+  step = from - side
+  prove turn(ahead(long_a), ahead(long_b)) == radius
+  prove dot(ahead(long_a), ahead(long_b))
+      == (radius - step) * (radius - step - 1) + step * (step + 1) by {
+    cases from < radius, from < 2 * radius, from < 3 * radius, to == 0
+  }
+
+  side_is_even(step, radius)
+  prove is_even_gap(ahead(long_a), ahead(long_b), radius)
+  prove to == 0 or comes_before(ahead(long_a), ahead(long_b))
+  length_is_ignored(ahead(a), long_a.x.gcd(long_a.y), ahead(b), long_b.x.gcd(long_b.y), radius)
+}
+
+// The dot product of neighbors is largest at the ends of a side, and about half that in its middle.
+proof fn side_is_even(step: Int, radius: Int) {
+  require 0 <= step < radius
+
+  spec product = (radius - step) * (radius - step - 1) + step * (step + 1)
+  claim product <= (radius - 1) * radius <= 2 * product
+
+  prove step * (radius - step - 1) >= 0
+  prove (radius - 2 * step - 1) * (radius - 2 * step - 1) >= 0
+}
+
+proof fn length_is_ignored(a: Vector, times_a: Int, b: Vector, times_b: Int, n: Int) {
+  require times_a > 0, times_b > 0, is_even_gap(a.times(times_a), b.times(times_b), n)
+  claim is_even_gap(a, b, n)
+  claim comes_before(a, b) == comes_before(a.times(times_a), b.times(times_b))
+
+  both = times_a * times_b
+  prove both > 0
+  prove turn(a.times(times_a), b.times(times_b)) == both * turn(a, b)
+  prove dot(a.times(times_a), b.times(times_b)) == both * dot(a, b)
+}
