@@ -1,6 +1,9 @@
 // Exact fractions of any size, and the floats on either side of them.
 
+must not panic
+
 import big { Integer }
+import ./ratio { Ratio, is_size, value_of }
 
 // A quantity is at least `low` and at most `high`.
 pub data Bounds { low: F64, high: F64 }
@@ -9,9 +12,20 @@ Bounds is Shown {
   fn text(self) -> Text { "{@low} to {@high}" }
 }
 
+// Whether they're the same float or neighboring ones, and neither is negative or NaN.
+pub spec fn Bounds.are_tight(self) -> Bool {
+  is_size(@high) and @low.bits() <= @high.bits() <= @low.bits() + 1
+}
+
 // It's never negative. It needn't be in lowest terms, so use `compare` and not `==`.
 pub data Fraction { numerator: Integer, denominator: Integer }
   where numerator.sign() >= 0 and denominator.sign() > 0
+
+pub spec fn Fraction.value(self) -> Ratio {
+  claim result.top >= 0 and result.bottom > 0
+
+  Ratio { top: @numerator.value(), bottom: @denominator.value() }
+}
 
 pub fn Fraction.zero() -> Fraction {
   Fraction { numerator: Integer.from_int(0), denominator: Integer.from_int(1) }
@@ -19,10 +33,15 @@ pub fn Fraction.zero() -> Fraction {
 
 // Returns -1, 0 or 1, as this fraction is less than, equal to or greater than the other.
 pub fn Fraction.compare(self, other: Fraction) -> Int {
+  claim (result <= 0) == @value().is_at_most(other.value())
+  claim (result >= 0) == other.value().is_at_most(@value())
+
   @numerator.mul(other.denominator).compare(other.numerator.mul(@denominator))
 }
 
 pub fn Fraction.squared(self) -> Fraction {
+  claim result.value() == @value().squared()
+
   Fraction { numerator: @numerator.mul(@numerator), denominator: @denominator.mul(@denominator) }
 }
 
@@ -37,37 +56,93 @@ pub fn Fraction.divided_by(self, other: Fraction) -> Fraction {
 
 // Returns the nearest float on each side. They're equal if a float holds the fraction exactly.
 pub fn Fraction.bounds(self) -> Bounds {
-  bracket(@estimate(), guess => exactly(guess).compare(self))
+  claim result.are_tight()
+  claim value_of(result.low).is_at_most(@value()) and @value().is_at_most(value_of(result.high))
+
+  @bracket(:itself, @estimate())
 }
 
 // The same as `bounds`, for the square root.
 pub fn Fraction.root_bounds(self) -> Bounds {
-  bracket(@estimate().sqrt(), guess => exactly(guess).squared().compare(self))
+  claim result.are_tight()
+  claim value_of(result.low).squared().is_at_most(@value())
+  claim @value().is_at_most(value_of(result.high).squared())
+
+  @bracket(:root, @estimate().sqrt())
 }
 
-fn Fraction.estimate(self) -> F64 {
-  @numerator.divide_to_float(@denominator) else panic("no measure is too large for a float")
+// The nearest float, which is infinity if the fraction is too large for any other.
+fn Fraction.estimate(self) -> F64 { @numerator.divide_to_float(@denominator) else F64.infinity() }
+
+// Whether a float stands for a fraction, or for its square root.
+type Meaning = itself | root
+
+spec fn Meaning.of_float(self, number: F64) -> Ratio {
+  match self {
+    :itself => value_of(number)
+    :root => value_of(number).squared()
+  }
 }
 
-// Returns the floats on either side of a number, given an exact way to compare a float with it. The
-// estimate only decides how many steps that takes.
-fn bracket(estimate: F64, compare: fn(F64) -> Int) -> Bounds {
-  var low = estimate, high = estimate
-  while compare(low) > 0 { (low, high) = (low.nextafter(0.0), low) }
-  while compare(high) < 0 { (low, high) = (high, high.nextafter(F64.infinity())) }
-  if compare(low) == 0 { high = low }
-  if compare(high) == 0 { low = high }
-  Bounds { low, high }
+const stored_bits = 52
+const exponent_bias = 1023
+const infinite_rank = 0x7ff << stored_bits
+
+// The bits of a float from 0 to infinity, which count those floats in order.
+type Rank = Int where 0 <= it <= infinite_rank
+
+fn float_at(rank: Rank) -> F64 {
+  claim result.bits() == rank
+
+  F64.from_bits(u64(rank))
 }
 
-const mantissa_bits = 53
+// Finds the floats on either side by a binary search with exact comparisons. The estimate only
+// narrows the search, which takes at most 63 steps even if it's wrong.
+fn Fraction.bracket(self, meaning: Meaning, estimate: F64) -> Bounds {
+  claim result.are_tight()
+  claim meaning.of_float(result.low).is_at_most(@value())
+  claim @value().is_at_most(meaning.of_float(result.high))
 
-fn exactly(number: F64) -> Fraction {
-  (mantissa, exponent) = number.frexp()
-  whole = Integer.from_float(mantissa.ldexp(mantissa_bits)) else panic("a bound is finite")
-  shift = exponent - mantissa_bits
+  guess = Int(estimate.bits().clamp(1, infinite_rank - 2))
+  var low: Rank = if @compare_float(guess - 1, meaning) >= 0 { guess - 1 } else { 0 }
+  var high: Rank = if @compare_float(guess + 1, meaning) < 0 { guess + 1 } else { infinite_rank }
+  while high - low > 1 {
+    invariant low < high
+    invariant meaning.of_float(float_at(low)).is_at_most(@value())
+    invariant @value().is_at_most(meaning.of_float(float_at(high)))
+    decreases high - low
+
+    middle = low + (high - low) / 2
+    if @compare_float(middle, meaning) >= 0 { low = middle } else { high = middle }
+  }
+
+  if @compare_float(low, meaning) == 0 { high = low }
+  Bounds { low: float_at(low), high: float_at(high) }
+}
+
+// The same as `compare`, with the fraction that a finite float stands for.
+fn Fraction.compare_float(self, rank: Rank, meaning: Meaning) -> Int {
+  require rank < infinite_rank
+  claim (result <= 0) == @value().is_at_most(meaning.of_float(float_at(rank)))
+  claim (result >= 0) == meaning.of_float(float_at(rank)).is_at_most(@value())
+
+  match meaning {
+    :itself => @compare(exactly(rank))
+    :root => @compare(exactly(rank).squared())
+  }
+}
+
+fn exactly(rank: Rank) -> Fraction {
+  require rank < infinite_rank
+  claim result.value() == value_of(float_at(rank))
+
+  // The smallest floats share the exponent 1, and have no leading bit above their stored ones.
+  exponent = max(rank >> stored_bits, 1)
+  mantissa = rank - ((exponent - 1) << stored_bits)
+  shift = exponent - exponent_bias - stored_bits
   Fraction {
-    numerator: whole.shl(max(shift, 0)),
+    numerator: Integer.from_int(mantissa).shl(max(shift, 0)),
     denominator: Integer.from_int(1).shl(max(-shift, 0)),
   }
 }

@@ -29,3 +29,19 @@ test "the root of a square has the fraction's own bounds" (numerator: u64, denom
   expect fraction.squared().root_bounds() == bounds
   expect bounds.low <= bounds.high <= bounds.low.nextafter(F64.infinity())
 }
+
+test "a wrong estimate doesn't change the bounds" (numerator: u64, denominator: u64, wrong: F64) {
+  fraction = over(numerator, i128(denominator) + 1)
+  expect fraction.bracket(:itself, wrong) == fraction.bounds()
+  expect fraction.bracket(:root, wrong) == fraction.root_bounds()
+}
+
+test "a number beyond the range of floats still has bounds, and so does its root" {
+  (one, vast) = (Integer.from_int(1), Integer.from_int(1).shl(1200))
+  large = Fraction { numerator: vast, denominator: one }
+  small = Fraction { numerator: one, denominator: vast }
+  expect large.bounds() == Bounds { low: F64.max_value(), high: F64.infinity() }
+  expect small.bounds() == Bounds { low: 0.0, high: 5e-324 }
+  expect large.root_bounds() == Bounds { low: F64(1).ldexp(600), high: F64(1).ldexp(600) }
+  expect small.root_bounds() == Bounds { low: F64(1).ldexp(-600), high: F64(1).ldexp(-600) }
+}

@@ -1,0 +1,29 @@
+// The exact numbers that the claims about sizes are written in. Like terms.stet, it's never
+// compiled.
+
+import big { power }
+
+// The number top / bottom. Infinity is 1 / 0.
+pub spec data Ratio { top: Int, bottom: Int = 1 }
+
+pub spec fn Ratio.is_at_most(self, other: Ratio) -> Bool {
+  @top * other.bottom <= other.top * @bottom
+}
+
+pub spec fn Ratio.squared(self) -> Ratio { Ratio { top: @top * @top, bottom: @bottom * @bottom } }
+
+// Whether a float is from 0 to infinity, and so isn't negative or NaN.
+pub spec fn is_size(number: F64) -> Bool { number.bits() <= 0x7ff << 52 }
+
+// The exact value that IEEE 754 gives to a float that `is_size`.
+pub spec fn value_of(number: F64) -> Ratio {
+  opaque
+
+  claim result.top >= 0 and result.bottom >= 0
+
+  (exponent, stored) = (number.bits() / (1 << 52), number.bits() % (1 << 52))
+  if exponent >= 0x7ff { return Ratio { top: 1, bottom: 0 } }
+  mantissa = if exponent == 0 { stored } else { stored + (1 << 52) }
+  shift = max(Int(exponent), 1) - 1075
+  Ratio { top: mantissa * power(2, max(shift, 0)), bottom: power(2, max(-shift, 0)) }
+}
