@@ -5,7 +5,8 @@ must not panic
 part proofs/convex
 
 import ./plane { Point }
-import ./terms { is_within, signed_area }
+import ./proofs/vectors { area_has_any_start }
+import ./terms { Vector, along, dot, is_within, place, signed_area, turn }
 
 // Whether a point is in a convex polygon or on its boundary. The vertices run counterclockwise, and
 // may repeat or all be in line.
@@ -32,7 +33,7 @@ fn triangle_has(a: Point, b: Point, c: Point, query: Point) -> Bool {
 }
 
 fn turns_right(a: Point, b: Point, c: Point) -> Bool {
-  claim result == (signed_area(a, b, c) < 0)
+  claim result == (signed_area(place(a), place(b), place(c)) < 0)
 
   // Each term fits in an i128, but their sum may not. If the first two overflow, they have the same
   // sign, and the third is too small to change it.

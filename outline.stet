@@ -10,10 +10,11 @@ import ./directions
 import ./fraction
 import ./measure
 import ./plane
-import ./ring { after, without_repeats }
+import ./proofs/extremes { are_extremes, leads, picked_extremes_are_convex }
+import ./ring { after, is_picked, neighbors_differ, run_starts, without_repeats }
 import ./terms {
-  Vector, ahead, is_beyond, is_farthest, is_on_line, is_within, is_within_corners, lead,
-  leaves_no_gap, turn,
+  Vector, ahead, is_behind, is_beyond, is_convex, place, places, is_farthest, is_on_line, is_within,
+  is_within_corners, lead, leaves_no_gap, turn,
 }
 
 pub type Denominator = corner.Denominator
@@ -34,6 +35,9 @@ pub type Outline {
   pub readonly farthest: List<Point>,
 }
   claim @farthest.size == 0 or @farthest.size == @directions.list.size
+  claim every i, kept in @farthest {
+    every other in @farthest { is_behind(other, kept, @directions.list[i]) }
+  }
 
 pub Outline is Equal
 
@@ -122,6 +126,7 @@ pub fn Outline.inner(self) -> List<Point> {
   }
 
   claim every kept in @farthest { result.has(kept) }
+  claim is_convex(places(result)) by { inner_is_convex(self, result) }
 
   without_repeats(@farthest)
 }

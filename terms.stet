@@ -7,6 +7,10 @@ import ./plane { Direction, Point }
 // A vector of any size.
 pub spec data Vector { x: Int, y: Int }
 
+pub spec fn place(point: Point) -> Vector { Vector { x: point.x, y: point.y } }
+
+pub spec fn places(points: [Point]) -> [Vector] { points.map(point => place(point)) }
+
 pub spec fn ahead(direction: Direction) -> Vector { Vector { x: direction.x, y: direction.y } }
 
 spec fn leftward(direction: Direction) -> Vector { Vector { x: -direction.y, y: direction.x } }
@@ -15,6 +19,10 @@ spec fn leftward(direction: Direction) -> Vector { Vector { x: -direction.y, y: 
 pub spec fn turn(from: Vector, to: Vector) -> Int { from.x * to.y - from.y * to.x }
 
 pub spec fn dot(a: Vector, b: Vector) -> Int { a.x * b.x + a.y * b.y }
+
+pub spec fn Vector.minus(self, other: Vector) -> Vector {
+  Vector { x: @x - other.x, y: @y - other.y }
+}
 
 pub spec fn Vector.times(self, factor: Int) -> Vector { Vector { x: @x * factor, y: @y * factor } }
 
@@ -102,6 +110,15 @@ pub spec fn is_within_corners(query: Point, corners: [Corner]) -> Bool {
 }
 
 // Twice the area of a triangle, which is negative if its corners run clockwise.
-pub spec fn signed_area(a: Point, b: Point, c: Point) -> Int {
-  (b.x - a.x) * (c.y - a.y) - (b.y - a.y) * (c.x - a.x)
+pub spec fn signed_area(a: Vector, b: Vector, c: Vector) -> Int { turn(b.minus(a), c.minus(a)) }
+
+// Whether the vertices go once counterclockwise round a convex polygon, with no repeats and no
+// three in line. A segment, a point and an empty list count too.
+pub spec fn is_convex(vertices: [Vector]) -> Bool {
+  every k in 0..vertices.size {
+    every j in 0..k {
+      vertices[j] != vertices[k]
+        and every i in 0..j { signed_area(vertices[i], vertices[j], vertices[k]) > 0 }
+    }
+  }
 }

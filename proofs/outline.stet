@@ -88,3 +88,30 @@ proof fn two_turns_add_up(a: Vector, b: Vector, c: Vector, heading: Vector) {
   prove turn(a, c) * turn(b, heading)
     == turn(a, b) * turn(c, heading) + turn(b, c) * turn(a, heading)
 }
+
+proof fn kept_are_extremes(outline: Outline) {
+  require outline.farthest.size > 0
+  claim are_extremes(places(outline.farthest), outline.directions.list)
+
+  (kept, list) = (outline.farthest, outline.directions.list)
+  prove every i in 0..kept.size {
+    every j in 0..kept.size { leads(ahead(list[i]), place(kept[i]), place(kept[j])) }
+  } by {
+    prove is_behind(kept[j], kept[i], list[i])
+  }
+}
+
+proof fn inner_is_convex(outline: Outline, inner: [Point]) {
+  require is_picked(inner, outline.farthest, run_starts(outline.farthest)), neighbors_differ(inner)
+  claim is_convex(places(inner))
+
+  if inner.size > 0 {
+    kept_are_extremes(outline)
+    picked_extremes_are_convex(
+      places(inner),
+      places(outline.farthest),
+      run_starts(outline.farthest),
+      outline.directions.list,
+    )
+  }
+}
