@@ -10,7 +10,7 @@ import ./directions
 import ./fraction
 import ./measure
 import ./plane
-import ./proofs/extremes { are_extremes, leads, picked_extremes_are_convex }
+import ./proofs/extremes { are_extremes, extremes_keep_left, leads, picked_extremes_are_convex }
 import ./ring { after, is_picked, neighbors_differ, run_starts, without_repeats }
 import ./terms {
   Vector, ahead, is_behind, is_beyond, is_convex, place, places, is_farthest, is_on_line, is_within,
@@ -183,6 +183,12 @@ pub fn Outline.locate(self, query: Point) -> Verdict {
   }
 
   claim (result == :outside) == (@farthest.size == 0 or @cuts_off(query))
+  claim (result == :inside) == is_within(query, @farthest) by {
+    if @farthest.size > 0 {
+      kept_are_extremes(self)
+      extremes_keep_left(places(@farthest), @directions.list)
+    }
+  }
 
   if @farthest.is_empty() { return :outside }
   for i, direction in @directions.list {

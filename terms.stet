@@ -88,6 +88,13 @@ pub spec fn is_within(query: Point, points: [Point]) -> Bool {
   }
 }
 
+// The same as `is_within`, for vectors.
+pub spec fn is_spanned(query: Vector, vertices: [Vector]) -> Bool {
+  every heading: Vector {
+    any vertex in vertices { dot(heading, query) <= dot(heading, vertex) }
+  }
+}
+
 // How far a corner is beyond a point along a heading, times a positive number.
 pub spec fn lead(heading: Vector, corner: Corner, point: Point) -> Int {
   heading.x * corner.x + heading.y * corner.y - corner.denominator * along(heading, point)

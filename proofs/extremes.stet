@@ -24,6 +24,28 @@ pub spec fn turns_left_or_repeats(a: Vector, b: Vector, c: Vector) -> Bool {
   signed_area(a, b, c) > 0 or a == b or b == c or a == c
 }
 
+// The same as `is_convex`, for a list that may have repeats.
+pub spec fn keeps_left(ring: [Vector]) -> Bool {
+  every k in 0..ring.size {
+    every j in 0..k {
+      every i in 0..j { turns_left_or_repeats(ring[i], ring[j], ring[k]) }
+    }
+  }
+}
+
+pub proof fn extremes_keep_left(ring: [Vector], list: [Direction]) {
+  require are_extremes(ring, list)
+  claim keeps_left(ring)
+
+  prove every k in 0..ring.size {
+    every j in 0..k {
+      every i in 0..j { turns_left_or_repeats(ring[i], ring[j], ring[k]) }
+    }
+  } by {
+    extremes_turn_left(ring, list, i, j, k)
+  }
+}
+
 // Any of the extremes, taken in order, make a convex polygon if no two neighbors are equal.
 pub proof fn picked_extremes_are_convex(
   vertices: [Vector],
@@ -55,7 +77,7 @@ pub proof fn picked_extremes_are_convex(
   }
 }
 
-pub proof fn extremes_turn_left(ring: [Vector], list: [Direction], i: Int, j: Int, k: Int) {
+proof fn extremes_turn_left(ring: [Vector], list: [Direction], i: Int, j: Int, k: Int) {
   require are_extremes(ring, list), 0 <= i < j < k < ring.size
   claim turns_left_or_repeats(ring[i], ring[j], ring[k])
 
@@ -91,7 +113,7 @@ proof fn repeats_are_in_one_run(
 spec fn turns_twice(u: Vector, v: Vector, w: Vector) -> Bool { turn(u, v) > 0 and turn(v, w) > 0 }
 
 // Of the three gaps between three headings, at least two are less than a half turn.
-pub proof fn angles_go_round(u: Vector, v: Vector, w: Vector) {
+proof fn angles_go_round(u: Vector, v: Vector, w: Vector) {
   require comes_before(u, v), comes_before(v, w), w.x != 0 or w.y != 0
   claim turns_twice(u, v, w) or turns_twice(v, w, u) or turns_twice(w, u, v)
 

@@ -1,8 +1,15 @@
 // Facts about a few vectors, which the other proofs share.
 
-import ../terms { Vector, signed_area }
+import ../terms { Vector, dot, signed_area }
 
 pub proof fn area_has_any_start(a: Vector, b: Vector, c: Vector) {
   claim signed_area(a, b, c) == signed_area(b, c, a) == signed_area(c, a, b)
   claim signed_area(a, c, b) == -signed_area(a, b, c)
+}
+
+// The heading that's straight out of a counterclockwise polygon, across its side from `a` to `b`.
+pub spec fn outward(a: Vector, b: Vector) -> Vector { Vector { x: b.y - a.y, y: a.x - b.x } }
+
+pub proof fn area_is_depth(a: Vector, b: Vector, c: Vector) {
+  claim signed_area(a, b, c) == dot(outward(a, b), a) - dot(outward(a, b), c)
 }

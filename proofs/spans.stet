@@ -1,0 +1,49 @@
+// Facts about a point that's within the convex outline of some others.
+
+import ../plane { Point }
+import ../terms { Vector, along, dot, is_spanned, is_within, place, places, signed_area }
+import ./vectors { area_is_depth, outward }
+
+// The position of a vertex that's farthest along a heading.
+pub spec fn top(vertices: [Vector], heading: Vector) -> Int {
+  opaque
+
+  require vertices.size > 0
+  claim 0 <= result < vertices.size
+  claim every i in 0..vertices.size { dot(heading, vertices[i]) <= dot(heading, vertices[result]) }
+
+  last = vertices.size - 1
+  if last == 0 { return 0 }
+  best = top(vertices[..last], heading)
+  if dot(heading, vertices[last]) > dot(heading, vertices[best]) { last } else { best }
+}
+
+pub proof fn within_is_spanned(query: Point, points: [Point]) {
+  require is_within(query, points)
+  claim is_spanned(place(query), places(points))
+
+  prove every heading: Vector {
+    any vertex in places(points) { dot(heading, place(query)) <= dot(heading, vertex) }
+  } by {
+    if points.find_where(point => along(heading, query) <= along(heading, point)) is some(i) {
+      prove dot(heading, place(query)) <= dot(heading, places(points)[i])
+    }
+  }
+}
+
+pub proof fn stays_below_top(query: Vector, vertices: [Vector], heading: Vector) {
+  require is_spanned(query, vertices)
+  claim vertices.size > 0 and dot(heading, query) <= dot(heading, vertices[top(vertices, heading)])
+
+  prove any vertex in vertices { dot(heading, query) <= dot(heading, vertex) }
+}
+
+pub proof fn stays_left(query: Vector, vertices: [Vector], a: Vector, b: Vector) {
+  require is_spanned(query, vertices),
+    every i in 0..vertices.size { signed_area(a, b, vertices[i]) >= 0 }
+  claim signed_area(a, b, query) >= 0
+
+  stays_below_top(query, vertices, outward(a, b))
+  area_is_depth(a, b, query)
+  area_is_depth(a, b, vertices[top(vertices, outward(a, b))])
+}
