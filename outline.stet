@@ -10,11 +10,14 @@ import ./directions
 import ./fraction
 import ./measure
 import ./plane
-import ./proofs/extremes { are_extremes, extremes_keep_left, leads, picked_extremes_are_convex }
+import ./proofs/extremes {
+  angles_go_round, are_extremes, extremes_keep_left, leads, picked_extremes_are_convex,
+}
+import ./proofs/vectors { signs_multiply }
 import ./ring { after, is_picked, neighbors_differ, run_starts, without_repeats }
 import ./terms {
-  Vector, ahead, is_behind, is_beyond, is_convex, place, places, is_farthest, is_on_line, is_within,
-  is_within_corners, lead, leaves_no_gap, turn,
+  Vector, ahead, along, is_in_angle_order, is_behind, is_beyond, is_convex, place, places,
+  is_farthest, is_on_line, is_within, is_within_corners, lead, leaves_no_gap, turn,
 }
 
 pub type Denominator = corner.Denominator
@@ -138,6 +141,14 @@ pub fn Outline.outer(self) -> List<Corner> {
     if @summarizes(seen) {
       every point in seen { is_within_corners(point, result) }
     }
+  } by {
+    stream_is_never_cut_off(self, seen)
+  }
+
+  // It's no larger than the polygon that the lines make.
+  claim every vertex in result { @has_behind_every_line(vertex) }
+  claim every point: Point {
+    is_within_corners(point, result) == (@farthest.size > 0 and not @cuts_off(point))
   }
 
   // Every line touches the outline, so none is cut off, and only neighbors meet at a vertex.
@@ -147,13 +158,9 @@ pub fn Outline.outer(self) -> List<Corner> {
     corner.crossing(list[i], @farthest[i], list[next], @farthest[next])
   })
 
-  prove every point: Point {
-    if @farthest.size > 0 and not @cuts_off(point) { is_within_corners(point, corners) }
-  } by {
-    lines_enclose(list, @farthest, corners, point)
-  }
-
-  without_repeats(corners)
+  vertices = without_repeats(corners)
+  proof crossings_match_lines(self, corners, vertices)
+  vertices
 }
 
 // Bounds the narrowest gap, at any angle, between two parallel lines that hold the whole stream.
@@ -208,4 +215,9 @@ pub spec fn Outline.summarizes(self, seen: [Point]) -> Bool {
 // Whether the line through one of the kept points cuts `query` off.
 pub spec fn Outline.cuts_off(self, query: Point) -> Bool {
   any i, kept in @farthest { is_beyond(query, kept, @directions.list[i]) }
+}
+
+// Whether none of the lines cuts a vertex off.
+pub spec fn Outline.has_behind_every_line(self, vertex: Corner) -> Bool {
+  every i, kept in @farthest { lead(ahead(@directions.list[i]), vertex, kept) <= 0 }
 }

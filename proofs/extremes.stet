@@ -113,7 +113,7 @@ proof fn repeats_are_in_one_run(
 spec fn turns_twice(u: Vector, v: Vector, w: Vector) -> Bool { turn(u, v) > 0 and turn(v, w) > 0 }
 
 // Of the three gaps between three headings, at least two are less than a half turn.
-proof fn angles_go_round(u: Vector, v: Vector, w: Vector) {
+pub proof fn angles_go_round(u: Vector, v: Vector, w: Vector) {
   require comes_before(u, v), comes_before(v, w), w.x != 0 or w.y != 0
   claim turns_twice(u, v, w) or turns_twice(v, w, u) or turns_twice(w, u, v)
 

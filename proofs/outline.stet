@@ -115,3 +115,140 @@ proof fn inner_is_convex(outline: Outline, inner: [Point]) {
     )
   }
 }
+
+// No direction is between two neighbors, so no line can cut off their crossing.
+proof fn crossing_is_behind_every_line(outline: Outline, i: Size, vertex: Corner) {
+  spec kept = outline.farthest
+  spec list = outline.directions.list
+  spec next = after(i, list.size)
+
+  require i < kept.size,
+    is_on_line(vertex, list[i], kept[i]),
+    is_on_line(vertex, list[next], kept[next])
+
+  claim outline.has_behind_every_line(vertex)
+
+  (u, v) = (ahead(list[i]), ahead(list[next]))
+  prove turn(u, v) > 0
+  prove is_behind(kept[next], kept[i], list[i]) and is_behind(kept[i], kept[next], list[next])
+  lead_shrinks(u, vertex, kept[next], kept[i])
+  lead_shrinks(v, vertex, kept[i], kept[next])
+  prove every k in 0..kept.size { lead(ahead(list[k]), vertex, kept[k]) <= 0 } by {
+    w = ahead(list[k])
+    none_is_between(list, i, k)
+    prove is_behind(kept[i], kept[k], list[k]) and is_behind(kept[next], kept[k], list[k])
+    lead_shrinks(w, vertex, kept[i], kept[k])
+    lead_shrinks(w, vertex, kept[next], kept[k])
+    trails_elsewhere(u, v, w, vertex, kept[i], kept[next])
+  }
+}
+
+proof fn none_is_between(list: [Direction], i: Size, k: Size) {
+  require is_in_angle_order(list), i < list.size, k < list.size
+
+  spec next = after(i, list.size)
+  claim turn(ahead(list[k]), ahead(list[i])) >= 0 or turn(ahead(list[next]), ahead(list[k])) >= 0
+
+  (u, v, w) = (ahead(list[i]), ahead(list[next]), ahead(list[k]))
+  if k < i < next { angles_go_round(w, u, v) }
+  if i < next < k { angles_go_round(u, v, w) }
+  if next < k < i { angles_go_round(v, w, u) }
+}
+
+proof fn lead_shrinks(heading: Vector, vertex: Corner, near: Point, far: Point) {
+  require along(heading, near) <= along(heading, far)
+  claim lead(heading, vertex, far) <= lead(heading, vertex, near)
+  claim if along(heading, near) < along(heading, far) {
+    lead(heading, vertex, far) < lead(heading, vertex, near)
+  }
+
+  prove lead(heading, vertex, near) - lead(heading, vertex, far)
+    == vertex.denominator * (along(heading, far) - along(heading, near))
+
+  signs_multiply(vertex.denominator, along(heading, far) - along(heading, near))
+}
+
+proof fn trails_elsewhere(
+  u: Vector,
+  v: Vector,
+  w: Vector,
+  vertex: Corner,
+  on_u: Point,
+  on_v: Point,
+) {
+  require turn(u, v) > 0, turn(w, u) >= 0 or turn(v, w) >= 0
+  require lead(u, vertex, on_u) == 0, lead(v, vertex, on_u) >= 0
+  require lead(v, vertex, on_v) == 0, lead(u, vertex, on_v) >= 0
+  claim lead(w, vertex, on_u) <= 0 or lead(w, vertex, on_v) <= 0
+
+  prove turn(u, v) * lead(w, vertex, on_u)
+      + turn(v, w) * lead(u, vertex, on_u)
+      + turn(w, u) * lead(v, vertex, on_u)
+    == 0
+  prove turn(u, v) * lead(w, vertex, on_v)
+      + turn(v, w) * lead(u, vertex, on_v)
+      + turn(w, u) * lead(v, vertex, on_v)
+    == 0
+
+  signs_multiply(turn(u, v), lead(w, vertex, on_u))
+  signs_multiply(turn(u, v), lead(w, vertex, on_v))
+  signs_multiply(turn(w, u), lead(v, vertex, on_u))
+  signs_multiply(turn(v, w), lead(u, vertex, on_v))
+}
+
+proof fn line_separates(outline: Outline, vertices: [Corner], point: Point) {
+  require outline.cuts_off(point),
+    every vertex in vertices { outline.has_behind_every_line(vertex) }
+  claim not is_within_corners(point, vertices)
+
+  (kept, list) = (outline.farthest, outline.directions.list)
+  prove every i in 0..kept.size {
+    if is_beyond(point, kept[i], list[i]) { not is_within_corners(point, vertices) }
+  } by {
+    prove every vertex in vertices { lead(ahead(list[i]), vertex, point) < 0 } by {
+      lead_shrinks(ahead(list[i]), vertex, kept[i], point)
+    }
+  }
+}
+
+// Whether each corner is where one of the lines meets the next.
+spec fn are_crossings(corners: [Corner], outline: Outline) -> Bool {
+  (kept, list) = (outline.farthest, outline.directions.list)
+  corners.size == kept.size and every i in 0..kept.size {
+    is_on_line(corners[i], list[i], kept[i])
+      and is_on_line(corners[i], list[after(i, list.size)], kept[after(i, list.size)])
+  }
+}
+
+proof fn crossings_match_lines(outline: Outline, corners: [Corner], vertices: [Corner]) {
+  require are_crossings(corners, outline)
+  require every vertex in vertices { corners.has(vertex) }
+  require every vertex in corners { vertices.has(vertex) }
+  claim every vertex in vertices { outline.has_behind_every_line(vertex) }
+  claim every point: Point {
+    is_within_corners(point, vertices)
+      == (outline.farthest.size > 0 and not outline.cuts_off(point))
+  }
+
+  prove every i in 0..corners.size { outline.has_behind_every_line(corners[i]) } by {
+    crossing_is_behind_every_line(outline, i, corners[i])
+  }
+
+  prove every vertex in vertices { outline.has_behind_every_line(vertex) }
+  prove every point: Point {
+    is_within_corners(point, vertices)
+      == (outline.farthest.size > 0 and not outline.cuts_off(point))
+  } by {
+    if outline.cuts_off(point) {
+      line_separates(outline, vertices, point)
+    } else if outline.farthest.size > 0 {
+      lines_enclose(outline.directions.list, outline.farthest, corners, point)
+      prove is_within_corners(point, vertices)
+    }
+  }
+}
+
+proof fn stream_is_never_cut_off(outline: Outline, seen: [Point]) {
+  require outline.summarizes(seen)
+  claim every point in seen { outline.farthest.size > 0 and not outline.cuts_off(point) }
+}

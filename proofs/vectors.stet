@@ -13,3 +13,8 @@ pub spec fn outward(a: Vector, b: Vector) -> Vector { Vector { x: b.y - a.y, y: 
 pub proof fn area_is_depth(a: Vector, b: Vector, c: Vector) {
   claim signed_area(a, b, c) == dot(outward(a, b), a) - dot(outward(a, b), c)
 }
+
+pub proof fn signs_multiply(a: Int, b: Int) {
+  claim (a * b > 0) == ((a > 0 and b > 0) or (a < 0 and b < 0))
+  claim (a * b == 0) == (a == 0 or b == 0)
+}
