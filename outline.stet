@@ -11,13 +11,17 @@ import ./fraction
 import ./measure
 import ./plane
 import ./proofs/extremes {
-  angles_go_round, are_extremes, extremes_keep_left, leads, picked_extremes_are_convex,
+  angles_go_round, wins_ties, are_extremes, extremes_keep_left, leads, picked_extremes_are_convex,
+}
+import ./proofs/scaling {
+  enlarging_is_exact, enlarging_keeps_apart, enlarging_keeps_lead, is_enlarged,
 }
 import ./proofs/vectors { signs_multiply }
 import ./ring { after, is_picked, neighbors_differ, run_starts, without_repeats }
 import ./terms {
-  Vector, ahead, along, is_in_angle_order, is_behind, is_beyond, is_convex, place, places,
-  is_farthest, is_on_line, is_within, is_within_corners, lead, leaves_no_gap, turn,
+  Vector, ahead, along, dot, enlarge, enlarged, scale_of, is_in_lowest_terms, is_in_angle_order,
+  is_behind, is_beyond, is_convex, place, places, is_farthest, is_on_line, is_within,
+  is_within_corners, lead, leaves_no_gap, turn,
 }
 
 pub type Denominator = corner.Denominator
@@ -151,6 +155,8 @@ pub fn Outline.outer(self) -> List<Corner> {
     is_within_corners(point, result) == (@farthest.size > 0 and not @cuts_off(point))
   }
 
+  claim is_convex(enlarged(result))
+
   // Every line touches the outline, so none is cut off, and only neighbors meet at a vertex.
   list = @directions.list
   corners = List.filled_by(@farthest.size, i => {
@@ -160,6 +166,7 @@ pub fn Outline.outer(self) -> List<Corner> {
 
   vertices = without_repeats(corners)
   proof crossings_match_lines(self, corners, vertices)
+  proof outer_is_convex(self, corners, vertices)
   vertices
 }
 

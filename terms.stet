@@ -129,3 +129,30 @@ pub spec fn is_convex(vertices: [Vector]) -> Bool {
     }
   }
 }
+
+// Whether only 1 divides all three of its numbers.
+pub spec fn is_in_lowest_terms(corner: Corner) -> Bool {
+  every divisor in 2..=corner.denominator {
+    corner.x % divisor != 0 or corner.y % divisor != 0 or corner.denominator % divisor != 0
+  }
+}
+
+// A polygon's fractions all become whole if it's enlarged this many times.
+pub spec fn scale_of(corners: [Corner]) -> Int {
+  opaque
+
+  claim result > 0
+
+  last = corners.last() else return 1
+  scale_of(corners[..corners.size - 1]) * last.denominator
+}
+
+pub spec fn enlarge(corner: Corner, scale: Int) -> Vector {
+  opaque
+  Vector { x: corner.x, y: corner.y }.times(scale / corner.denominator)
+}
+
+// The same polygon with whole coordinates, and `scale_of(corners)` times as large.
+pub spec fn enlarged(corners: [Corner]) -> [Vector] {
+  corners.map(corner => enlarge(corner, scale_of(corners)))
+}

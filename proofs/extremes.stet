@@ -214,3 +214,11 @@ proof fn takes_the_lead(u: Vector, v: Vector, a: Vector, b: Vector) {
     prove dot(u, u) * step.y == u.y * dot(u, step) + u.x * turn(u, step)
   }
 }
+
+// A point that's farthest along two headings wins any tie in the first.
+pub proof fn wins_ties(u: Vector, v: Vector, a: Vector, b: Vector) {
+  require turn(u, v) > 0, dot(u, a) >= dot(u, b), dot(v, a) >= dot(v, b)
+  claim leads(u, a, b)
+
+  if not leads(u, a, b) { takes_the_lead(u, v, b, a) }
+}

@@ -252,3 +252,58 @@ proof fn stream_is_never_cut_off(outline: Outline, seen: [Point]) {
   require outline.summarizes(seen)
   claim every point in seen { outline.farthest.size > 0 and not outline.cuts_off(point) }
 }
+
+proof fn outer_is_convex(outline: Outline, corners: [Corner], vertices: [Corner]) {
+  require are_crossings(corners, outline), every vertex in corners { is_in_lowest_terms(vertex) }
+  require is_picked(vertices, corners, run_starts(corners)), neighbors_differ(vertices)
+  require every vertex in corners { vertices.has(vertex) }
+  claim is_convex(enlarged(vertices))
+
+  if vertices.size > 0 {
+    (list, scale, polygon) = (outline.directions.list, scale_of(vertices), enlarged(vertices))
+    ring = corners.map(vertex => enlarge(vertex, scale))
+    prove every i in 0..ring.size {
+      every j in 0..ring.size { leads(ahead(list[i]), ring[i], ring[j]) }
+    } by {
+      enlarging_is_exact(vertices, corners[i])
+      enlarging_is_exact(vertices, corners[j])
+      crossing_is_behind_every_line(outline, j, corners[j])
+      crossing_leads(outline, i, corners[i], corners[j], scale)
+    }
+
+    prove every i in 0..vertices.size {
+      every j in 0..vertices.size {
+        if polygon[i] == polygon[j] { vertices[i] == vertices[j] }
+      }
+    } by {
+      enlarging_is_exact(vertices, vertices[i])
+      enlarging_is_exact(vertices, vertices[j])
+      enlarging_keeps_apart(polygon[i], vertices[i], vertices[j], scale)
+      corner.lowest_terms_are_unique(vertices[i], vertices[j])
+    }
+
+    picked_extremes_are_convex(polygon, ring, run_starts(corners), list)
+  }
+}
+
+proof fn crossing_leads(outline: Outline, i: Size, vertex: Corner, other: Corner, scale: Int) {
+  spec kept = outline.farthest
+  spec list = outline.directions.list
+  spec next = after(i, list.size)
+
+  require i < kept.size,
+    is_on_line(vertex, list[i], kept[i]),
+    is_on_line(vertex, list[next], kept[next])
+  require outline.has_behind_every_line(other)
+  require is_enlarged(enlarge(vertex, scale), vertex, scale),
+    is_enlarged(enlarge(other, scale), other, scale)
+
+  claim leads(ahead(list[i]), enlarge(vertex, scale), enlarge(other, scale))
+
+  (u, v, a, b) = (ahead(list[i]), ahead(list[next]), enlarge(vertex, scale), enlarge(other, scale))
+  enlarging_keeps_lead(u, a, vertex, kept[i], scale)
+  enlarging_keeps_lead(u, b, other, kept[i], scale)
+  enlarging_keeps_lead(v, a, vertex, kept[next], scale)
+  enlarging_keeps_lead(v, b, other, kept[next], scale)
+  wins_ties(u, v, a, b)
+}

@@ -1,0 +1,70 @@
+// How a polygon of fractions is related to its enlargement, whose coordinates are whole.
+
+import ../corner { Corner }
+import ../plane { Point }
+import ../terms { Vector, dot, enlarge, is_same_place, lead, place, scale_of }
+import ./vectors { signs_multiply }
+
+// Whether `vector` is `corner`, enlarged `scale` times.
+pub spec fn is_enlarged(vector: Vector, corner: Corner, scale: Int) -> Bool {
+  scale > 0
+    and vector.x * corner.denominator == corner.x * scale
+    and vector.y * corner.denominator == corner.y * scale
+}
+
+pub proof fn enlarging_is_exact(corners: [Corner], corner: Corner) {
+  require corners.has(corner)
+  claim is_enlarged(enlarge(corner, scale_of(corners)), corner, scale_of(corners))
+
+  scale_is_a_multiple(corners, corner)
+  unfold enlarge(corner, scale_of(corners))
+}
+
+proof fn scale_is_a_multiple(corners: [Corner], corner: Corner) {
+  require corners.has(corner)
+  claim scale_of(corners) / corner.denominator * corner.denominator == scale_of(corners)
+
+  (others, last) = (corners[..corners.size - 1], corners[corners.size - 1])
+  prove scale_of(corners) == scale_of(others) * last.denominator by { unfold scale_of(corners) }
+  if corner == last {
+    product_divides(scale_of(corners), scale_of(others), corner.denominator)
+  } else {
+    scale_is_a_multiple(others, corner)
+    product_divides(
+      scale_of(corners),
+      scale_of(others) / corner.denominator * last.denominator,
+      corner.denominator,
+    )
+  }
+}
+
+proof fn product_divides(product: Int, factor: Int, divisor: Int) {
+  require divisor > 0, product == factor * divisor
+  claim product / divisor * divisor == product
+}
+
+pub proof fn enlarging_keeps_lead(
+  heading: Vector,
+  vector: Vector,
+  corner: Corner,
+  point: Point,
+  scale: Int,
+) {
+  require is_enlarged(vector, corner, scale)
+
+  spec ahead_by = dot(heading, vector) - dot(heading, place(point).times(scale))
+  claim (ahead_by >= 0) == (lead(heading, corner, point) >= 0)
+  claim (ahead_by <= 0) == (lead(heading, corner, point) <= 0)
+
+  prove ahead_by * corner.denominator == lead(heading, corner, point) * scale
+  signs_multiply(ahead_by, corner.denominator)
+  signs_multiply(lead(heading, corner, point), scale)
+}
+
+pub proof fn enlarging_keeps_apart(vector: Vector, a: Corner, b: Corner, scale: Int) {
+  require is_enlarged(vector, a, scale), is_enlarged(vector, b, scale)
+  claim is_same_place(a, b)
+
+  prove (a.x * b.denominator - b.x * a.denominator) * scale == 0
+  prove (a.y * b.denominator - b.y * a.denominator) * scale == 0
+}
