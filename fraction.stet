@@ -2,7 +2,7 @@
 
 must not panic
 
-import big { Integer }
+import big { Integer, power }
 import ./ratio { Ratio, is_size, value_of }
 
 // A quantity is at least `low` and at most `high`.
@@ -18,13 +18,20 @@ pub spec fn Bounds.are_tight(self) -> Bool {
 }
 
 // It's never negative. It needn't be in lowest terms, so use `compare` and not `==`.
-pub data Fraction { numerator: Integer, denominator: Integer }
-  where numerator.sign() >= 0 and denominator.sign() > 0
+pub type Fraction { numerator: Integer, denominator: Integer }
+  claim @numerator.value() >= 0 and @denominator.value() > 0
 
 pub spec fn Fraction.value(self) -> Ratio {
   claim result.top >= 0 and result.bottom > 0
 
   Ratio { top: @numerator.value(), bottom: @denominator.value() }
+}
+
+pub fn Fraction.new(take numerator: Integer, take denominator: Integer) -> Fraction {
+  proved require numerator.value() >= 0 and denominator.value() > 0
+  claim result.value() == Ratio { top: numerator.value(), bottom: denominator.value() }
+
+  Fraction { numerator, denominator }
 }
 
 pub fn Fraction.zero() -> Fraction {
@@ -46,12 +53,25 @@ pub fn Fraction.squared(self) -> Fraction {
 }
 
 pub fn Fraction.divided_by(self, other: Fraction) -> Fraction {
-  require other.numerator.sign() > 0
+  proved require other.value().top > 0
+  claim result.value().top == @value().top * other.value().bottom
+  claim result.value().bottom == @value().bottom * other.value().top
 
   Fraction {
     numerator: @numerator.mul(other.denominator),
     denominator: @denominator.mul(other.numerator),
   }
+}
+
+// Returns the fraction times 2^bits, rounded down and rounded up.
+pub fn Fraction.in_fixed_point(self, bits: Size) -> (Integer, Integer) {
+  claim 0 <= result.0.value() <= result.1.value() <= result.0.value() + 1
+  claim Ratio { top: result.0.value(), bottom: power(2, bits) }.is_at_most(@value())
+  claim @value().is_at_most(Ratio { top: result.1.value(), bottom: power(2, bits) })
+
+  division = @numerator.shl(bits).div_rem_floor(@denominator) else never
+  up = division.quotient.add_int(division.remainder.sign())
+  (division.quotient, up)
 }
 
 // Returns the nearest float on each side. They're equal if a float holds the fraction exactly.

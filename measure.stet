@@ -1,39 +1,52 @@
 // The size of a convex polygon, whose vertices run counterclockwise with no repeats and no three in
 // line. Nothing is rounded to the nearest, so the true size is always within its bounds.
 
+must not panic
+
+part proofs/measure
+
 import big { Integer }
 import ./corner { Corner }
 import ./fraction { Bounds, Fraction }
+import ./proofs/ratios { compare_enlarged }
+import ./proofs/scaling { enlarging_is_exact, is_enlarged }
+import ./proofs/sides { climb_goes_on, height, is_climbing, is_left_of_side, is_opposite }
+import ./proofs/vectors { factors_come_out, length_is_positive, signs_multiply }
+import ./ratio { Ratio }
 import ./ring { after }
+import ./terms { Vector, dot, enlarged, is_convex, scale_of, signed_area, squared_length, turn }
 
 // A triangle of Corners has an area of at least 2^-190, so this keeps more of its bits than a float
 // can.
 const area_fraction_bits = 256
 
 pub fn area(vertices: [Corner]) -> Bounds {
+  proved require is_convex(enlarged(vertices))
+
   // An exact sum's denominator would grow with every vertex, and take quadratic time. So the
   // triangles are added up in fixed point, once rounded down and once rounded up.
   var low = Integer.from_int(0), high = Integer.from_int(0)
   for i in 2..vertices.size {
-    triangle = doubled_area(vertices[0], vertices[i - 1], vertices[i])
-    division = triangle.numerator.shl(area_fraction_bits).div_rem_floor(triangle.denominator)
-      else panic("a denominator is positive")
-    low = low.add(division.quotient)
-    high = high.add(division.quotient).add_int(division.remainder.sign())
+    invariant low.value() >= 0 and high.value() >= 0
+
+    (down, up) = doubled_area(vertices, i - 1, 0).in_fixed_point(area_fraction_bits)
+    (low, high) = (low.add(down), high.add(up))
   }
 
   denominator = Integer.from_int(2).shl(area_fraction_bits)
   Bounds {
-    low: Fraction { numerator: low, denominator }.bounds().low,
-    high: Fraction { numerator: high, denominator }.bounds().high,
+    low: Fraction(low, denominator).bounds().low,
+    high: Fraction(high, denominator).bounds().high,
   }
 }
 
 pub fn diameter(vertices: [Corner]) -> Bounds {
+  proved require is_convex(enlarged(vertices))
+
   var longest = Fraction.zero()
-  for grip in grips(vertices) {
-    for end in [grip.from, grip.to] {
-      squared = squared_distance(end, grip.opposite)
+  for i, far in opposites(vertices) {
+    for end in [i, after(i, vertices.size)] {
+      squared = squared_distance(vertices, end, far)
       if squared.compare(longest) > 0 { longest = squared }
     }
   }
@@ -42,64 +55,111 @@ pub fn diameter(vertices: [Corner]) -> Bounds {
 }
 
 pub fn width(vertices: [Corner]) -> Bounds {
+  proved require is_convex(enlarged(vertices))
+
   if vertices.size < 3 { return Bounds { low: 0.0, high: 0.0 } }
-  all = grips(vertices)
-  var narrowest = all[0].squared_gap()
-  for grip in all[1..] {
-    squared = grip.squared_gap()
+  far = opposites(vertices)
+  var narrowest = squared_gap(vertices, 0, far[0])
+  for i in 1..vertices.size {
+    squared = squared_gap(vertices, i, far[i])
     if squared.compare(narrowest) < 0 { narrowest = squared }
   }
 
   narrowest.root_bounds()
 }
 
-// A side, and the vertex that's farthest from its line. The narrowest gap between parallel lines is
-// one of these, and the two vertices that are farthest apart are both in one.
-data Grip { from: Corner, to: Corner, opposite: Corner }
+// For each side, returns the position of the vertex that's farthest from its line. The narrowest
+// gap between parallel lines is between one such pair, and so is the longest distance.
+//
+// This is the method of rotating calipers. The opposite vertex only moves forward as the sides go
+// round, so it takes linear time.
+fn opposites(vertices: [Corner]) -> List<Size> {
+  spec polygon = enlarged(vertices)
+  proved require is_convex(polygon)
+  claim result.size == vertices.size and result.all(far => far < vertices.size)
+  claim vertices.size < 3 or every i, far in result { is_opposite(polygon, i, far) }
 
-// Finds each side's grip by rotating calipers. The opposite vertex only moves forward as the sides
-// go round, so this takes linear time.
-fn grips(vertices: [Corner]) -> List<Grip> {
-  var found = List<Grip>(), far = after(0, vertices.size)
-  for i, from in vertices {
-    to = vertices[after(i, vertices.size)]
-    var largest = doubled_area(from, to, vertices[far])
-    loop {
-      next = after(far, vertices.size)
-      triangle = doubled_area(from, to, vertices[next])
-      if triangle.compare(largest) <= 0 { break }
-      (far, largest) = (next, triangle)
-    }
+  var found = List<Size>(), far = after(0, vertices.size)
+  for i in 0..vertices.size {
+    invariant found.size == i and found.all(at => at < vertices.size)
+    invariant vertices.size < 3 or every k in 0..i { is_opposite(polygon, k, found[k]) }
+    invariant vertices.size < 3 or i == vertices.size or is_climbing(polygon, i, far)
 
-    found.push(Grip { from, to, opposite: vertices[far] })
+    far = climb(vertices, i, far)
+    found.push(far)
   }
 
   found
 }
 
-// A triangle's height is twice its area over its base.
-fn Grip.squared_gap(self) -> Fraction {
-  doubled_area(@from, @to, @opposite).squared().divided_by(squared_distance(@from, @to))
-}
+// Goes forward from vertex `start` for as long as that leads away from side `i`'s line.
+fn climb(vertices: [Corner], i: Size, start: Size) -> Size {
+  spec polygon = enlarged(vertices)
+  require i < vertices.size, start < vertices.size
+  proved require is_convex(polygon) and (vertices.size < 3 or is_climbing(polygon, i, start))
+  claim result < vertices.size
+  claim vertices.size < 3
+    or (is_opposite(polygon, i, result) and is_climbing(polygon, sides.next(polygon, i), result))
 
-fn squared_distance(a: Corner, b: Corner) -> Fraction {
-  step = offset(a, b)
-  Fraction { numerator: step.x.pow(2).add(step.y.pow(2)), denominator: step.denominator.pow(2) }
-}
+  var far = start, largest = doubled_area(vertices, i, far)
+  while far != i {
+    invariant far < vertices.size and (vertices.size < 3 or is_climbing(polygon, i, far))
+    invariant enlarges_to(largest, vertices, Ratio { top: height(polygon, i, far) })
+    decreases if far <= i { i - far } else { i - far + vertices.size }
 
-// The corners mustn't run clockwise.
-fn doubled_area(a: Corner, b: Corner, c: Corner) -> Fraction {
-  (to_b, to_c) = (offset(a, b), offset(a, c))
-  Fraction {
-    numerator: to_b.x.mul(to_c.y).sub(to_b.y.mul(to_c.x)),
-    denominator: to_b.denominator.mul(to_c.denominator),
+    next = after(far, vertices.size)
+    triangle = doubled_area(vertices, i, next)
+    proof heights_decide_climb(vertices, i, far, largest, triangle)
+    if triangle.compare(largest) <= 0 { return far }
+    (far, largest) = (next, triangle)
   }
+
+  proof if vertices.size >= 3 { sides.sides_turn_left(polygon, sides.previous(polygon, i)) }
+  far
+}
+
+// The square of the distance from side `i`'s line to vertex `far`. A triangle's height is twice its
+// area over its base.
+fn squared_gap(vertices: [Corner], i: Size, far: Size) -> Fraction {
+  require vertices.size >= 3, i < vertices.size, far < vertices.size
+  proved require is_convex(enlarged(vertices))
+
+  to = after(i, vertices.size)
+  base = squared_distance(vertices, i, to)
+  proof side_has_length(vertices, i, to, base)
+  doubled_area(vertices, i, far).squared().divided_by(base)
+}
+
+fn squared_distance(vertices: [Corner], a: Size, b: Size) -> Fraction {
+  spec polygon = enlarged(vertices)
+  require a < vertices.size, b < vertices.size
+  claim enlarges_to(result, vertices, Ratio { top: squared_length(polygon[b].minus(polygon[a])) })
+
+  step = offset(vertices[a], vertices[b])
+  proof offsets_enlarge(vertices, a, b, b)
+  Fraction(step.x.mul(step.x).add(step.y.mul(step.y)), step.denominator.mul(step.denominator))
+}
+
+// Twice the area of the triangle that side `i` makes with vertex `tip`.
+fn doubled_area(vertices: [Corner], i: Size, tip: Size) -> Fraction {
+  require i < vertices.size, tip < vertices.size
+  proved require is_convex(enlarged(vertices))
+  claim enlarges_to(result, vertices, Ratio { top: height(enlarged(vertices), i, tip) })
+
+  to = after(i, vertices.size)
+  (base, to_tip) = (offset(vertices[i], vertices[to]), offset(vertices[i], vertices[tip]))
+  proof is_left_of_side(enlarged(vertices), i, tip)
+  proof offsets_enlarge(vertices, i, to, tip)
+  Fraction(base.x.mul(to_tip.y).sub(base.y.mul(to_tip.x)), base.denominator.mul(to_tip.denominator))
 }
 
 // The vector (x / denominator, y / denominator).
 data Offset { x: Integer, y: Integer, denominator: Integer }
 
 fn offset(from: Corner, to: Corner) -> Offset {
+  claim result.x.value() == numerators(from, to).x and result.y.value() == numerators(from, to).y
+  claim result.denominator.value() == from.denominator * to.denominator
+
   Offset {
     x: product(to.x, from.denominator).sub(product(from.x, to.denominator)),
     y: product(to.y, from.denominator).sub(product(from.y, to.denominator)),
@@ -107,4 +167,8 @@ fn offset(from: Corner, to: Corner) -> Offset {
   }
 }
 
-fn product(a: i128, b: Int) -> Integer { Integer.from_i128(a).mul_int(b) }
+fn product(a: i128, b: Int) -> Integer {
+  claim result.value() == a * b
+
+  Integer.from_i128(a).mul_int(b)
+}

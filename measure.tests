@@ -1,6 +1,6 @@
 import ./directions { Directions }
 import ./helpers { Choice, Stream, diamond, far_corners, nearly_parallel, points_at, summary }
-import ./model { Enlarged, Ratio }
+import ./model { Enlarged }
 import ./plane { Point }
 
 fn exactly(size: F64) -> Bounds { Bounds { low: size, high: size } }
@@ -105,13 +105,13 @@ fn expect_model_sizes(directions: Directions, points: [Point]) {
   nest.expect_bounds(outline.diameter(), model.squared_diameter, squared)
 }
 
-fn squared(length: F64) -> Ratio { model.ratio_of(length).squared() }
+fn squared(length: F64) -> model.Ratio { model.ratio_of(length).squared() }
 
 fn Nest.expect_bounds(
   self,
   bounds: Bounds,
-  size_of: fn(Enlarged) -> Ratio,
-  exact: fn(F64) -> Ratio,
+  size_of: fn(Enlarged) -> model.Ratio,
+  exact: fn(F64) -> model.Ratio,
 ) {
   (inner, full, outer) = (size_of(@inner), size_of(@full), size_of(@outer))
   expect exact(bounds.low).is_at_most(inner) and inner.is_at_most(full)

@@ -2,6 +2,8 @@
 
 pub module
 
+must not panic
+
 part proofs/outline
 
 import ./convex
@@ -14,7 +16,7 @@ import ./proofs/extremes {
   angles_go_round, wins_ties, are_extremes, extremes_keep_left, leads, picked_extremes_are_convex,
 }
 import ./proofs/scaling {
-  enlarging_is_exact, enlarging_keeps_apart, enlarging_keeps_lead, is_enlarged,
+  enlarging_is_exact, enlarging_keeps_apart, enlarging_keeps_lead, is_enlarged, whole_corners_stay,
 }
 import ./proofs/vectors { signs_multiply }
 import ./ring { after, is_picked, neighbors_differ, run_starts, without_repeats }
@@ -171,18 +173,35 @@ pub fn Outline.outer(self) -> List<Corner> {
 }
 
 // Bounds the narrowest gap, at any angle, between two parallel lines that hold the whole stream.
-pub fn Outline.width(self) -> Bounds { @bounds_on(measure.width) }
+pub fn Outline.width(self) -> Bounds {
+  claim terminates
+
+  between(measure.width(@inner_corners()), measure.width(@outer()))
+}
 
 // Bounds the greatest distance between two points of the stream.
-pub fn Outline.diameter(self) -> Bounds { @bounds_on(measure.diameter) }
+pub fn Outline.diameter(self) -> Bounds {
+  claim terminates
+
+  between(measure.diameter(@inner_corners()), measure.diameter(@outer()))
+}
 
 // Bounds the area of the whole stream's convex outline.
-pub fn Outline.area(self) -> Bounds { @bounds_on(measure.area) }
+pub fn Outline.area(self) -> Bounds {
+  claim terminates
+
+  between(measure.area(@inner_corners()), measure.area(@outer()))
+}
 
 // The outline is between the two polygons, and no polygon measures less than one that it holds.
-fn Outline.bounds_on(self, size_of: fn([Corner]) -> Bounds) -> Bounds {
-  inner = @inner().map(point => Corner { x: point.x, y: point.y })
-  Bounds { low: size_of(inner).low, high: size_of(@outer()).high }
+fn between(inner: Bounds, outer: Bounds) -> Bounds { Bounds { low: inner.low, high: outer.high } }
+
+fn Outline.inner_corners(self) -> List<Corner> {
+  claim scale_of(result) == 1 and enlarged(result) == places(@inner()) by {
+    whole_corners_stay(result, @inner())
+  }
+
+  @inner().map(point => Corner { x: point.x, y: point.y })
 }
 
 // Returns `:inside` for a point of the inner polygon, `:outside` for one that's beyond the outer

@@ -10,7 +10,16 @@ pub spec fn Ratio.is_at_most(self, other: Ratio) -> Bool {
   @top * other.bottom <= other.top * @bottom
 }
 
+pub spec fn Ratio.is_same_as(self, other: Ratio) -> Bool {
+  @top * other.bottom == other.top * @bottom
+}
+
 pub spec fn Ratio.squared(self) -> Ratio { Ratio { top: @top * @top, bottom: @bottom * @bottom } }
+
+// An area or a squared length, in a drawing that's `scale` times as large.
+pub spec fn Ratio.scaled(self, scale: Int) -> Ratio {
+  Ratio { top: @top * scale * scale, bottom: @bottom }
+}
 
 // Whether a float is from 0 to infinity, and so isn't negative or NaN.
 pub spec fn is_size(number: F64) -> Bool { number.bits() <= 0x7ff << 52 }

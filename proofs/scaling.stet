@@ -2,7 +2,7 @@
 
 import ../corner { Corner }
 import ../plane { Point }
-import ../terms { Vector, dot, enlarge, is_same_place, lead, place, scale_of }
+import ../terms { Vector, dot, enlarge, enlarged, is_same_place, lead, place, places, scale_of }
 import ./vectors { signs_multiply }
 
 // Whether `vector` is `corner`, enlarged `scale` times.
@@ -67,4 +67,21 @@ pub proof fn enlarging_keeps_apart(vector: Vector, a: Corner, b: Corner, scale: 
 
   prove (a.x * b.denominator - b.x * a.denominator) * scale == 0
   prove (a.y * b.denominator - b.y * a.denominator) * scale == 0
+}
+
+pub proof fn whole_corners_stay(corners: [Corner], points: [Point]) {
+  require corners.size == points.size
+  require every i in 0..points.size { corners[i] == Corner { x: points[i].x, y: points[i].y } }
+  claim scale_of(corners) == 1 and enlarged(corners) == places(points)
+
+  whole_corners_have_no_scale(corners)
+  prove every i in 0..points.size { enlarge(corners[i], 1) == place(points[i]) }
+}
+
+proof fn whole_corners_have_no_scale(corners: [Corner]) {
+  require every corner in corners { corner.denominator == 1 }
+  claim scale_of(corners) == 1
+
+  unfold scale_of(corners)
+  if corners.size > 0 { whole_corners_have_no_scale(corners[..corners.size - 1]) }
 }

@@ -1,6 +1,6 @@
 // Facts about a few vectors, which the other proofs share.
 
-import ../terms { Vector, dot, signed_area }
+import ../terms { Vector, dot, signed_area, squared_length, turn }
 
 pub proof fn area_has_any_start(a: Vector, b: Vector, c: Vector) {
   claim signed_area(a, b, c) == signed_area(b, c, a) == signed_area(c, a, b)
@@ -17,4 +17,18 @@ pub proof fn area_is_depth(a: Vector, b: Vector, c: Vector) {
 pub proof fn signs_multiply(a: Int, b: Int) {
   claim (a * b > 0) == ((a > 0 and b > 0) or (a < 0 and b < 0))
   claim (a * b == 0) == (a == 0 or b == 0)
+}
+
+pub proof fn turns_cancel(a: Vector, b: Vector, c: Vector, d: Vector) {
+  claim turn(a, c) * turn(b, d) == turn(b, c) * turn(a, d) + turn(a, b) * turn(c, d)
+}
+
+pub proof fn factors_come_out(a: Vector, times_a: Int, b: Vector, times_b: Int) {
+  claim turn(a.times(times_a), b.times(times_b)) == turn(a, b) * (times_a * times_b)
+  claim dot(a.times(times_a), b.times(times_b)) == dot(a, b) * (times_a * times_b)
+}
+
+pub proof fn length_is_positive(vector: Vector) {
+  claim squared_length(vector) >= 0
+  claim (squared_length(vector) > 0) == (vector.x != 0 or vector.y != 0)
 }

@@ -1,0 +1,128 @@
+part of measure
+
+// Whether an area or a squared length is `large` in the enlarged polygon.
+spec fn enlarges_to(size: Fraction, vertices: [Corner], large: Ratio) -> Bool {
+  large.bottom > 0 and size.value().scaled(scale_of(vertices)).is_same_as(large)
+}
+
+// The vector from one corner to another, times both of their denominators.
+spec fn numerators(from: Corner, to: Corner) -> Vector {
+  opaque
+  Vector {
+    x: to.x * from.denominator - from.x * to.denominator,
+    y: to.y * from.denominator - from.y * to.denominator,
+  }
+}
+
+proof fn offsets_enlarge(vertices: [Corner], a: Size, b: Size, c: Size) {
+  require a < vertices.size, b < vertices.size, c < vertices.size
+
+  spec polygon = enlarged(vertices)
+  spec u = numerators(vertices[a], vertices[b])
+  spec v = numerators(vertices[a], vertices[c])
+  spec under_u = vertices[a].denominator * vertices[b].denominator
+  spec under_v = vertices[a].denominator * vertices[c].denominator
+  spec large_u = polygon[b].minus(polygon[a])
+  spec large_v = polygon[c].minus(polygon[a])
+  claim products_agree(u, v, under_u * under_v, large_u, large_v, scale_of(vertices))
+
+  scale = scale_of(vertices)
+  enlarging_is_exact(vertices, vertices[a])
+  enlarging_is_exact(vertices, vertices[b])
+  enlarging_is_exact(vertices, vertices[c])
+  offset_enlarges(vertices[a], polygon[a], vertices[b], polygon[b], scale)
+  offset_enlarges(vertices[a], polygon[a], vertices[c], polygon[c], scale)
+  products_enlarge(u, under_u, large_u, v, under_v, large_v, scale)
+}
+
+spec fn products_agree(
+  u: Vector,
+  v: Vector,
+  bottom: Int,
+  large_u: Vector,
+  large_v: Vector,
+  scale: Int,
+) -> Bool {
+  bottom > 0
+    and turn(u, v) * scale * scale == turn(large_u, large_v) * bottom
+    and dot(u, v) * scale * scale == dot(large_u, large_v) * bottom
+    and (turn(u, v) >= 0) == (turn(large_u, large_v) >= 0)
+}
+
+proof fn offset_enlarges(
+  from: Corner,
+  large_from: Vector,
+  to: Corner,
+  large_to: Vector,
+  scale: Int,
+) {
+  require is_enlarged(large_from, from, scale), is_enlarged(large_to, to, scale)
+  claim numerators(from, to).times(scale)
+    == large_to.minus(large_from).times(from.denominator * to.denominator)
+}
+
+proof fn products_enlarge(
+  u: Vector,
+  under_u: Int,
+  large_u: Vector,
+  v: Vector,
+  under_v: Int,
+  large_v: Vector,
+  scale: Int,
+) {
+  require under_u > 0, under_v > 0, scale > 0
+  require u.times(scale) == large_u.times(under_u), v.times(scale) == large_v.times(under_v)
+  claim products_agree(u, v, under_u * under_v, large_u, large_v, scale)
+
+  factors_come_out(u, scale, v, scale)
+  factors_come_out(large_u, under_u, large_v, under_v)
+  signs_multiply(turn(u, v), scale * scale)
+  signs_multiply(turn(large_u, large_v), under_u * under_v)
+}
+
+proof fn side_has_length(vertices: [Corner], from: Size, to: Size, squared: Fraction) {
+  spec polygon = enlarged(vertices)
+
+  require is_convex(polygon), from < vertices.size, to < vertices.size, from != to
+  require enlarges_to(squared, vertices, Ratio {
+    top: squared_length(polygon[to].minus(polygon[from])),
+  })
+
+  claim squared.value().top > 0 and squared_length(polygon[to].minus(polygon[from])) > 0
+
+  prove polygon[from] != polygon[to]
+  length_is_positive(polygon[to].minus(polygon[from]))
+  signs_multiply(squared_length(polygon[to].minus(polygon[from])), squared.value().bottom)
+}
+
+proof fn heights_decide_climb(
+  vertices: [Corner],
+  i: Size,
+  far: Size,
+  here: Fraction,
+  there: Fraction,
+) {
+  spec polygon = enlarged(vertices)
+  spec next = sides.next(polygon, far)
+
+  require is_convex(polygon), i < vertices.size, far < vertices.size
+  require enlarges_to(here, vertices, Ratio { top: height(polygon, i, far) })
+  require enlarges_to(there, vertices, Ratio { top: height(polygon, i, next) })
+
+  claim if vertices.size >= 3 and is_climbing(polygon, i, far) {
+    if there.value().is_at_most(here.value()) {
+      is_opposite(polygon, i, far) and is_climbing(polygon, sides.next(polygon, i), far)
+    } else {
+      is_climbing(polygon, i, next)
+    }
+  }
+
+  compare_enlarged(
+    there.value(),
+    Ratio { top: height(polygon, i, next) },
+    here.value(),
+    Ratio { top: height(polygon, i, far) },
+    scale_of(vertices),
+  )
+  if vertices.size >= 3 and is_climbing(polygon, i, far) { climb_goes_on(polygon, i, far) }
+}

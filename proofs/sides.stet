@@ -1,0 +1,154 @@
+// Facts about the sides of a convex polygon that has three vertices or more.
+
+import ../terms { Vector, dot, is_convex, signed_area, turn }
+import ./vectors { area_has_any_start, signs_multiply, turns_cancel }
+
+pub spec fn has_area(polygon: [Vector]) -> Bool { polygon.size >= 3 and is_convex(polygon) }
+
+pub spec fn next(polygon: [Vector], i: Int) -> Int {
+  if i + 1 < polygon.size { i + 1 } else { 0 }
+}
+
+pub spec fn previous(polygon: [Vector], i: Int) -> Int {
+  if i > 0 { i - 1 } else { polygon.size - 1 }
+}
+
+// The side that starts at vertex `i`.
+pub spec fn side(polygon: [Vector], i: Int) -> Vector {
+  require 0 <= i < polygon.size
+
+  polygon[next(polygon, i)].minus(polygon[i])
+}
+
+// How far vertex `k` is to the left of side `i`, times that side's length.
+pub spec fn height(polygon: [Vector], i: Int, k: Int) -> Int {
+  require 0 <= i < polygon.size, 0 <= k < polygon.size
+
+  signed_area(polygon[i], polygon[next(polygon, i)], polygon[k])
+}
+
+pub proof fn is_left_of_side(polygon: [Vector], i: Int, k: Int) {
+  require is_convex(polygon), 0 <= i < polygon.size, 0 <= k < polygon.size
+  claim if k == i or k == next(polygon, i) {
+    height(polygon, i, k) == 0
+  } else {
+    height(polygon, i, k) > 0
+  }
+
+  claim height(polygon, i, k) == turn(side(polygon, i), polygon[k].minus(polygon[next(polygon, i)]))
+
+  j = next(polygon, i)
+  area_has_any_start(polygon[i], polygon[j], polygon[k])
+  if i < j < k { prove signed_area(polygon[i], polygon[j], polygon[k]) > 0 }
+  if k < i < j { prove signed_area(polygon[k], polygon[i], polygon[j]) > 0 }
+  if j < k < i { prove signed_area(polygon[j], polygon[k], polygon[i]) > 0 }
+}
+
+pub proof fn height_grows_by_turn(polygon: [Vector], i: Int, k: Int) {
+  require 0 <= i < polygon.size, 0 <= k < polygon.size
+  claim height(polygon, i, next(polygon, k))
+    == height(polygon, i, k) + turn(side(polygon, i), side(polygon, k))
+}
+
+pub proof fn sides_turn_left(polygon: [Vector], i: Int) {
+  require has_area(polygon), 0 <= i < polygon.size
+  claim turn(side(polygon, i), side(polygon, next(polygon, i))) > 0
+
+  j = next(polygon, i)
+  is_left_of_side(polygon, i, j)
+  is_left_of_side(polygon, i, next(polygon, j))
+  height_grows_by_turn(polygon, i, j)
+}
+
+// Whether the height above side `i` rises as far as vertex `far`, and no farther.
+pub spec fn is_opposite(polygon: [Vector], i: Int, far: Int) -> Bool {
+  0 <= i < polygon.size
+    and 0 <= far < polygon.size
+    and turn(side(polygon, i), side(polygon, previous(polygon, far))) > 0
+    and turn(side(polygon, i), side(polygon, far)) <= 0
+}
+
+// A vertex that's as high as both of its neighbors is the highest of all.
+pub proof fn peak_is_highest(polygon: [Vector], i: Int, peak: Int, k: Int) {
+  require has_area(polygon), 0 <= i < polygon.size, 0 <= peak < polygon.size, 0 <= k < polygon.size
+  require turn(side(polygon, i), side(polygon, previous(polygon, peak))) >= 0
+  require turn(side(polygon, i), side(polygon, peak)) <= 0
+  claim height(polygon, i, k) <= height(polygon, i, peak)
+  claim if is_opposite(polygon, i, peak) and k != peak and k != next(polygon, peak) {
+    height(polygon, i, k) < height(polygon, i, peak)
+  }
+
+  step = polygon[k].minus(polygon[peak])
+  sides_turn_left(polygon, previous(polygon, peak))
+  is_left_of_side(polygon, previous(polygon, peak), k)
+  is_left_of_side(polygon, peak, k)
+  prove height(polygon, i, k) == height(polygon, i, peak) + turn(side(polygon, i), step)
+  falls_from_peak(
+    side(polygon, i),
+    side(polygon, previous(polygon, peak)),
+    side(polygon, peak),
+    step,
+  )
+}
+
+proof fn falls_from_peak(base: Vector, up: Vector, down: Vector, step: Vector) {
+  require turn(up, down) > 0, turn(base, up) >= 0, turn(base, down) <= 0
+  require turn(up, step) >= 0, turn(down, step) >= 0
+  claim turn(base, step) <= 0
+  claim if turn(base, up) > 0 and turn(down, step) > 0 { turn(base, step) < 0 }
+
+  turns_cancel(base, up, down, step)
+  signs_multiply(turn(up, down), turn(base, step))
+  signs_multiply(turn(base, down), turn(up, step))
+  signs_multiply(turn(base, up), turn(down, step))
+}
+
+// Whether the search for side `i`'s opposite vertex has reached `far` without passing it.
+pub spec fn is_climbing(polygon: [Vector], i: Int, far: Int) -> Bool {
+  0 <= i < polygon.size
+    and 0 <= far < polygon.size
+    and (far == next(polygon, i)
+      or turn(side(polygon, i), side(polygon, previous(polygon, far))) > 0)
+}
+
+// The search either moves on, or has found the opposite vertex, where the next search can start.
+pub proof fn climb_goes_on(polygon: [Vector], i: Int, far: Int) {
+  require has_area(polygon), is_climbing(polygon, i, far)
+  claim if height(polygon, i, next(polygon, far)) > height(polygon, i, far) {
+    is_climbing(polygon, i, next(polygon, far))
+  } else {
+    is_opposite(polygon, i, far) and is_climbing(polygon, next(polygon, i), far)
+  }
+
+  j = next(polygon, i)
+  height_grows_by_turn(polygon, i, far)
+  sides_turn_left(polygon, i)
+  if is_opposite(polygon, i, far) and far != next(polygon, j) {
+    sides_turn_left(polygon, previous(polygon, i))
+    is_left_of_side(polygon, i, far)
+    is_left_of_side(polygon, j, far)
+    is_left_of_side(polygon, previous(polygon, far), j)
+    still_rises(
+      side(polygon, i),
+      side(polygon, j),
+      side(polygon, previous(polygon, far)),
+      polygon[j],
+      polygon[far],
+    )
+  }
+}
+
+proof fn still_rises(old_base: Vector, base: Vector, up: Vector, from: Vector, far: Vector) {
+  spec step = far.minus(from)
+
+  require turn(old_base, base) > 0, turn(old_base, up) > 0, turn(old_base, step) > 0
+  require turn(base, step) > 0, turn(up, from.minus(far)) >= 0
+
+  claim turn(base, up) > 0
+
+  prove turn(up, step) <= 0
+  turns_cancel(old_base, base, up, step)
+  signs_multiply(turn(base, up), turn(old_base, step))
+  signs_multiply(turn(old_base, up), turn(base, step))
+  signs_multiply(turn(old_base, base), turn(up, step))
+}
