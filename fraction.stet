@@ -3,7 +3,7 @@
 must not panic
 
 import big { Integer, power }
-import ./ratio { Ratio, is_size, value_of }
+import ./ratio { Ratio, is_size, square_of, value_of }
 
 // A quantity is at least `low` and at most `high`.
 pub data Bounds { low: F64, high: F64 }
@@ -85,8 +85,8 @@ pub fn Fraction.bounds(self) -> Bounds {
 // The same as `bounds`, for the square root.
 pub fn Fraction.root_bounds(self) -> Bounds {
   claim result.are_tight()
-  claim value_of(result.low).squared().is_at_most(@value())
-  claim @value().is_at_most(value_of(result.high).squared())
+  claim square_of(result.low).is_at_most(@value())
+  claim @value().is_at_most(square_of(result.high))
 
   @bracket(:root, @estimate().sqrt())
 }
@@ -100,7 +100,7 @@ type Meaning = itself | root
 spec fn Meaning.of_float(self, number: F64) -> Ratio {
   match self {
     :itself => value_of(number)
-    :root => value_of(number).squared()
+    :root => square_of(number)
   }
 }
 

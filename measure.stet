@@ -8,12 +8,14 @@ part proofs/measure
 import big { Integer }
 import ./corner { Corner }
 import ./fraction { Bounds, Fraction }
-import ./proofs/ratios { compare_enlarged }
+import ./proofs/diameters { diameter_bounds_widen, ends_are_near, opposites_give_diameter }
+import ./proofs/ratios { bounds_enlarge, compare_enlarged }
 import ./proofs/scaling { enlarging_is_exact, is_enlarged }
 import ./proofs/sides { climb_goes_on, height, is_climbing, is_left_of_side, is_opposite }
 import ./proofs/vectors { factors_come_out, length_is_positive, signs_multiply }
-import ./ratio { Ratio }
+import ./ratio { Ratio, square_of }
 import ./ring { after }
+import ./sizes { diameter_is_at_least, diameter_is_at_most, squared_span }
 import ./terms { Vector, dot, enlarged, is_convex, scale_of, signed_area, squared_length, turn }
 
 // A triangle of Corners has an area of at least 2^-190, so this keeps more of its bits than a float
@@ -41,17 +43,35 @@ pub fn area(vertices: [Corner]) -> Bounds {
 }
 
 pub fn diameter(vertices: [Corner]) -> Bounds {
-  proved require is_convex(enlarged(vertices))
+  spec polygon = enlarged(vertices)
+  proved require is_convex(polygon)
+  claim result.are_tight()
+  claim diameter_is_at_least(polygon, square_of(result.low).scaled(scale_of(vertices)))
+  claim diameter_is_at_most(polygon, square_of(result.high).scaled(scale_of(vertices)))
 
+  far = opposites(vertices)
   var longest = Fraction.zero()
-  for i, far in opposites(vertices) {
+  spec var exact = Ratio { top: 0 }
+  for i in 0..vertices.size {
+    invariant enlarges_to(longest, vertices, exact) and exact.top >= 0 and exact.bottom == 1
+    invariant diameter_is_at_least(polygon, exact)
+    invariant every k in 0..i { ends_are_near(polygon, k, far[k], exact.top) }
+
     for end in [i, after(i, vertices.size)] {
-      squared = squared_distance(vertices, end, far)
-      if squared.compare(longest) > 0 { longest = squared }
+      squared = squared_distance(vertices, end, far[i])
+      spec span = squared_span(polygon[end], polygon[far[i]])
+      proof compare_enlarged(squared.value(), span, longest.value(), exact, scale_of(vertices))
+      if squared.compare(longest) > 0 {
+        longest = squared
+        spec exact = span
+      }
     }
   }
 
-  longest.root_bounds()
+  bounds = longest.root_bounds()
+  proof opposites_give_diameter(polygon, far, exact.top)
+  proof rounding_keeps_diameter(vertices, longest, exact, bounds)
+  bounds
 }
 
 pub fn width(vertices: [Corner]) -> Bounds {
@@ -133,7 +153,7 @@ fn squared_gap(vertices: [Corner], i: Size, far: Size) -> Fraction {
 fn squared_distance(vertices: [Corner], a: Size, b: Size) -> Fraction {
   spec polygon = enlarged(vertices)
   require a < vertices.size, b < vertices.size
-  claim enlarges_to(result, vertices, Ratio { top: squared_length(polygon[b].minus(polygon[a])) })
+  claim enlarges_to(result, vertices, squared_span(polygon[a], polygon[b]))
 
   step = offset(vertices[a], vertices[b])
   proof offsets_enlarge(vertices, a, b, b)

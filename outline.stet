@@ -12,14 +12,18 @@ import ./directions
 import ./fraction
 import ./measure
 import ./plane
+import ./proofs/diameters { diameter_grows_with_points, diameter_is_held }
 import ./proofs/extremes {
   angles_go_round, wins_ties, are_extremes, extremes_keep_left, leads, picked_extremes_are_convex,
 }
 import ./proofs/scaling {
-  enlarging_is_exact, enlarging_keeps_apart, enlarging_keeps_lead, is_enlarged, whole_corners_stay,
+  enlarging_is_exact, enlarging_keeps_apart, enlarging_keeps_lead, is_enlarged, polygons_nest,
+  whole_corners_stay,
 }
 import ./proofs/vectors { signs_multiply }
+import ./ratio { is_size, square_of }
 import ./ring { after, is_picked, neighbors_differ, run_starts, without_repeats }
+import ./sizes { diameter_is_at_least, diameter_is_at_most }
 import ./terms {
   Vector, ahead, along, dot, enlarge, enlarged, scale_of, is_in_lowest_terms, is_in_angle_order,
   is_behind, is_beyond, is_convex, place, places, is_farthest, is_on_line, is_within,
@@ -182,6 +186,17 @@ pub fn Outline.width(self) -> Bounds {
 // Bounds the greatest distance between two points of the stream.
 pub fn Outline.diameter(self) -> Bounds {
   claim terminates
+  claim is_size(result.low) and is_size(result.high)
+  claim every seen: List<Point> {
+    if @summarizes(seen) {
+      diameter_is_at_least(places(seen), square_of(result.low))
+        and diameter_is_at_most(places(seen), square_of(result.high))
+    }
+  } by {
+    polygons_nest(seen, @inner(), @outer())
+    diameter_grows_with_points(places(@inner()), places(seen), square_of(result.low))
+    diameter_is_held(places(seen), enlarged(@outer()), scale_of(@outer()), square_of(result.high))
+  }
 
   between(measure.diameter(@inner_corners()), measure.diameter(@outer()))
 }

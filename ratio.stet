@@ -10,6 +10,16 @@ pub spec fn Ratio.is_at_most(self, other: Ratio) -> Bool {
   @top * other.bottom <= other.top * @bottom
 }
 
+// Whether it's finite, and within two bounds that aren't negative.
+pub spec fn Ratio.is_between(self, low: Ratio, high: Ratio) -> Bool {
+  @bottom > 0
+    and low.top >= 0
+    and low.bottom >= 0
+    and high.bottom >= 0
+    and low.is_at_most(self)
+    and @is_at_most(high)
+}
+
 pub spec fn Ratio.is_same_as(self, other: Ratio) -> Bool {
   @top * other.bottom == other.top * @bottom
 }
@@ -35,4 +45,12 @@ pub spec fn value_of(number: F64) -> Ratio {
   mantissa = if exponent == 0 { stored } else { stored + (1 << 52) }
   shift = max(Int(exponent), 1) - 1075
   Ratio { top: mantissa * power(2, max(shift, 0)), bottom: power(2, max(-shift, 0)) }
+}
+
+pub spec fn square_of(number: F64) -> Ratio {
+  opaque
+
+  claim result.top >= 0 and result.bottom >= 0
+
+  value_of(number).squared()
 }

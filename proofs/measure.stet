@@ -126,3 +126,24 @@ proof fn heights_decide_climb(
   )
   if vertices.size >= 3 and is_climbing(polygon, i, far) { climb_goes_on(polygon, i, far) }
 }
+
+proof fn rounding_keeps_diameter(
+  vertices: [Corner],
+  squared: Fraction,
+  exact: Ratio,
+  bounds: Bounds,
+) {
+  spec polygon = enlarged(vertices)
+  spec scale = scale_of(vertices)
+  spec low = square_of(bounds.low)
+  spec high = square_of(bounds.high)
+
+  require enlarges_to(squared, vertices, exact), squared.value().is_between(low, high)
+  require diameter_is_at_least(polygon, exact), diameter_is_at_most(polygon, exact)
+
+  claim diameter_is_at_least(polygon, low.scaled(scale))
+  claim diameter_is_at_most(polygon, high.scaled(scale))
+
+  bounds_enlarge(squared.value(), low, high, exact, scale)
+  diameter_bounds_widen(polygon, low.scaled(scale), exact, high.scaled(scale))
+}

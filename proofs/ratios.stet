@@ -34,3 +34,16 @@ pub proof fn compare_enlarged(a: Ratio, large_a: Ratio, b: Ratio, large_b: Ratio
     order_is_transitive(a.scaled(scale), large_b, b.scaled(scale))
   }
 }
+
+pub proof fn bounds_enlarge(size: Ratio, low: Ratio, high: Ratio, large: Ratio, scale: Int) {
+  require scale > 0,
+    size.is_between(low, high),
+    large.bottom > 0,
+    size.scaled(scale).is_same_as(large)
+  claim large.is_between(low.scaled(scale), high.scaled(scale))
+
+  scaling_keeps_ratios_in_order(low, size, scale)
+  scaling_keeps_ratios_in_order(size, high, scale)
+  order_is_transitive(low.scaled(scale), size.scaled(scale), large)
+  order_is_transitive(large, size.scaled(scale), high.scaled(scale))
+}

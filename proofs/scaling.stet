@@ -2,7 +2,11 @@
 
 import ../corner { Corner }
 import ../plane { Point }
-import ../terms { Vector, dot, enlarge, enlarged, is_same_place, lead, place, places, scale_of }
+import ../terms {
+  Vector, dot, enlarge, enlarged, is_same_place, is_spanned, is_within_corners, lead, place, places,
+  scale_of,
+}
+import ./spans { has_all, holds_enlarged }
 import ./vectors { signs_multiply }
 
 // Whether `vector` is `corner`, enlarged `scale` times.
@@ -84,4 +88,39 @@ proof fn whole_corners_have_no_scale(corners: [Corner]) {
 
   unfold scale_of(corners)
   if corners.size > 0 { whole_corners_have_no_scale(corners[..corners.size - 1]) }
+}
+
+// What's claimed of the two polygons, in terms of whole coordinates.
+pub proof fn polygons_nest(seen: [Point], inner: [Point], outer: [Corner]) {
+  require every vertex in inner { seen.has(vertex) }
+  require every point in seen { is_within_corners(point, outer) }
+  claim has_all(places(seen), places(inner))
+  claim holds_enlarged(enlarged(outer), places(seen), scale_of(outer))
+
+  prove every i in 0..inner.size { places(seen).has(places(inner)[i]) } by {
+    if seen.find(inner[i]) is some(at) { prove places(seen)[at] == places(inner)[i] }
+  }
+
+  prove every i in 0..seen.size {
+    is_spanned(places(seen)[i].times(scale_of(outer)), enlarged(outer))
+  } by {
+    enlarging_keeps_within(seen[i], outer)
+  }
+}
+
+proof fn enlarging_keeps_within(point: Point, corners: [Corner]) {
+  spec large = place(point).times(scale_of(corners))
+
+  require is_within_corners(point, corners)
+
+  claim is_spanned(large, enlarged(corners))
+
+  prove every heading: Vector {
+    any vertex in enlarged(corners) { dot(heading, large) <= dot(heading, vertex) }
+  } by {
+    if corners.find_where(corner => lead(heading, corner, point) >= 0) is some(i) {
+      enlarging_is_exact(corners, corners[i])
+      enlarging_keeps_lead(heading, enlarged(corners)[i], corners[i], point, scale_of(corners))
+    }
+  }
 }

@@ -1,6 +1,7 @@
 // Facts about the sides of a convex polygon that has three vertices or more.
 
 import ../terms { Vector, dot, is_convex, signed_area, turn }
+import ./spans { top }
 import ./vectors { area_has_any_start, signs_multiply, turns_cancel }
 
 pub spec fn has_area(polygon: [Vector]) -> Bool { polygon.size >= 3 and is_convex(polygon) }
@@ -151,4 +152,63 @@ proof fn still_rises(old_base: Vector, base: Vector, up: Vector, from: Vector, f
   signs_multiply(turn(base, up), turn(old_base, step))
   signs_multiply(turn(old_base, up), turn(base, step))
   signs_multiply(turn(old_base, base), turn(up, step))
+}
+
+pub spec fn is_top(polygon: [Vector], heading: Vector, at: Int) -> Bool {
+  0 <= at < polygon.size
+    and every k in 0..polygon.size { dot(heading, polygon[k]) <= dot(heading, polygon[at]) }
+}
+
+// The vertex that's farthest along a heading. If a side is level there, it's the end of that side.
+pub spec fn last_top(polygon: [Vector], heading: Vector) -> Int {
+  opaque
+
+  require polygon.size > 0
+  claim is_top(polygon, heading, result)
+
+  first = top(polygon, heading)
+  if dot(heading, polygon[next(polygon, first)]) < dot(heading, polygon[first]) {
+    first
+  } else {
+    next(polygon, first)
+  }
+}
+
+pub proof fn falls_after_last_top(polygon: [Vector], heading: Vector) {
+  require has_area(polygon), heading.x != 0 or heading.y != 0
+  claim dot(heading, side(polygon, last_top(polygon, heading))) < 0
+
+  first = top(polygon, heading)
+  second = next(polygon, first)
+  unfold last_top(polygon, heading)
+  sides_turn_left(polygon, first)
+  one_is_not_level(side(polygon, first), side(polygon, second), heading)
+  prove dot(heading, polygon[next(polygon, second)]) <= dot(heading, polygon[first])
+}
+
+pub proof fn one_is_not_level(a: Vector, b: Vector, heading: Vector) {
+  require turn(a, b) > 0, heading.x != 0 or heading.y != 0
+  claim dot(heading, a) != 0 or dot(heading, b) != 0
+
+  prove heading.x * turn(a, b) == dot(heading, a) * b.y - dot(heading, b) * a.y
+  prove heading.y * turn(a, b) == dot(heading, b) * a.x - dot(heading, a) * b.x
+}
+
+// What's known of the two sides that meet at a top vertex, and of the way from there to vertex `k`.
+pub proof fn sides_flank_top(polygon: [Vector], heading: Vector, at: Int, k: Int) {
+  require has_area(polygon), is_top(polygon, heading, at), 0 <= k < polygon.size
+
+  spec up = side(polygon, previous(polygon, at))
+  spec down = side(polygon, at)
+  spec step = polygon[k].minus(polygon[at])
+  claim turn(up, down) > 0 and dot(heading, up) >= 0 and dot(heading, down) <= 0
+  claim turn(up, step) >= 0 and turn(down, step) >= 0
+  claim k == at or k == next(polygon, at) or turn(down, step) > 0
+  claim k == at or k == previous(polygon, at) or turn(up, step) > 0
+
+  sides_turn_left(polygon, previous(polygon, at))
+  is_left_of_side(polygon, previous(polygon, at), k)
+  is_left_of_side(polygon, at, k)
+  prove dot(heading, polygon[previous(polygon, at)]) <= dot(heading, polygon[at])
+  prove dot(heading, polygon[next(polygon, at)]) <= dot(heading, polygon[at])
 }

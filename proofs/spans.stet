@@ -47,3 +47,12 @@ pub proof fn stays_left(query: Vector, vertices: [Vector], a: Vector, b: Vector)
   area_is_depth(a, b, query)
   area_is_depth(a, b, vertices[top(vertices, outward(a, b))])
 }
+
+// Whether a polygon holds all of the points, once they've been enlarged `scale` times.
+pub spec fn holds_enlarged(polygon: [Vector], points: [Vector], scale: Int) -> Bool {
+  scale > 0 and every point in points { is_spanned(point.times(scale), polygon) }
+}
+
+pub spec fn has_all(points: [Vector], some_points: [Vector]) -> Bool {
+  every point in some_points { points.has(point) }
+}

@@ -32,3 +32,7 @@ pub proof fn length_is_positive(vector: Vector) {
   claim squared_length(vector) >= 0
   claim (squared_length(vector) > 0) == (vector.x != 0 or vector.y != 0)
 }
+
+pub proof fn dots_cancel(a: Vector, b: Vector, c: Vector, heading: Vector) {
+  claim turn(a, c) * dot(heading, b) == turn(a, b) * dot(heading, c) + turn(b, c) * dot(heading, a)
+}
