@@ -54,8 +54,7 @@ pub fn Fraction.squared(self) -> Fraction {
 
 pub fn Fraction.divided_by(self, other: Fraction) -> Fraction {
   proved require other.value().top > 0
-  claim result.value().top == @value().top * other.value().bottom
-  claim result.value().bottom == @value().bottom * other.value().top
+  claim result.value() == @value().over(other.value())
 
   Fraction {
     numerator: @numerator.mul(other.denominator),

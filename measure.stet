@@ -9,13 +9,19 @@ import big { Integer }
 import ./corner { Corner }
 import ./fraction { Bounds, Fraction }
 import ./proofs/diameters { diameter_bounds_widen, ends_are_near, opposites_give_diameter }
-import ./proofs/ratios { bounds_enlarge, compare_enlarged }
+import ./proofs/ratios { bounds_enlarge, compare_enlarged, quotient_enlarges }
 import ./proofs/scaling { enlarging_is_exact, is_enlarged }
 import ./proofs/sides { climb_goes_on, height, is_climbing, is_left_of_side, is_opposite }
 import ./proofs/vectors { factors_come_out, length_is_positive, signs_multiply }
+import ./proofs/widths {
+  gap, gap_holds_polygon, gaps_are_at_least, least_gap_can_shrink, no_gap_is_narrower,
+  segment_has_no_width, width_bounds_widen,
+}
 import ./ratio { Ratio, square_of }
 import ./ring { after }
-import ./sizes { diameter_is_at_least, diameter_is_at_most, squared_span }
+import ./sizes {
+  diameter_is_at_least, diameter_is_at_most, squared_span, width_is_at_least, width_is_at_most,
+}
 import ./terms { Vector, dot, enlarged, is_convex, scale_of, signed_area, squared_length, turn }
 
 // A triangle of Corners has an area of at least 2^-190, so this keeps more of its bits than a float
@@ -75,17 +81,39 @@ pub fn diameter(vertices: [Corner]) -> Bounds {
 }
 
 pub fn width(vertices: [Corner]) -> Bounds {
-  proved require is_convex(enlarged(vertices))
+  spec polygon = enlarged(vertices)
+  proved require is_convex(polygon)
+  claim result.are_tight()
+  claim width_is_at_least(polygon, square_of(result.low).scaled(scale_of(vertices)))
+  claim width_is_at_most(polygon, square_of(result.high).scaled(scale_of(vertices)))
 
-  if vertices.size < 3 { return Bounds { low: 0.0, high: 0.0 } }
-  far = opposites(vertices)
-  var narrowest = squared_gap(vertices, 0, far[0])
-  for i in 1..vertices.size {
-    squared = squared_gap(vertices, i, far[i])
-    if squared.compare(narrowest) < 0 { narrowest = squared }
+  var narrowest = Fraction.zero()
+  spec var exact = Ratio { top: 0 }
+  if vertices.size >= 3 {
+    far = opposites(vertices)
+    for i in 0..vertices.size {
+      invariant enlarges_to(narrowest, vertices, exact)
+        and gaps_are_at_least(polygon, far, i, exact)
+      invariant i == 0 or width_is_at_most(polygon, exact)
+
+      squared = squared_gap(vertices, i, far[i])
+      spec here = gap(polygon, i, far[i])
+      proof compare_enlarged(narrowest.value(), exact, squared.value(), here, scale_of(vertices))
+      if i == 0 or squared.compare(narrowest) < 0 {
+        proof gap_holds_polygon(polygon, i, far[i])
+        proof if i > 0 { least_gap_can_shrink(polygon, far, i, exact, here) }
+        narrowest = squared
+        spec exact = here
+      }
+    }
+
+    proof no_gap_is_narrower(polygon, far, exact)
   }
 
-  narrowest.root_bounds()
+  bounds = narrowest.root_bounds()
+  proof if vertices.size < 3 { segment_has_no_width(polygon) }
+  proof rounding_keeps_width(vertices, narrowest, exact, bounds)
+  bounds
 }
 
 // For each side, returns the position of the vertex that's farthest from its line. The narrowest
@@ -143,11 +171,14 @@ fn climb(vertices: [Corner], i: Size, start: Size) -> Size {
 fn squared_gap(vertices: [Corner], i: Size, far: Size) -> Fraction {
   require vertices.size >= 3, i < vertices.size, far < vertices.size
   proved require is_convex(enlarged(vertices))
+  claim enlarges_to(result, vertices, gap(enlarged(vertices), i, far))
 
   to = after(i, vertices.size)
+  triangle = doubled_area(vertices, i, far)
   base = squared_distance(vertices, i, to)
   proof side_has_length(vertices, i, to, base)
-  doubled_area(vertices, i, far).squared().divided_by(base)
+  proof gap_enlarges(vertices, i, far, triangle, base)
+  triangle.squared().divided_by(base)
 }
 
 fn squared_distance(vertices: [Corner], a: Size, b: Size) -> Fraction {

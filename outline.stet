@@ -21,9 +21,10 @@ import ./proofs/scaling {
   whole_corners_stay,
 }
 import ./proofs/vectors { signs_multiply }
+import ./proofs/widths { width_grows_with_points, width_is_held }
 import ./ratio { is_size, square_of }
 import ./ring { after, is_picked, neighbors_differ, run_starts, without_repeats }
-import ./sizes { diameter_is_at_least, diameter_is_at_most }
+import ./sizes { diameter_is_at_least, diameter_is_at_most, width_is_at_least, width_is_at_most }
 import ./terms {
   Vector, ahead, along, dot, enlarge, enlarged, scale_of, is_in_lowest_terms, is_in_angle_order,
   is_behind, is_beyond, is_convex, place, places, is_farthest, is_on_line, is_within,
@@ -179,6 +180,17 @@ pub fn Outline.outer(self) -> List<Corner> {
 // Bounds the narrowest gap, at any angle, between two parallel lines that hold the whole stream.
 pub fn Outline.width(self) -> Bounds {
   claim terminates
+  claim is_size(result.low) and is_size(result.high)
+  claim every seen: List<Point> {
+    if @summarizes(seen) {
+      width_is_at_least(places(seen), square_of(result.low))
+        and width_is_at_most(places(seen), square_of(result.high))
+    }
+  } by {
+    polygons_nest(seen, @inner(), @outer())
+    width_grows_with_points(places(@inner()), places(seen), square_of(result.low))
+    width_is_held(places(seen), enlarged(@outer()), scale_of(@outer()), square_of(result.high))
+  }
 
   between(measure.width(@inner_corners()), measure.width(@outer()))
 }

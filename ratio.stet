@@ -26,6 +26,10 @@ pub spec fn Ratio.is_same_as(self, other: Ratio) -> Bool {
 
 pub spec fn Ratio.squared(self) -> Ratio { Ratio { top: @top * @top, bottom: @bottom * @bottom } }
 
+pub spec fn Ratio.over(self, other: Ratio) -> Ratio {
+  Ratio { top: @top * other.bottom, bottom: @bottom * other.top }
+}
+
 // An area or a squared length, in a drawing that's `scale` times as large.
 pub spec fn Ratio.scaled(self, scale: Int) -> Ratio {
   Ratio { top: @top * scale * scale, bottom: @bottom }

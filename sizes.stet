@@ -2,7 +2,7 @@
 // or floats. Lengths are squared, so that they stay exact.
 
 import ./ratio { Ratio }
-import ./terms { Vector, squared_length }
+import ./terms { Vector, dot, squared_length }
 
 pub spec fn squared_span(a: Vector, b: Vector) -> Ratio {
   Ratio { top: squared_length(b.minus(a)) }
@@ -17,5 +17,37 @@ pub spec fn diameter_is_at_least(points: [Vector], squared: Ratio) -> Bool {
 pub spec fn diameter_is_at_most(points: [Vector], squared: Ratio) -> Bool {
   every a in points {
     every b in points { squared_span(a, b).is_at_most(squared) }
+  }
+}
+
+// The gap between the two lines that run across a heading, through `a` and through `b`.
+pub spec fn squared_spread(heading: Vector, a: Vector, b: Vector) -> Ratio {
+  spread = dot(heading, b) - dot(heading, a)
+  Ratio { top: spread * spread, bottom: squared_length(heading) }
+}
+
+// Whether two of the points are this far apart, along any heading at all.
+pub spec fn width_is_at_least(points: [Vector], squared: Ratio) -> Bool {
+  squared.top == 0 or every heading: Vector {
+    squared_length(heading) == 0 or spreads_at_least(points, heading, squared)
+  }
+}
+
+pub spec fn spreads_at_least(points: [Vector], heading: Vector, squared: Ratio) -> Bool {
+  any a in points {
+    any b in points { squared.is_at_most(squared_spread(heading, a, b)) }
+  }
+}
+
+// Whether there's a heading along which no two of the points are farther apart than this.
+pub spec fn width_is_at_most(points: [Vector], squared: Ratio) -> Bool {
+  any heading: Vector {
+    squared_length(heading) > 0 and spreads_at_most(points, heading, squared)
+  }
+}
+
+pub spec fn spreads_at_most(points: [Vector], heading: Vector, squared: Ratio) -> Bool {
+  every a in points {
+    every b in points { squared_spread(heading, a, b).is_at_most(squared) }
   }
 }

@@ -147,3 +147,43 @@ proof fn rounding_keeps_diameter(
   bounds_enlarge(squared.value(), low, high, exact, scale)
   diameter_bounds_widen(polygon, low.scaled(scale), exact, high.scaled(scale))
 }
+
+proof fn rounding_keeps_width(vertices: [Corner], squared: Fraction, exact: Ratio, bounds: Bounds) {
+  spec polygon = enlarged(vertices)
+  spec scale = scale_of(vertices)
+  spec low = square_of(bounds.low)
+  spec high = square_of(bounds.high)
+
+  require enlarges_to(squared, vertices, exact), squared.value().is_between(low, high)
+  require width_is_at_least(polygon, exact), width_is_at_most(polygon, exact)
+
+  claim width_is_at_least(polygon, low.scaled(scale))
+  claim width_is_at_most(polygon, high.scaled(scale))
+
+  bounds_enlarge(squared.value(), low, high, exact, scale)
+  width_bounds_widen(polygon, low.scaled(scale), exact, high.scaled(scale))
+}
+
+proof fn gap_enlarges(vertices: [Corner], i: Size, far: Size, triangle: Fraction, base: Fraction) {
+  spec polygon = enlarged(vertices)
+
+  require i < vertices.size, far < vertices.size
+  require enlarges_to(triangle, vertices, Ratio { top: height(polygon, i, far) })
+  require enlarges_to(base, vertices, Ratio { top: squared_length(sides.side(polygon, i)) })
+
+  claim triangle.value()
+    .squared()
+    .over(base.value())
+    .scaled(scale_of(vertices))
+    .is_same_as(gap(polygon, i, far))
+  claim gap(polygon, i, far).bottom == squared_length(sides.side(polygon, i))
+
+  unfold gap(polygon, i, far)
+  quotient_enlarges(
+    triangle.value(),
+    height(polygon, i, far),
+    base.value(),
+    squared_length(sides.side(polygon, i)),
+    scale_of(vertices),
+  )
+}

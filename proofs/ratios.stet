@@ -47,3 +47,16 @@ pub proof fn bounds_enlarge(size: Ratio, low: Ratio, high: Ratio, large: Ratio, 
   order_is_transitive(low.scaled(scale), size.scaled(scale), large)
   order_is_transitive(large, size.scaled(scale), high.scaled(scale))
 }
+
+pub proof fn quotient_enlarges(a: Ratio, large_a: Int, b: Ratio, large_b: Int, scale: Int) {
+  require a.scaled(scale).is_same_as(Ratio { top: large_a })
+  require b.scaled(scale).is_same_as(Ratio { top: large_b })
+  claim a.squared()
+    .over(b)
+    .scaled(scale)
+    .is_same_as(Ratio { top: large_a * large_a, bottom: large_b })
+
+  (top_a, top_b) = (a.scaled(scale).top, b.scaled(scale).top)
+  prove top_a * a.top * (large_b * b.bottom) == top_a * a.top * top_b
+  prove top_a * top_a * b.top == large_a * a.bottom * (large_a * a.bottom) * b.top
+}
