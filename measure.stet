@@ -5,22 +5,28 @@ must not panic
 
 part proofs/measure
 
-import big { Integer }
+import big { Integer, power }
 import ./corner { Corner }
 import ./fraction { Bounds, Fraction }
 import ./proofs/diameters { diameter_bounds_widen, ends_are_near, opposites_give_diameter }
-import ./proofs/ratios { bounds_enlarge, compare_enlarged, quotient_enlarges }
+import ./proofs/ratios {
+  bounds_enlarge, compare_enlarged, order_is_transitive, quotient_enlarges,
+  scaling_keeps_ratios_in_order,
+}
 import ./proofs/scaling { enlarging_is_exact, is_enlarged }
-import ./proofs/sides { climb_goes_on, height, is_climbing, is_left_of_side, is_opposite }
+import ./proofs/sides {
+  climb_goes_on, fan_grows_by_height, height, is_climbing, is_left_of_side, is_opposite,
+}
 import ./proofs/vectors { factors_come_out, length_is_positive, signs_multiply }
 import ./proofs/widths {
   gap, gap_holds_polygon, gaps_are_at_least, least_gap_can_shrink, no_gap_is_narrower,
   segment_has_no_width, width_bounds_widen,
 }
-import ./ratio { Ratio, square_of }
+import ./ratio { Ratio, is_size, square_of, value_of }
 import ./ring { after }
 import ./sizes {
-  diameter_is_at_least, diameter_is_at_most, squared_span, width_is_at_least, width_is_at_most,
+  area_of, diameter_is_at_least, diameter_is_at_most, fan_area, squared_span, width_is_at_least,
+  width_is_at_most,
 }
 import ./terms { Vector, dot, enlarged, is_convex, scale_of, signed_area, squared_length, turn }
 
@@ -29,23 +35,39 @@ import ./terms { Vector, dot, enlarged, is_convex, scale_of, signed_area, square
 const area_fraction_bits = 256
 
 pub fn area(vertices: [Corner]) -> Bounds {
-  proved require is_convex(enlarged(vertices))
+  spec polygon = enlarged(vertices)
+  spec scale = scale_of(vertices)
+  proved require is_convex(polygon)
+  claim is_size(result.low) and is_size(result.high)
+  claim value_of(result.low).scaled(scale).is_at_most(area_of(polygon))
+  claim area_of(polygon).is_at_most(value_of(result.high).scaled(scale))
 
   // An exact sum's denominator would grow with every vertex, and take quadratic time. So the
   // triangles are added up in fixed point, once rounded down and once rounded up.
   var low = Integer.from_int(0), high = Integer.from_int(0)
+  spec unit = power(2, area_fraction_bits)
   for i in 2..vertices.size {
-    invariant low.value() >= 0 and high.value() >= 0
+    invariant sums_hold(low.value(), high.value(), unit, fan_area(polygon, i - 1), scale)
 
-    (down, up) = doubled_area(vertices, i - 1, 0).in_fixed_point(area_fraction_bits)
+    triangle = doubled_area(vertices, i - 1, 0)
+    (down, up) = triangle.in_fixed_point(area_fraction_bits)
+    proof rounded_triangle_holds(
+      triangle.value(),
+      down.value(),
+      up.value(),
+      unit,
+      height(polygon, i - 1, 0),
+      scale,
+    )
+    proof fan_grows_by_height(polygon, i - 1)
     (low, high) = (low.add(down), high.add(up))
   }
 
   denominator = Integer.from_int(2).shl(area_fraction_bits)
-  Bounds {
-    low: Fraction(low, denominator).bounds().low,
-    high: Fraction(high, denominator).bounds().high,
-  }
+  (least, most) = (Fraction(low, denominator), Fraction(high, denominator))
+  bounds = Bounds { low: least.bounds().low, high: most.bounds().high }
+  proof rounding_keeps_area(least.value(), most.value(), unit, area_of(polygon), bounds, scale)
+  bounds
 }
 
 pub fn diameter(vertices: [Corner]) -> Bounds {

@@ -2,7 +2,7 @@
 // or floats. Lengths are squared, so that they stay exact.
 
 import ./ratio { Ratio }
-import ./terms { Vector, dot, squared_length }
+import ./terms { Vector, dot, signed_area, squared_length }
 
 pub spec fn squared_span(a: Vector, b: Vector) -> Ratio {
   Ratio { top: squared_length(b.minus(a)) }
@@ -50,4 +50,14 @@ pub spec fn spreads_at_most(points: [Vector], heading: Vector, squared: Ratio) -
   every a in points {
     every b in points { squared_spread(heading, a, b).is_at_most(squared) }
   }
+}
+
+// Twice the area of a convex polygon's vertices up to `last`, as a fan of triangles.
+pub spec fn fan_area(polygon: [Vector], last: Int) -> Int {
+  if last < 1 or last >= polygon.size { return 0 }
+  fan_area(polygon, last - 1) + signed_area(polygon[0], polygon[last - 1], polygon[last])
+}
+
+pub spec fn area_of(polygon: [Vector]) -> Ratio {
+  Ratio { top: fan_area(polygon, polygon.size - 1), bottom: 2 }
 }

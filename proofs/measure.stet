@@ -187,3 +187,50 @@ proof fn gap_enlarges(vertices: [Corner], i: Size, far: Size, triangle: Fraction
     scale_of(vertices),
   )
 }
+
+// Whether low / unit and high / unit bound an area that's `large` in the enlarged polygon.
+spec fn sums_hold(low: Int, high: Int, unit: Int, large: Int, scale: Int) -> Bool {
+  0 <= low <= high and low * scale * scale <= large * unit <= high * scale * scale
+}
+
+proof fn rounded_triangle_holds(
+  triangle: Ratio,
+  down: Int,
+  up: Int,
+  unit: Int,
+  large: Int,
+  scale: Int,
+) {
+  spec low = Ratio { top: down, bottom: unit }
+  spec high = Ratio { top: up, bottom: unit }
+
+  require scale > 0, down <= up, triangle.is_between(low, high)
+  require triangle.scaled(scale).is_same_as(Ratio { top: large })
+
+  claim sums_hold(down, up, unit, large, scale)
+
+  bounds_enlarge(triangle, low, high, Ratio { top: large }, scale)
+}
+
+proof fn rounding_keeps_area(
+  least: Ratio,
+  most: Ratio,
+  unit: Int,
+  exact: Ratio,
+  bounds: Bounds,
+  scale: Int,
+) {
+  spec low = value_of(bounds.low)
+  spec high = value_of(bounds.high)
+
+  require scale > 0, unit > 0, least.bottom == 2 * unit, most.bottom == 2 * unit, exact.bottom == 2
+  require sums_hold(least.top, most.top, unit, exact.top, scale)
+  require low.is_at_most(least), most.is_at_most(high)
+
+  claim low.scaled(scale).is_at_most(exact) and exact.is_at_most(high.scaled(scale))
+
+  scaling_keeps_ratios_in_order(low, least, scale)
+  scaling_keeps_ratios_in_order(most, high, scale)
+  order_is_transitive(low.scaled(scale), least.scaled(scale), exact)
+  order_is_transitive(exact, most.scaled(scale), high.scaled(scale))
+}

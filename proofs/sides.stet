@@ -1,5 +1,6 @@
 // Facts about the sides of a convex polygon that has three vertices or more.
 
+import ../sizes { fan_area }
 import ../terms { Vector, dot, is_convex, signed_area, turn }
 import ./spans { top }
 import ./vectors { area_has_any_start, signs_multiply, turns_cancel }
@@ -49,6 +50,13 @@ pub proof fn height_grows_by_turn(polygon: [Vector], i: Int, k: Int) {
   require 0 <= i < polygon.size, 0 <= k < polygon.size
   claim height(polygon, i, next(polygon, k))
     == height(polygon, i, k) + turn(side(polygon, i), side(polygon, k))
+}
+
+pub proof fn fan_grows_by_height(polygon: [Vector], i: Int) {
+  require 0 <= i < polygon.size - 1
+  claim fan_area(polygon, i + 1) == fan_area(polygon, i) + height(polygon, i, 0)
+
+  area_has_any_start(polygon[0], polygon[i], polygon[i + 1])
 }
 
 pub proof fn sides_turn_left(polygon: [Vector], i: Int) {
