@@ -12,6 +12,7 @@ import ./directions
 import ./fraction
 import ./measure
 import ./plane
+import ./proofs/areas { area_grows_with_points, area_is_held }
 import ./proofs/diameters { diameter_grows_with_points, diameter_is_held }
 import ./proofs/extremes {
   angles_go_round, wins_ties, are_extremes, extremes_keep_left, leads, picked_extremes_are_convex,
@@ -22,9 +23,12 @@ import ./proofs/scaling {
 }
 import ./proofs/vectors { signs_multiply }
 import ./proofs/widths { width_grows_with_points, width_is_held }
-import ./ratio { is_size, square_of }
+import ./ratio { is_size, square_of, value_of }
 import ./ring { after, is_picked, neighbors_differ, run_starts, without_repeats }
-import ./sizes { diameter_is_at_least, diameter_is_at_most, width_is_at_least, width_is_at_most }
+import ./sizes {
+  area_is_at_least, area_is_at_most, diameter_is_at_least, diameter_is_at_most, width_is_at_least,
+  width_is_at_most,
+}
 import ./terms {
   Vector, ahead, along, dot, enlarge, enlarged, scale_of, is_in_lowest_terms, is_in_angle_order,
   is_behind, is_beyond, is_convex, place, places, is_farthest, is_on_line, is_within,
@@ -216,6 +220,16 @@ pub fn Outline.diameter(self) -> Bounds {
 // Bounds the area of the whole stream's convex outline.
 pub fn Outline.area(self) -> Bounds {
   claim terminates
+  claim is_size(result.low) and is_size(result.high)
+  claim every seen: List<Point> {
+    if @summarizes(seen) {
+      area_is_at_least(seen, value_of(result.low)) and area_is_at_most(seen, value_of(result.high))
+    }
+  } by {
+    polygons_nest(seen, @inner(), @outer())
+    area_grows_with_points(@inner(), seen, value_of(result.low))
+    area_is_held(seen, enlarged(@outer()), scale_of(@outer()), value_of(result.high))
+  }
 
   between(measure.area(@inner_corners()), measure.area(@outer()))
 }

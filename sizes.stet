@@ -1,8 +1,9 @@
 // What the true sizes of a set of points are. These definitions say nothing of directions, calipers
 // or floats. Lengths are squared, so that they stay exact.
 
+import ./plane { Point }
 import ./ratio { Ratio }
-import ./terms { Vector, dot, signed_area, squared_length }
+import ./terms { Vector, dot, is_convex, places, signed_area, squared_length }
 
 pub spec fn squared_span(a: Vector, b: Vector) -> Ratio {
   Ratio { top: squared_length(b.minus(a)) }
@@ -60,4 +61,21 @@ pub spec fn fan_area(polygon: [Vector], last: Int) -> Int {
 
 pub spec fn area_of(polygon: [Vector]) -> Ratio {
   Ratio { top: fan_area(polygon, polygon.size - 1), bottom: 2 }
+}
+
+// Whether a convex polygon has only these points for vertices. The largest is their convex outline.
+pub spec fn is_polygon_of(polygon: [Point], points: [Point]) -> Bool {
+  is_convex(places(polygon)) and every vertex in polygon { points.has(vertex) }
+}
+
+pub spec fn area_is_at_least(points: [Point], limit: Ratio) -> Bool {
+  any polygon: List<Point> {
+    is_polygon_of(polygon, points) and limit.is_at_most(area_of(places(polygon)))
+  }
+}
+
+pub spec fn area_is_at_most(points: [Point], limit: Ratio) -> Bool {
+  every polygon: List<Point> {
+    not is_polygon_of(polygon, points) or area_of(places(polygon)).is_at_most(limit)
+  }
 }

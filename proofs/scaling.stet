@@ -6,7 +6,7 @@ import ../terms {
   Vector, dot, enlarge, enlarged, is_same_place, is_spanned, is_within_corners, lead, place, places,
   scale_of,
 }
-import ./spans { has_all, holds_enlarged }
+import ./spans { has_all, holds_enlarged, places_keep_members }
 import ./vectors { signs_multiply }
 
 // Whether `vector` is `corner`, enlarged `scale` times.
@@ -97,10 +97,7 @@ pub proof fn polygons_nest(seen: [Point], inner: [Point], outer: [Corner]) {
   claim has_all(places(seen), places(inner))
   claim holds_enlarged(enlarged(outer), places(seen), scale_of(outer))
 
-  prove every i in 0..inner.size { places(seen).has(places(inner)[i]) } by {
-    if seen.find(inner[i]) is some(at) { prove places(seen)[at] == places(inner)[i] }
-  }
-
+  places_keep_members(inner, seen)
   prove every i in 0..seen.size {
     is_spanned(places(seen)[i].times(scale_of(outer)), enlarged(outer))
   } by {

@@ -1,9 +1,9 @@
-// Facts about the sides of a convex polygon that has three vertices or more.
+// Facts about the sides of a convex polygon.
 
 import ../sizes { fan_area }
 import ../terms { Vector, dot, is_convex, signed_area, turn }
 import ./spans { top }
-import ./vectors { area_has_any_start, signs_multiply, turns_cancel }
+import ./vectors { area_has_any_start, outward, signs_multiply, turns_cancel }
 
 pub spec fn has_area(polygon: [Vector]) -> Bool { polygon.size >= 3 and is_convex(polygon) }
 
@@ -219,4 +219,15 @@ pub proof fn sides_flank_top(polygon: [Vector], heading: Vector, at: Int, k: Int
   is_left_of_side(polygon, at, k)
   prove dot(heading, polygon[previous(polygon, at)]) <= dot(heading, polygon[at])
   prove dot(heading, polygon[next(polygon, at)]) <= dot(heading, polygon[at])
+}
+
+// A heading in which a segment or a point has no extent.
+pub spec fn across(segment: [Vector]) -> Vector {
+  opaque
+
+  require segment.size < 3, is_convex(segment)
+  claim result.x != 0 or result.y != 0
+  claim every i in 0..segment.size { dot(result, segment[i]) == dot(result, segment[0]) }
+
+  if segment.size == 2 { outward(segment[0], segment[1]) } else { Vector { x: 1, y: 0 } }
 }

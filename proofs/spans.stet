@@ -56,3 +56,14 @@ pub spec fn holds_enlarged(polygon: [Vector], points: [Vector], scale: Int) -> B
 pub spec fn has_all(points: [Vector], some_points: [Vector]) -> Bool {
   every point in some_points { points.has(point) }
 }
+
+pub proof fn places_keep_members(some_points: [Point], points: [Point]) {
+  require every point in some_points { points.has(point) }
+  claim has_all(places(points), places(some_points))
+
+  prove every i in 0..some_points.size { places(points).has(places(some_points)[i]) } by {
+    if points.find(some_points[i]) is some(at) {
+      prove places(points)[at] == places(some_points)[i]
+    }
+  }
+}

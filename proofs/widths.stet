@@ -105,12 +105,8 @@ pub proof fn segment_has_no_width(polygon: [Vector]) {
   require polygon.size < 3, is_convex(polygon)
   claim width_is_at_most(polygon, Ratio { top: 0 })
 
-  heading = if polygon.size == 2 { outward(polygon[0], polygon[1]) } else { Vector { x: 1, y: 0 } }
+  heading = sides.across(polygon)
   length_is_positive(heading)
-  prove every i in 0..polygon.size { dot(heading, polygon[i]) == dot(heading, polygon[0]) } by {
-    cases i == 0
-  }
-
   prove squared_length(heading) > 0 and spreads_at_most(polygon, heading, Ratio { top: 0 })
 }
 
