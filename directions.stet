@@ -5,7 +5,7 @@ must not panic
 part proofs/directions
 
 import ./plane { Component, Direction }
-import ./ring { after }
+import ./ring { after, successor }
 import ./terms {
   Vector, ahead, comes_before, dot, is_even_gap, is_in_angle_order, is_upward, leaves_no_gap, turn,
 }
@@ -51,7 +51,7 @@ pub fn Directions.of(directions: [Direction]) -> Directions fails Unbounded {
 pub fn Directions.spread(per_quadrant: PerQuadrant) -> Directions {
   claim result.list.size == 4 * per_quadrant
   claim every i, direction in result.list {
-    is_even_gap(ahead(direction), ahead(result.list[after(i, result.list.size)]), per_quadrant)
+    is_even_gap(ahead(direction), ahead(result.list[successor(i, result.list.size)]), per_quadrant)
   }
 
   list = List.filled_by(4 * per_quadrant, step => on_diamond(step, per_quadrant).reduced())

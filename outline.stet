@@ -24,7 +24,7 @@ import ./proofs/scaling {
 import ./proofs/vectors { signs_multiply }
 import ./proofs/widths { width_grows_with_points, width_is_held }
 import ./ratio { is_size, square_of, value_of }
-import ./ring { after, is_picked, neighbors_differ, run_starts, without_repeats }
+import ./ring { after, is_picked, neighbors_differ, run_starts, successor, without_repeats }
 import ./sizes {
   area_is_at_least, area_is_at_most, diameter_is_at_least, diameter_is_at_most, width_is_at_least,
   width_is_at_most,

@@ -2,6 +2,13 @@
 
 // Returns the next position in a ring of `size` items.
 pub fn after(at: Size, size: Size) -> Size {
+  claim result == successor(at, size)
+
+  if at + 1 < size { at + 1 } else { 0 }
+}
+
+// The same as `after`, for proofs, whose lists have no limit on their size.
+pub spec fn successor(at: Int, size: Int) -> Int {
   if at + 1 < size { at + 1 } else { 0 }
 }
 

@@ -217,7 +217,15 @@ proof fn sweep_fits(held: [Vector], outer: [Vector], steps: Int) {
   if steps > 0 {
     sweep_fits(held, outer, steps - 1)
     step_fits(held, outer, steps - 1)
+    triangle_splits(held[0], outer[0], outer[steps - 1], outer[steps])
+    unfold fan_area(outer, steps)
+    unfold swept(held, outer, steps)
   }
+}
+
+proof fn triangle_splits(origin: Vector, a: Vector, b: Vector, c: Vector) {
+  claim signed_area(a, b, c)
+    == signed_area(origin, a, b) + signed_area(origin, b, c) - signed_area(origin, a, c)
 }
 
 proof fn step_fits(held: [Vector], outer: [Vector], i: Int) {
@@ -233,6 +241,8 @@ proof fn step_fits(held: [Vector], outer: [Vector], i: Int) {
   is_behind_side(outer, j, held[to])
   sides.sides_turn_left(outer, i)
   arc_fits_corner(held, normal(outer, i), from, normal(outer, j), to, outer[j])
+  area_is_depth(outer[i], outer[j], held[from])
+  triangle_splits(held[0], outer[i], outer[j], held[from])
   unfold spoke(held, outer, i)
   unfold spoke(held, outer, j)
 }

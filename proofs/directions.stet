@@ -52,13 +52,13 @@ proof fn diamond_is_even(list: [Direction], radius: PerQuadrant) {
   require every i in 0..list.size { list[i] == on_diamond(i, radius).reduced() }
   claim leaves_no_gap(list) and is_in_angle_order(list)
   claim every i in 0..list.size {
-    is_even_gap(ahead(list[i]), ahead(list[after(i, list.size)]), radius)
+    is_even_gap(ahead(list[i]), ahead(list[successor(i, list.size)]), radius)
   }
 
   prove every i in 0..list.size {
-    is_even_gap(ahead(list[i]), ahead(list[after(i, list.size)]), radius)
+    is_even_gap(ahead(list[i]), ahead(list[successor(i, list.size)]), radius)
   } by {
-    step_is_even(i, after(i, list.size), radius, list[i], list[after(i, list.size)])
+    step_is_even(i, successor(i, list.size), radius, list[i], list[successor(i, list.size)])
   }
 
   prove every i in 1..list.size {
@@ -79,38 +79,46 @@ proof fn step_is_even(from: Size, to: Size, radius: PerQuadrant, a: Direction, b
   claim to == 0 or comes_before(ahead(a), ahead(b))
 
   (long_a, long_b) = (on_diamond(from, radius), on_diamond(to, radius))
-  side = if from < radius {
-    0
-  } else if from < 2 * radius {
-    radius
-  } else if from < 3 * radius {
-    2 * radius
-  } else {
-    3 * radius
-  }
-
-  step = from - side
-  prove turn(ahead(long_a), ahead(long_b)) == radius
-  prove dot(ahead(long_a), ahead(long_b))
-      == (radius - step) * (radius - step - 1) + step * (step + 1) by {
-    cases from < radius, from < 2 * radius, from < 3 * radius, to == 0
-  }
-
-  side_is_even(step, radius)
+  prove is_side_step(ahead(long_a), ahead(long_b), radius)
+  side_step_is_even(ahead(long_a), ahead(long_b), radius)
   prove is_even_gap(ahead(long_a), ahead(long_b), radius)
   prove to == 0 or comes_before(ahead(long_a), ahead(long_b))
   length_is_ignored(ahead(a), long_a.x.gcd(long_a.y), ahead(b), long_b.x.gcd(long_b.y), radius)
 }
 
+// Whether it's one step from `a` to `b` along the diamond's upper right side.
+spec fn is_first_side_step(a: Vector, b: Vector, radius: Int) -> Bool {
+  0 <= a.y < radius and a.x == radius - a.y and b.x == a.x - 1 and b.y == a.y + 1
+}
+
+spec fn rightward(vector: Vector) -> Vector { Vector { x: vector.y, y: -vector.x } }
+
+spec fn is_side_step(a: Vector, b: Vector, radius: Int) -> Bool {
+  is_first_side_step(a, b, radius)
+    or is_first_side_step(rightward(a), rightward(b), radius)
+    or is_first_side_step(a.times(-1), b.times(-1), radius)
+    or is_first_side_step(rightward(a.times(-1)), rightward(b.times(-1)), radius)
+}
+
+proof fn side_step_is_even(a: Vector, b: Vector, radius: Int) {
+  require is_side_step(a, b, radius)
+  claim is_even_gap(a, b, radius)
+
+  first_side_is_even(a, b, radius)
+  first_side_is_even(rightward(a), rightward(b), radius)
+  first_side_is_even(a.times(-1), b.times(-1), radius)
+  first_side_is_even(rightward(a.times(-1)), rightward(b.times(-1)), radius)
+}
+
 // The dot product of neighbors is largest at the ends of a side, and about half that in its middle.
-proof fn side_is_even(step: Int, radius: Int) {
-  require 0 <= step < radius
+proof fn first_side_is_even(a: Vector, b: Vector, radius: Int) {
+  claim if is_first_side_step(a, b, radius) { is_even_gap(a, b, radius) }
 
-  spec product = (radius - step) * (radius - step - 1) + step * (step + 1)
-  claim product <= (radius - 1) * radius <= 2 * product
-
-  prove step * (radius - step - 1) >= 0
-  prove (radius - 2 * step - 1) * (radius - 2 * step - 1) >= 0
+  if is_first_side_step(a, b, radius) {
+    prove turn(a, b) == radius
+    prove dot(a, b) == (radius - 1) * radius - 2 * (a.y * b.x)
+    prove 2 * dot(a, b) == radius * radius - 1 + (b.x - a.y) * (b.x - a.y)
+  }
 }
 
 proof fn length_is_ignored(a: Vector, times_a: Int, b: Vector, times_b: Int, n: Int) {

@@ -7,7 +7,7 @@ proof fn lines_enclose(list: [Direction], kept: [Point], corners: [Corner], poin
   require every i in 0..list.size { not is_beyond(point, kept[i], list[i]) }
   require every i in 0..list.size {
     is_on_line(corners[i], list[i], kept[i])
-      and is_on_line(corners[i], list[after(i, list.size)], kept[after(i, list.size)])
+      and is_on_line(corners[i], list[successor(i, list.size)], kept[successor(i, list.size)])
   }
 
   claim is_within_corners(point, corners)
@@ -19,7 +19,7 @@ proof fn lines_enclose(list: [Direction], kept: [Point], corners: [Corner], poin
     prove every i in 0..list.size {
       if flanks(list, i, heading) { lead(heading, corners[i], point) >= 0 }
     } by {
-      next = after(i, list.size)
+      next = successor(i, list.size)
       leads_between(ahead(list[i]), ahead(list[next]), heading, corners[i], point)
     }
   }
@@ -29,7 +29,7 @@ proof fn lines_enclose(list: [Direction], kept: [Point], corners: [Corner], poin
 spec fn flanks(list: [Direction], i: Int, heading: Vector) -> Bool {
   0 <= i < list.size
     and turn(ahead(list[i]), heading) >= 0
-    and turn(ahead(list[if i + 1 < list.size { i + 1 } else { 0 }]), heading) <= 0
+    and turn(ahead(list[successor(i, list.size)]), heading) <= 0
 }
 
 proof fn leads_between(a: Vector, b: Vector, heading: Vector, vertex: Corner, point: Point) {
@@ -120,7 +120,7 @@ proof fn inner_is_convex(outline: Outline, inner: [Point]) {
 proof fn crossing_is_behind_every_line(outline: Outline, i: Size, vertex: Corner) {
   spec kept = outline.farthest
   spec list = outline.directions.list
-  spec next = after(i, list.size)
+  spec next = successor(i, list.size)
 
   require i < kept.size,
     is_on_line(vertex, list[i], kept[i]),
@@ -146,7 +146,7 @@ proof fn crossing_is_behind_every_line(outline: Outline, i: Size, vertex: Corner
 proof fn none_is_between(list: [Direction], i: Size, k: Size) {
   require is_in_angle_order(list), i < list.size, k < list.size
 
-  spec next = after(i, list.size)
+  spec next = successor(i, list.size)
   claim turn(ahead(list[k]), ahead(list[i])) >= 0 or turn(ahead(list[next]), ahead(list[k])) >= 0
 
   (u, v, w) = (ahead(list[i]), ahead(list[next]), ahead(list[k]))
@@ -216,7 +216,7 @@ spec fn are_crossings(corners: [Corner], outline: Outline) -> Bool {
   (kept, list) = (outline.farthest, outline.directions.list)
   corners.size == kept.size and every i in 0..kept.size {
     is_on_line(corners[i], list[i], kept[i])
-      and is_on_line(corners[i], list[after(i, list.size)], kept[after(i, list.size)])
+      and is_on_line(corners[i], list[successor(i, list.size)], kept[successor(i, list.size)])
   }
 }
 
@@ -289,7 +289,7 @@ proof fn outer_is_convex(outline: Outline, corners: [Corner], vertices: [Corner]
 proof fn crossing_leads(outline: Outline, i: Size, vertex: Corner, other: Corner, scale: Int) {
   spec kept = outline.farthest
   spec list = outline.directions.list
-  spec next = after(i, list.size)
+  spec next = successor(i, list.size)
 
   require i < kept.size,
     is_on_line(vertex, list[i], kept[i]),
