@@ -6,7 +6,7 @@ part proofs/convex
 
 import ./plane { Point }
 import ./proofs/extremes { keeps_left, turns_left_or_repeats }
-import ./proofs/spans { stays_below_top, stays_left, top, within_is_spanned }
+import ./proofs/spans { stays_below_top, stays_left, within_is_spanned }
 import ./proofs/vectors { area_has_any_start }
 import ./terms { Vector, along, dot, is_spanned, is_within, place, places, signed_area, turn }
 

@@ -60,8 +60,6 @@ fn common_divisor(wide: i128, narrow: Denominator) -> Denominator {
   claim wide % result == 0 and narrow % result == 0
   claim every divisor in 1..=narrow {
     if wide % divisor == 0 and narrow % divisor == 0 { result % divisor == 0 }
-  } by {
-    remainder_keeps_divisor(wide, narrow, divisor)
   }
 
   narrow.gcd(Int(wide.floor_mod(narrow)))

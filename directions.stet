@@ -7,7 +7,7 @@ part proofs/directions
 import ./plane { Component, Direction }
 import ./ring { after, successor }
 import ./terms {
-  Vector, ahead, comes_before, dot, is_even_gap, is_in_angle_order, is_upward, leaves_no_gap, turn,
+  Vector, ahead, comes_before, dot, is_even_gap, is_in_angle_order, leaves_no_gap, turn,
 }
 
 // The list runs counterclockwise from the positive x axis, and has each direction once, in lowest

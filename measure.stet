@@ -9,15 +9,12 @@ import big { Integer, power }
 import ./corner { Corner }
 import ./fraction { Bounds, Fraction }
 import ./proofs/diameters { diameter_bounds_widen, ends_are_near, opposites_give_diameter }
-import ./proofs/ratios {
-  bounds_enlarge, compare_enlarged, order_is_transitive, quotient_enlarges,
-  scaling_keeps_ratios_in_order,
-}
+import ./proofs/ratios { bounds_enlarge, compare_enlarged, order_is_transitive, quotient_enlarges }
 import ./proofs/scaling { enlarging_is_exact, is_enlarged }
 import ./proofs/sides {
   climb_goes_on, fan_grows_by_height, height, is_climbing, is_left_of_side, is_opposite,
 }
-import ./proofs/vectors { factors_come_out, length_is_positive, signs_multiply }
+import ./proofs/vectors { length_is_positive }
 import ./proofs/widths {
   gap, gap_holds_polygon, gaps_are_at_least, least_gap_can_shrink, no_gap_is_narrower,
   segment_has_no_width, width_bounds_widen,
@@ -28,7 +25,7 @@ import ./sizes {
   area_of, diameter_is_at_least, diameter_is_at_most, fan_area, squared_span, width_is_at_least,
   width_is_at_most,
 }
-import ./terms { Vector, dot, enlarged, is_convex, scale_of, signed_area, squared_length, turn }
+import ./terms { Vector, dot, enlarged, is_convex, scale_of, squared_length, turn }
 
 // A triangle of Corners has an area of at least 2^-190, so this keeps more of its bits than a float
 // can.
@@ -81,6 +78,7 @@ pub fn diameter(vertices: [Corner]) -> Bounds {
   var longest = Fraction.zero()
   spec var exact = Ratio { top: 0 }
   for i in 0..vertices.size {
+    // `longest` is the distance between two vertices, and no pair that's been tried is longer.
     invariant enlarges_to(longest, vertices, exact) and exact.top >= 0 and exact.bottom == 1
     invariant diameter_is_at_least(polygon, exact)
     invariant every k in 0..i { ends_are_near(polygon, k, far[k], exact.top) }
@@ -114,6 +112,7 @@ pub fn width(vertices: [Corner]) -> Bounds {
   if vertices.size >= 3 {
     far = opposites(vertices)
     for i in 0..vertices.size {
+      // `narrowest` is the least of the gaps so far, and the polygon fits in it.
       invariant enlarges_to(narrowest, vertices, exact)
         and gaps_are_at_least(polygon, far, i, exact)
       invariant i == 0 or width_is_at_most(polygon, exact)
@@ -151,6 +150,7 @@ fn opposites(vertices: [Corner]) -> List<Size> {
 
   var found = List<Size>(), far = after(0, vertices.size)
   for i in 0..vertices.size {
+    // Each side so far has its opposite, and `far` hasn't passed that of the next.
     invariant found.size == i and found.all(at => at < vertices.size)
     invariant vertices.size < 3 or every k in 0..i { is_opposite(polygon, k, found[k]) }
     invariant vertices.size < 3 or i == vertices.size or is_climbing(polygon, i, far)
@@ -173,6 +173,7 @@ fn climb(vertices: [Corner], i: Size, start: Size) -> Size {
 
   var far = start, largest = doubled_area(vertices, i, far)
   while far != i {
+    // `largest` is the triangle at `far`, which hasn't passed the peak.
     invariant far < vertices.size and (vertices.size < 3 or is_climbing(polygon, i, far))
     invariant enlarges_to(largest, vertices, Ratio { top: height(polygon, i, far) })
     decreases if far <= i { i - far } else { i - far + vertices.size }

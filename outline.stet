@@ -15,7 +15,7 @@ import ./plane
 import ./proofs/areas { area_grows_with_points, area_is_held }
 import ./proofs/diameters { diameter_grows_with_points, diameter_is_held }
 import ./proofs/extremes {
-  angles_go_round, wins_ties, are_extremes, extremes_keep_left, leads, picked_extremes_are_convex,
+  angles_go_round, are_extremes, extremes_keep_left, leads, picked_extremes_are_convex, wins_ties,
 }
 import ./proofs/scaling {
   enlarging_is_exact, enlarging_keeps_apart, enlarging_keeps_lead, is_enlarged, polygons_nest,
@@ -30,9 +30,9 @@ import ./sizes {
   width_is_at_most,
 }
 import ./terms {
-  Vector, ahead, along, dot, enlarge, enlarged, scale_of, is_in_lowest_terms, is_in_angle_order,
-  is_behind, is_beyond, is_convex, place, places, is_farthest, is_on_line, is_within,
-  is_within_corners, lead, leaves_no_gap, turn,
+  Vector, ahead, along, enlarge, enlarged, is_behind, is_beyond, is_convex, is_farthest,
+  is_in_angle_order, is_in_lowest_terms, is_on_line, is_within, is_within_corners, lead,
+  leaves_no_gap, place, places, scale_of, turn,
 }
 
 pub type Denominator = corner.Denominator

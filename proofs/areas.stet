@@ -8,13 +8,12 @@ import ../plane { Point }
 import ../ratio { Ratio }
 import ../sizes { area_is_at_least, area_is_at_most, area_of, fan_area, is_polygon_of }
 import ../terms { Vector, dot, is_convex, is_spanned, places, signed_area, turn }
-import ./ratios { order_is_transitive, scaling_keeps_ratios_in_order }
 import ./sides {
-  falls_after_last_top, fan_grows_by_height, has_area, height, is_left_of_side, is_top, last_top,
-  next, one_is_not_level, side,
+  falls_after_last_top, fan_grows_by_height, has_area, is_left_of_side, is_top, last_top, next,
+  one_is_not_level,
 }
-import ./spans { holds_enlarged, places_keep_members, stays_below_top, stays_left, top }
-import ./vectors { area_is_depth, factors_come_out, outward, signs_multiply }
+import ./spans { holds_enlarged, stays_below_top, top }
+import ./vectors { outward, signs_multiply }
 
 pub proof fn area_grows_with_points(inner: List<Point>, points: [Point], low: Ratio) {
   require is_polygon_of(inner, points),
@@ -33,15 +32,9 @@ pub proof fn area_is_held(points: [Point], outer: [Vector], scale: Int, high: Ra
   } by {
     small = places(polygon)
     large = small.map(vertex => vertex.times(scale))
-    places_keep_members(polygon, points)
-    prove every i in 0..small.size { is_spanned(large[i], outer) } by {
-      prove places(points).has(small[i])
-    }
 
     enlarging_keeps_shape(small, large, scale)
     held_area_is_no_larger(large, outer)
-    order_is_transitive(area_of(small).scaled(scale), area_of(outer), high.scaled(scale))
-    scaling_keeps_ratios_in_order(area_of(small), high, scale)
   }
 }
 
@@ -58,10 +51,6 @@ proof fn enlarging_keeps_shape(small: [Vector], large: [Vector], scale: Int) {
   fan_enlarges(small, large, scale, small.size - 1)
   prove every k in 0..small.size {
     every j in 0..k { large[j] != large[k] }
-  } by {
-    prove small[j] != small[k]
-    signs_multiply(small[j].x - small[k].x, scale)
-    signs_multiply(small[j].y - small[k].y, scale)
   }
 
   prove every k in 0..small.size {
@@ -89,8 +78,6 @@ proof fn triangle_enlarges(a: Vector, b: Vector, c: Vector, scale: Int) {
   spec large = signed_area(a.times(scale), b.times(scale), c.times(scale))
   claim large == signed_area(a, b, c) * scale * scale
   claim (large > 0) == (signed_area(a, b, c) > 0)
-
-  signs_multiply(signed_area(a, b, c), scale * scale)
 }
 
 spec fn holds(outer: [Vector], held: [Vector]) -> Bool {
@@ -101,27 +88,13 @@ proof fn held_area_is_no_larger(held: [Vector], outer: [Vector]) {
   require is_convex(held), is_convex(outer), holds(outer, held)
   claim area_of(held).top <= area_of(outer).top
 
-  if held.size < 3 {
-    fan_is_never_negative(outer, outer.size - 1)
-    prove area_of(held).top == 0 by { unfold fan_area(held, held.size - 1) 2 }
-  } else if outer.size < 3 {
+  if held.size < 3 { return }
+  if outer.size < 3 {
     segment_holds_no_triangle(outer, held[0], held[1], held[2])
   } else {
     contacts_sweep_all(held, outer)
     sweep_fits(held, outer, outer.size - 1)
     step_fits(held, outer, outer.size - 1)
-    unfold swept(held, outer, outer.size)
-  }
-}
-
-proof fn fan_is_never_negative(polygon: [Vector], last: Int) {
-  require is_convex(polygon), last < polygon.size
-  claim fan_area(polygon, last) >= 0
-
-  if last >= 1 {
-    fan_is_never_negative(polygon, last - 1)
-    fan_grows_by_height(polygon, last - 1)
-    is_left_of_side(polygon, last - 1, 0)
   }
 }
 
@@ -132,6 +105,7 @@ proof fn segment_holds_no_triangle(segment: [Vector], a: Vector, b: Vector, c: V
 
   heading = sides.across(segment)
   prove every point in [a, b, c] { dot(heading, point) == dot(heading, segment[0]) } by {
+    // The point is on neither side of the segment's line.
     stays_below_top(point, segment, heading)
     stays_below_top(point, segment, heading.times(-1))
   }
@@ -177,12 +151,9 @@ proof fn contacts_sweep_all(held: [Vector], outer: [Vector]) {
 
   first = contact(held, outer, 0)
   (start, second) = (held[first], held[next(held, first)])
-  prove start != second
   falls_after_last_top(outer, normal(held, first))
   other = last_top(outer, normal(held, first))
   prove dot(normal(outer, other), second) > dot(normal(outer, other), start)
-  prove contact(held, outer, other) != first
-  fan_is_never_negative(held, held.size - 1)
   contacts_rise_or_wrap(held, outer, other, outer.size)
 }
 
@@ -218,8 +189,6 @@ proof fn sweep_fits(held: [Vector], outer: [Vector], steps: Int) {
     sweep_fits(held, outer, steps - 1)
     step_fits(held, outer, steps - 1)
     triangle_splits(held[0], outer[0], outer[steps - 1], outer[steps])
-    unfold fan_area(outer, steps)
-    unfold swept(held, outer, steps)
   }
 }
 
@@ -241,10 +210,7 @@ proof fn step_fits(held: [Vector], outer: [Vector], i: Int) {
   is_behind_side(outer, j, held[to])
   sides.sides_turn_left(outer, i)
   arc_fits_corner(held, normal(outer, i), from, normal(outer, j), to, outer[j])
-  area_is_depth(outer[i], outer[j], held[from])
   triangle_splits(held[0], outer[i], outer[j], held[from])
-  unfold spoke(held, outer, i)
-  unfold spoke(held, outer, j)
 }
 
 proof fn is_behind_side(polygon: [Vector], i: Int, point: Vector) {
@@ -254,7 +220,6 @@ proof fn is_behind_side(polygon: [Vector], i: Int, point: Vector) {
     == dot(normal(polygon, i), polygon[next(polygon, i)])
 
   side_is_top(polygon, i)
-  stays_below_top(point, polygon, normal(polygon, i))
 }
 
 proof fn side_is_top(polygon: [Vector], i: Int) {
@@ -294,7 +259,6 @@ proof fn arc_fits_corner(
     corner_is_beyond_side(u, v, polygon[from], polygon[second], corner)
     kite_covers_triangle(polygon[0], polygon[from], polygon[second], corner)
     if second > 0 { fan_grows_by_height(polygon, from) }
-    prove arc_area(polygon, from, to) == height(polygon, from, 0) + arc_area(polygon, second, to)
     if second != to {
       side_is_top(polygon, from)
       arc_fits_corner(polygon, normal(polygon, from), second, v, to, corner)
@@ -315,7 +279,6 @@ proof fn side_still_rises(u: Vector, v: Vector, a: Vector, b: Vector, c: Vector)
   (to_b, to_c) = (b.minus(a), c.minus(a))
   prove turn(u, v) * turn(to_b, to_c) == dot(u, to_b) * dot(v, to_c) - dot(u, to_c) * dot(v, to_b)
   signs_multiply(turn(u, v), turn(to_b, to_c))
-  signs_multiply(dot(u, to_b), dot(v, to_c))
   signs_multiply(dot(u, to_c), dot(v, to_b))
 }
 
@@ -328,6 +291,4 @@ proof fn corner_is_beyond_side(u: Vector, v: Vector, a: Vector, b: Vector, corne
   (between, step) = (outward(a, b), corner.minus(a))
   vectors.dots_cancel(u, between, v, step)
   signs_multiply(turn(u, v), dot(between, step))
-  mul_nonnegative(turn(u, between), dot(v, step))
-  mul_nonnegative(turn(between, v), dot(u, step))
 }

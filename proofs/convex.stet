@@ -77,10 +77,6 @@ proof fn never_turns_right(ring: [Vector], i: Int, j: Int, k: Int) {
   require keeps_left(ring), 0 <= i <= j <= k < ring.size
   claim signed_area(ring[i], ring[j], ring[k]) >= 0
   claim signed_area(ring[j], ring[k], ring[i]) >= 0 and signed_area(ring[k], ring[i], ring[j]) >= 0
-
-  prove turns_left_or_repeats(ring[i], ring[j], ring[k])
-
-  area_has_any_start(ring[i], ring[j], ring[k])
 }
 
 // A point of the polygon is in the last triangle of the fan, or in the polygon without it.
@@ -90,9 +86,7 @@ proof fn fan_covers(ring: [Vector], query: Vector) {
 
   last = ring.size - 1
   if not is_in_blade(query, ring, last) {
-    if last == 1 {
-      prove every vertex in ring { [ring[0], ring[0], ring[1]].has(vertex) }
-    } else {
+    if last > 1 {
       if signed_area(ring[0], ring[last - 1], ring[last]) > 0 {
         trim_wide_blade(ring, query)
       } else {
@@ -100,9 +94,6 @@ proof fn fan_covers(ring: [Vector], query: Vector) {
       }
 
       fan_covers(ring[..last], query)
-      prove every k in 1..last {
-        is_in_blade(query, ring[..last], k) == is_in_blade(query, ring, k)
-      }
     }
   }
 }
@@ -124,24 +115,14 @@ proof fn trim_wide_blade(ring: [Vector], query: Vector) {
     never_turns_right(ring, 0, i, last)
   }
 
+  // Two of the blade's sides are the polygon's own, so only the third can cut the point off.
   stays_left(query, ring, b, c)
   stays_left(query, ring, c, a)
   if signed_area(a, b, query) > 0 { sides_enclose(a, b, c, query) }
   prove every heading: Vector {
     any vertex in ring[..last] { dot(heading, query) <= dot(heading, vertex) }
   } by {
-    stays_below_top(query, ring, heading)
     areas_are_weights(a, b, c, query, heading)
-    best = top(ring, heading)
-    other = if best < last {
-      best
-    } else if dot(heading, query) <= dot(heading, a) {
-      0
-    } else {
-      last - 1
-    }
-
-    prove dot(heading, query) <= dot(heading, ring[..last][other])
   }
 }
 
@@ -158,17 +139,8 @@ proof fn trim_flat_blade(ring: [Vector], query: Vector) {
   prove turns_left_or_repeats(a, b, c)
   if a == b and b != c {
     prove every i in 0..ring.size { ring[i] == a or ring[i] == c } by {
-      if 0 < i < last {
-        prove turns_left_or_repeats(a, ring[i], c)
-        never_turns_right(ring, i, last - 1, last)
-        area_has_any_start(a, ring[i], c)
-      }
+      if 0 < i < last { never_turns_right(ring, i, last - 1, last) }
     }
-
-    prove every vertex in ring { [a, b, c].has(vertex) }
-  } else {
-    prove ring[..last][0] == c or ring[..last][last - 1] == c
-    prove every vertex in ring { ring[..last].has(vertex) }
   }
 }
 
@@ -177,7 +149,6 @@ proof fn sides_enclose(a: Vector, b: Vector, c: Vector, query: Vector) {
   require signed_area(a, b, c) > 0
   claim is_in_triangle(query, a, b, c)
 
-  prove [a, b, c].has(a) and [a, b, c].has(b) and [a, b, c].has(c)
   prove every heading: Vector {
     dot(heading, query) <= max(dot(heading, a), max(dot(heading, b), dot(heading, c)))
   } by {
@@ -198,26 +169,4 @@ proof fn areas_are_weights(a: Vector, b: Vector, c: Vector, query: Vector, headi
   prove of_a + of_b + of_c == signed_area(a, b, c)
   prove of_a * (level - dot(heading, a)) + of_b * (level - dot(heading, b))
     == of_c * (dot(heading, c) - level)
-  if level > max(dot(heading, a), dot(heading, b)) {
-    weights_balance(
-      of_a,
-      of_b,
-      of_c,
-      level - dot(heading, a),
-      level - dot(heading, b),
-      dot(heading, c) - level,
-    )
-  }
-}
-
-proof fn weights_balance(of_a: Int, of_b: Int, of_c: Int, a: Int, b: Int, c: Int) {
-  require of_a >= 0,
-    of_b >= 0,
-    of_a + of_b + of_c > 0,
-    a > 0,
-    b > 0,
-    of_a * a + of_b * b == of_c * c
-  claim (of_c > 0) == (c >= 0)
-
-  cases of_a > 0, of_b > 0
 }

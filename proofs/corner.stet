@@ -16,20 +16,6 @@ proof fn multiple_divides(multiple: Int, factor: Int, divisor: Int) {
   claim multiple % divisor == 0
 }
 
-proof fn remainder_keeps_divisor(a: Int, b: Int, divisor: Int) {
-  require divisor > 0, b > 0, a % divisor == 0, b % divisor == 0
-  claim a.floor_mod(b) % divisor == 0
-
-  multiple_divides(a.floor_mod(b), a / divisor - a.floor_div(b) * (b / divisor), divisor)
-}
-
-proof fn divisors_multiply(a: Int, first: Int, second: Int) {
-  require first > 0, second > 0, a % first == 0, a / first % second == 0
-  claim a % (first * second) == 0
-
-  multiple_divides(a, a / first / second, first * second)
-}
-
 spec fn divides_all(divisor: Int, corner: Corner) -> Bool {
   divisor > 0
     and corner.x % divisor == 0
@@ -48,10 +34,6 @@ proof fn greatest_divisor_leaves_none(corner: Corner, greatest: Int, reduced: Co
   claim is_in_lowest_terms(reduced)
 
   prove every divisor in 2..=reduced.denominator { not divides_all(divisor, reduced) } by {
-    divisors_multiply(corner.x, greatest, divisor)
-    divisors_multiply(corner.y, greatest, divisor)
-    divisors_multiply(corner.denominator, greatest, divisor)
-    prove greatest < greatest * divisor <= corner.denominator
     prove divides_all(greatest * divisor, corner)
   }
 }
@@ -81,12 +63,12 @@ proof fn can_be_reduced(corner: Corner, x: Int, y: Int, smaller: Int) {
   claim not is_in_lowest_terms(corner)
 
   (times, rest) = (corner.denominator / smaller, corner.denominator % smaller)
-  prove corner.denominator == times * smaller + rest
   if rest > 0 {
     can_be_reduced(corner, corner.x - times * x, corner.y - times * y, rest)
   } else {
-    prove 2 <= times <= corner.denominator
     prove (corner.x - x * times) * smaller == 0 and (corner.y - y * times) * smaller == 0
+
+    // So `times` divides all three numbers.
     multiple_divides(corner.x, x, times)
     multiple_divides(corner.y, y, times)
     multiple_divides(corner.denominator, smaller, times)

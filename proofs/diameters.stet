@@ -2,14 +2,14 @@
 
 import ../ratio { Ratio }
 import ../sizes { diameter_is_at_least, diameter_is_at_most, squared_span }
-import ../terms { Vector, dot, is_convex, squared_length, turn }
+import ../terms { Vector, dot, is_convex, turn }
 import ./ratios { order_is_transitive, scaling_keeps_ratios_in_order }
 import ./sides {
   falls_after_last_top, has_area, is_opposite, is_top, last_top, next, peak_is_highest, previous,
   side, sides_flank_top,
 }
 import ./spans { has_all, holds_enlarged, stays_below_top, top }
-import ./vectors { dots_cancel, length_is_positive, signs_multiply }
+import ./vectors { dots_cancel }
 
 // Whether neither end of side `i` is farther than a limit from vertex `far`.
 pub spec fn ends_are_near(polygon: [Vector], i: Int, far: Int, squared: Int) -> Bool {
@@ -28,18 +28,13 @@ pub proof fn opposites_give_diameter(polygon: [Vector], far: [Size], longest: In
   prove every i in 0..polygon.size {
     every j in 0..polygon.size { squared_span(polygon[i], polygon[j]).top <= longest }
   } by {
-    if polygon.size < 3 {
-      prove ends_are_near(polygon, 0, far[0], longest)
-      cases i == 0, j == 0, far[0] == 0
-    } else if polygon[i] != polygon[j] {
+    if polygon.size >= 3 and polygon[i] != polygon[j] {
       // The two vertices that are farthest along this line, each way, are at least as far apart.
       heading = polygon[j].minus(polygon[i])
       (a, b) = (last_top(polygon, heading), last_top(polygon, heading.times(-1)))
       tops_are_opposite(polygon, heading)
       only_one_is_opposite(polygon, a, far[a], b)
       only_one_is_opposite(polygon, b, far[b], a)
-      prove ends_are_near(polygon, a, far[a], longest)
-        and ends_are_near(polygon, b, far[b], longest)
       outer_pair_is_longer(polygon[i], polygon[j], polygon[b], polygon[a])
     }
   }
@@ -55,6 +50,8 @@ proof fn tops_are_opposite(polygon: [Vector], heading: Vector) {
   back = heading.times(-1)
   falls_after_last_top(polygon, heading)
   falls_after_last_top(polygon, back)
+
+  // Whichever side the calipers reach first has the other vertex for its opposite.
   if turn(side(polygon, a), side(polygon, b)) <= 0 {
     first_side_has_opposite(polygon, heading, back, a, b)
   } else {
@@ -76,8 +73,6 @@ proof fn first_side_has_opposite(polygon: [Vector], heading: Vector, back: Vecto
   sides_flank_top(polygon, back, b, a)
   prove dot(back, polygon[next(polygon, a)]) <= dot(back, polygon[b])
   step = polygon[b].minus(polygon[a])
-  prove dot(heading, step) < 0
-  prove a != b and a != previous(polygon, b)
   falling_turns_add_up(side(polygon, a), step, side(polygon, previous(polygon, b)), heading)
 }
 
@@ -90,9 +85,6 @@ proof fn falling_turns_add_up(a: Vector, b: Vector, c: Vector, heading: Vector) 
   claim turn(a, c) > 0
 
   dots_cancel(a, b, c, heading)
-  signs_multiply(turn(a, c), dot(heading, b))
-  signs_multiply(turn(a, b), dot(heading, c))
-  signs_multiply(turn(b, c), dot(heading, a))
 }
 
 proof fn only_one_is_opposite(polygon: [Vector], i: Int, far: Int, other: Int) {
@@ -117,14 +109,6 @@ proof fn outer_pair_is_longer(from: Vector, to: Vector, behind: Vector, beyond: 
 
   step = beyond.minus(behind)
   prove dot(heading, heading) <= dot(heading, step)
-  longer_than_its_shadow(heading, step)
-}
-
-proof fn longer_than_its_shadow(heading: Vector, step: Vector) {
-  require dot(heading, heading) <= dot(heading, step)
-  claim squared_length(heading) <= squared_length(step)
-
-  length_is_positive(step.minus(heading))
 }
 
 pub proof fn diameter_bounds_widen(points: [Vector], low: Ratio, exact: Ratio, high: Ratio) {
@@ -132,21 +116,6 @@ pub proof fn diameter_bounds_widen(points: [Vector], low: Ratio, exact: Ratio, h
     diameter_is_at_most(points, exact),
     exact.is_between(low, high)
   claim diameter_is_at_least(points, low) and diameter_is_at_most(points, high)
-
-  signs_multiply(low.top, exact.bottom)
-  prove every a in points {
-    every b in points { squared_span(a, b).is_at_most(high) }
-  } by {
-    order_is_transitive(squared_span(a, b), exact, high)
-  }
-
-  prove every a in points {
-    every b in points {
-      if exact.is_at_most(squared_span(a, b)) { low.is_at_most(squared_span(a, b)) }
-    }
-  } by {
-    order_is_transitive(low, exact, squared_span(a, b))
-  }
 }
 
 pub proof fn diameter_grows_with_points(inner: [Vector], points: [Vector], low: Ratio) {

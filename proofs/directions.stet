@@ -7,22 +7,10 @@ proof fn angles_are_ordered(a: Vector, b: Vector, c: Vector) {
   claim if comes_before(a, b) and comes_before(b, c) { comes_before(a, c) }
 
   prove turn(a, c) * b.y == turn(a, b) * c.y + turn(b, c) * a.y
-
-  cases is_upward(a), is_upward(b), is_upward(c)
 }
 
 proof fn angles_can_be_sorted(list: [Direction]) {
   claim is_strict_weak_order(list, has_smaller_angle)
-
-  prove every a in list {
-    every b in list {
-      every c in list {
-        not has_smaller_angle(a, c) or has_smaller_angle(a, b) or has_smaller_angle(b, c)
-      }
-    }
-  } by {
-    angles_are_ordered(ahead(a), ahead(b), ahead(c))
-  }
 }
 
 proof fn neighbors_give_order(list: [Direction]) {
@@ -61,14 +49,6 @@ proof fn diamond_is_even(list: [Direction], radius: PerQuadrant) {
     step_is_even(i, successor(i, list.size), radius, list[i], list[successor(i, list.size)])
   }
 
-  prove every i in 1..list.size {
-    turn(ahead(list[i - 1]), ahead(list[i])) > 0
-      and comes_before(ahead(list[i - 1]), ahead(list[i]))
-  } by {
-    step_is_even(i - 1, i, radius, list[i - 1], list[i])
-  }
-
-  step_is_even(list.size - 1, 0, radius, list[list.size - 1], list[0])
   neighbors_give_order(list)
 }
 
@@ -79,10 +59,7 @@ proof fn step_is_even(from: Size, to: Size, radius: PerQuadrant, a: Direction, b
   claim to == 0 or comes_before(ahead(a), ahead(b))
 
   (long_a, long_b) = (on_diamond(from, radius), on_diamond(to, radius))
-  prove is_side_step(ahead(long_a), ahead(long_b), radius)
   side_step_is_even(ahead(long_a), ahead(long_b), radius)
-  prove is_even_gap(ahead(long_a), ahead(long_b), radius)
-  prove to == 0 or comes_before(ahead(long_a), ahead(long_b))
   length_is_ignored(ahead(a), long_a.x.gcd(long_a.y), ahead(b), long_b.x.gcd(long_b.y), radius)
 }
 
@@ -104,6 +81,7 @@ proof fn side_step_is_even(a: Vector, b: Vector, radius: Int) {
   require is_side_step(a, b, radius)
   claim is_even_gap(a, b, radius)
 
+  // Each side of the diamond is the first one, turned.
   first_side_is_even(a, b, radius)
   first_side_is_even(rightward(a), rightward(b), radius)
   first_side_is_even(a.times(-1), b.times(-1), radius)
@@ -115,6 +93,7 @@ proof fn first_side_is_even(a: Vector, b: Vector, radius: Int) {
   claim if is_first_side_step(a, b, radius) { is_even_gap(a, b, radius) }
 
   if is_first_side_step(a, b, radius) {
+    // The tangent is the first of these over the second, which has a form for each of its limits.
     prove turn(a, b) == radius
     prove dot(a, b) == (radius - 1) * radius - 2 * (a.y * b.x)
     prove 2 * dot(a, b) == radius * radius - 1 + (b.x - a.y) * (b.x - a.y)
@@ -128,6 +107,4 @@ proof fn length_is_ignored(a: Vector, times_a: Int, b: Vector, times_b: Int, n: 
 
   both = times_a * times_b
   prove both > 0
-  prove turn(a.times(times_a), b.times(times_b)) == both * turn(a, b)
-  prove dot(a.times(times_a), b.times(times_b)) == both * dot(a, b)
 }

@@ -4,7 +4,7 @@
 import ../plane { Direction }
 import ../ring { is_picked, neighbors_differ }
 import ../terms {
-  Vector, ahead, comes_before, dot, is_convex, is_in_angle_order, is_upward, signed_area, turn,
+  Vector, ahead, comes_before, dot, is_convex, is_in_angle_order, signed_area, turn,
 }
 
 // Whether `a` is farther than `b` along a heading, or level with it and not to its right.
@@ -118,8 +118,6 @@ pub proof fn angles_go_round(u: Vector, v: Vector, w: Vector) {
   claim turns_twice(u, v, w) or turns_twice(v, w, u) or turns_twice(w, u, v)
 
   prove turn(u, v) * w.y + turn(v, w) * u.y + turn(w, u) * v.y == 0
-
-  cases is_upward(u), is_upward(v), is_upward(w)
 }
 
 proof fn three_leaders_turn_left(u: Vector, v: Vector, w: Vector, a: Vector, b: Vector, c: Vector) {
@@ -158,32 +156,11 @@ proof fn middle_sticks_out(u: Vector, v: Vector, w: Vector, a: Vector, b: Vector
   if short_a < short_c {
     prove turn(u, v) * signed_area(a, b, c)
       == (dot(u, a) - dot(u, b)) * (short_c - short_a) + (dot(u, a) - dot(u, c)) * short_a
-    sum_is_positive(
-      turn(u, v),
-      signed_area(a, b, c),
-      dot(u, a) - dot(u, b),
-      short_c - short_a,
-      dot(u, a) - dot(u, c),
-      short_a,
-    )
   } else {
     prove turn(v, w) * signed_area(a, b, c)
       == (dot(w, c) - dot(w, a)) * short_c + (dot(w, c) - dot(w, b)) * (short_a - short_c)
     takes_the_lead(w, v.times(-1), c, a)
-    sum_is_positive(
-      turn(v, w),
-      signed_area(a, b, c),
-      dot(w, c) - dot(w, a),
-      short_c,
-      dot(w, c) - dot(w, b),
-      short_a - short_c,
-    )
   }
-}
-
-proof fn sum_is_positive(factor: Int, total: Int, a: Int, b: Int, c: Int, d: Int) {
-  require factor * total == a * b + c * d, factor > 0, a > 0, b > 0, c >= 0, d >= 0
-  claim total > 0
 }
 
 proof fn leads_in_between(u: Vector, v: Vector, w: Vector, a: Vector, b: Vector) {
@@ -193,7 +170,6 @@ proof fn leads_in_between(u: Vector, v: Vector, w: Vector, a: Vector, b: Vector)
   if a != b {
     takes_the_lead(u, v, a, b)
     step = b.minus(a)
-    prove turn(u, w) * dot(v, step) == turn(v, w) * dot(u, step) + turn(u, v) * dot(w, step)
     prove turn(v, w) * dot(u, step) < 0
       and turn(u, v) * dot(w, step) <= 0
       and turn(u, w) * dot(v, step) >= 0

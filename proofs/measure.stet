@@ -32,7 +32,6 @@ proof fn offsets_enlarge(vertices: [Corner], a: Size, b: Size, c: Size) {
   enlarging_is_exact(vertices, vertices[c])
   offset_enlarges(vertices[a], polygon[a], vertices[b], polygon[b], scale)
   offset_enlarges(vertices[a], polygon[a], vertices[c], polygon[c], scale)
-  products_enlarge(u, under_u, large_u, v, under_v, large_v, scale)
 }
 
 spec fn products_agree(
@@ -61,25 +60,6 @@ proof fn offset_enlarges(
     == large_to.minus(large_from).times(from.denominator * to.denominator)
 }
 
-proof fn products_enlarge(
-  u: Vector,
-  under_u: Int,
-  large_u: Vector,
-  v: Vector,
-  under_v: Int,
-  large_v: Vector,
-  scale: Int,
-) {
-  require under_u > 0, under_v > 0, scale > 0
-  require u.times(scale) == large_u.times(under_u), v.times(scale) == large_v.times(under_v)
-  claim products_agree(u, v, under_u * under_v, large_u, large_v, scale)
-
-  factors_come_out(u, scale, v, scale)
-  factors_come_out(large_u, under_u, large_v, under_v)
-  signs_multiply(turn(u, v), scale * scale)
-  signs_multiply(turn(large_u, large_v), under_u * under_v)
-}
-
 proof fn side_has_length(vertices: [Corner], from: Size, to: Size, squared: Fraction) {
   spec polygon = enlarged(vertices)
 
@@ -90,9 +70,7 @@ proof fn side_has_length(vertices: [Corner], from: Size, to: Size, squared: Frac
 
   claim squared.value().top > 0 and squared_length(polygon[to].minus(polygon[from])) > 0
 
-  prove polygon[from] != polygon[to]
   length_is_positive(polygon[to].minus(polygon[from]))
-  signs_multiply(squared_length(polygon[to].minus(polygon[from])), squared.value().bottom)
 }
 
 proof fn heights_decide_climb(
@@ -178,7 +156,6 @@ proof fn gap_enlarges(vertices: [Corner], i: Size, far: Size, triangle: Fraction
     .is_same_as(gap(polygon, i, far))
   claim gap(polygon, i, far).bottom == squared_length(sides.side(polygon, i))
 
-  unfold gap(polygon, i, far)
   quotient_enlarges(
     triangle.value(),
     height(polygon, i, far),
@@ -208,8 +185,6 @@ proof fn rounded_triangle_holds(
   require triangle.scaled(scale).is_same_as(Ratio { top: large })
 
   claim sums_hold(down, up, unit, large, scale)
-
-  bounds_enlarge(triangle, low, high, Ratio { top: large }, scale)
 }
 
 proof fn rounding_keeps_area(
@@ -229,8 +204,6 @@ proof fn rounding_keeps_area(
 
   claim low.scaled(scale).is_at_most(exact) and exact.is_at_most(high.scaled(scale))
 
-  scaling_keeps_ratios_in_order(low, least, scale)
-  scaling_keeps_ratios_in_order(most, high, scale)
   order_is_transitive(low.scaled(scale), least.scaled(scale), exact)
   order_is_transitive(exact, most.scaled(scale), high.scaled(scale))
 }

@@ -96,8 +96,6 @@ proof fn kept_are_extremes(outline: Outline) {
   (kept, list) = (outline.farthest, outline.directions.list)
   prove every i in 0..kept.size {
     every j in 0..kept.size { leads(ahead(list[i]), place(kept[i]), place(kept[j])) }
-  } by {
-    prove is_behind(kept[j], kept[i], list[i])
   }
 }
 
@@ -150,6 +148,8 @@ proof fn none_is_between(list: [Direction], i: Size, k: Size) {
   claim turn(ahead(list[k]), ahead(list[i])) >= 0 or turn(ahead(list[next]), ahead(list[k])) >= 0
 
   (u, v, w) = (ahead(list[i]), ahead(list[next]), ahead(list[k]))
+
+  // Direction `k` may come before the pair, after it, or within a pair that wraps around.
   if k < i < next { angles_go_round(w, u, v) }
   if i < next < k { angles_go_round(u, v, w) }
   if next < k < i { angles_go_round(v, w, u) }
@@ -161,11 +161,6 @@ proof fn lead_shrinks(heading: Vector, vertex: Corner, near: Point, far: Point) 
   claim if along(heading, near) < along(heading, far) {
     lead(heading, vertex, far) < lead(heading, vertex, near)
   }
-
-  prove lead(heading, vertex, near) - lead(heading, vertex, far)
-    == vertex.denominator * (along(heading, far) - along(heading, near))
-
-  signs_multiply(vertex.denominator, along(heading, far) - along(heading, near))
 }
 
 proof fn trails_elsewhere(
@@ -191,24 +186,12 @@ proof fn trails_elsewhere(
     == 0
 
   signs_multiply(turn(u, v), lead(w, vertex, on_u))
-  signs_multiply(turn(u, v), lead(w, vertex, on_v))
-  signs_multiply(turn(w, u), lead(v, vertex, on_u))
-  signs_multiply(turn(v, w), lead(u, vertex, on_v))
 }
 
 proof fn line_separates(outline: Outline, vertices: [Corner], point: Point) {
   require outline.cuts_off(point),
     every vertex in vertices { outline.has_behind_every_line(vertex) }
   claim not is_within_corners(point, vertices)
-
-  (kept, list) = (outline.farthest, outline.directions.list)
-  prove every i in 0..kept.size {
-    if is_beyond(point, kept[i], list[i]) { not is_within_corners(point, vertices) }
-  } by {
-    prove every vertex in vertices { lead(ahead(list[i]), vertex, point) < 0 } by {
-      lead_shrinks(ahead(list[i]), vertex, kept[i], point)
-    }
-  }
 }
 
 // Whether each corner is where one of the lines meets the next.
@@ -234,7 +217,6 @@ proof fn crossings_match_lines(outline: Outline, corners: [Corner], vertices: [C
     crossing_is_behind_every_line(outline, i, corners[i])
   }
 
-  prove every vertex in vertices { outline.has_behind_every_line(vertex) }
   prove every point: Point {
     is_within_corners(point, vertices)
       == (outline.farthest.size > 0 and not outline.cuts_off(point))
@@ -243,7 +225,6 @@ proof fn crossings_match_lines(outline: Outline, corners: [Corner], vertices: [C
       line_separates(outline, vertices, point)
     } else if outline.farthest.size > 0 {
       lines_enclose(outline.directions.list, outline.farthest, corners, point)
-      prove is_within_corners(point, vertices)
     }
   }
 }

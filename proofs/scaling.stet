@@ -6,8 +6,7 @@ import ../terms {
   Vector, dot, enlarge, enlarged, is_same_place, is_spanned, is_within_corners, lead, place, places,
   scale_of,
 }
-import ./spans { has_all, holds_enlarged, places_keep_members }
-import ./vectors { signs_multiply }
+import ./spans { has_all, holds_enlarged }
 
 // Whether `vector` is `corner`, enlarged `scale` times.
 pub spec fn is_enlarged(vector: Vector, corner: Corner, scale: Int) -> Bool {
@@ -21,7 +20,6 @@ pub proof fn enlarging_is_exact(corners: [Corner], corner: Corner) {
   claim is_enlarged(enlarge(corner, scale_of(corners)), corner, scale_of(corners))
 
   scale_is_a_multiple(corners, corner)
-  unfold enlarge(corner, scale_of(corners))
 }
 
 proof fn scale_is_a_multiple(corners: [Corner], corner: Corner) {
@@ -29,22 +27,7 @@ proof fn scale_is_a_multiple(corners: [Corner], corner: Corner) {
   claim scale_of(corners) / corner.denominator * corner.denominator == scale_of(corners)
 
   (others, last) = (corners[..corners.size - 1], corners[corners.size - 1])
-  prove scale_of(corners) == scale_of(others) * last.denominator by { unfold scale_of(corners) }
-  if corner == last {
-    product_divides(scale_of(corners), scale_of(others), corner.denominator)
-  } else {
-    scale_is_a_multiple(others, corner)
-    product_divides(
-      scale_of(corners),
-      scale_of(others) / corner.denominator * last.denominator,
-      corner.denominator,
-    )
-  }
-}
-
-proof fn product_divides(product: Int, factor: Int, divisor: Int) {
-  require divisor > 0, product == factor * divisor
-  claim product / divisor * divisor == product
+  if corner != last { scale_is_a_multiple(others, corner) }
 }
 
 pub proof fn enlarging_keeps_lead(
@@ -61,16 +44,11 @@ pub proof fn enlarging_keeps_lead(
   claim (ahead_by <= 0) == (lead(heading, corner, point) <= 0)
 
   prove ahead_by * corner.denominator == lead(heading, corner, point) * scale
-  signs_multiply(ahead_by, corner.denominator)
-  signs_multiply(lead(heading, corner, point), scale)
 }
 
 pub proof fn enlarging_keeps_apart(vector: Vector, a: Corner, b: Corner, scale: Int) {
   require is_enlarged(vector, a, scale), is_enlarged(vector, b, scale)
   claim is_same_place(a, b)
-
-  prove (a.x * b.denominator - b.x * a.denominator) * scale == 0
-  prove (a.y * b.denominator - b.y * a.denominator) * scale == 0
 }
 
 pub proof fn whole_corners_stay(corners: [Corner], points: [Point]) {
@@ -79,14 +57,12 @@ pub proof fn whole_corners_stay(corners: [Corner], points: [Point]) {
   claim scale_of(corners) == 1 and enlarged(corners) == places(points)
 
   whole_corners_have_no_scale(corners)
-  prove every i in 0..points.size { enlarge(corners[i], 1) == place(points[i]) }
 }
 
 proof fn whole_corners_have_no_scale(corners: [Corner]) {
   require every corner in corners { corner.denominator == 1 }
   claim scale_of(corners) == 1
 
-  unfold scale_of(corners)
   if corners.size > 0 { whole_corners_have_no_scale(corners[..corners.size - 1]) }
 }
 
@@ -97,7 +73,6 @@ pub proof fn polygons_nest(seen: [Point], inner: [Point], outer: [Corner]) {
   claim has_all(places(seen), places(inner))
   claim holds_enlarged(enlarged(outer), places(seen), scale_of(outer))
 
-  places_keep_members(inner, seen)
   prove every i in 0..seen.size {
     is_spanned(places(seen)[i].times(scale_of(outer)), enlarged(outer))
   } by {

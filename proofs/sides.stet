@@ -3,7 +3,7 @@
 import ../sizes { fan_area }
 import ../terms { Vector, dot, is_convex, signed_area, turn }
 import ./spans { top }
-import ./vectors { area_has_any_start, outward, signs_multiply, turns_cancel }
+import ./vectors { outward, turns_cancel }
 
 pub spec fn has_area(polygon: [Vector]) -> Bool { polygon.size >= 3 and is_convex(polygon) }
 
@@ -38,35 +38,16 @@ pub proof fn is_left_of_side(polygon: [Vector], i: Int, k: Int) {
   }
 
   claim height(polygon, i, k) == turn(side(polygon, i), polygon[k].minus(polygon[next(polygon, i)]))
-
-  j = next(polygon, i)
-  area_has_any_start(polygon[i], polygon[j], polygon[k])
-  if i < j < k { prove signed_area(polygon[i], polygon[j], polygon[k]) > 0 }
-  if k < i < j { prove signed_area(polygon[k], polygon[i], polygon[j]) > 0 }
-  if j < k < i { prove signed_area(polygon[j], polygon[k], polygon[i]) > 0 }
-}
-
-pub proof fn height_grows_by_turn(polygon: [Vector], i: Int, k: Int) {
-  require 0 <= i < polygon.size, 0 <= k < polygon.size
-  claim height(polygon, i, next(polygon, k))
-    == height(polygon, i, k) + turn(side(polygon, i), side(polygon, k))
 }
 
 pub proof fn fan_grows_by_height(polygon: [Vector], i: Int) {
   require 0 <= i < polygon.size - 1
   claim fan_area(polygon, i + 1) == fan_area(polygon, i) + height(polygon, i, 0)
-
-  area_has_any_start(polygon[0], polygon[i], polygon[i + 1])
 }
 
 pub proof fn sides_turn_left(polygon: [Vector], i: Int) {
   require has_area(polygon), 0 <= i < polygon.size
   claim turn(side(polygon, i), side(polygon, next(polygon, i))) > 0
-
-  j = next(polygon, i)
-  is_left_of_side(polygon, i, j)
-  is_left_of_side(polygon, i, next(polygon, j))
-  height_grows_by_turn(polygon, i, j)
 }
 
 // Whether the height above side `i` rises as far as vertex `far`, and no farther.
@@ -91,7 +72,6 @@ pub proof fn peak_is_highest(polygon: [Vector], i: Int, peak: Int, k: Int) {
   sides_turn_left(polygon, previous(polygon, peak))
   is_left_of_side(polygon, previous(polygon, peak), k)
   is_left_of_side(polygon, peak, k)
-  prove height(polygon, i, k) == height(polygon, i, peak) + turn(side(polygon, i), step)
   falls_from_peak(
     side(polygon, i),
     side(polygon, previous(polygon, peak)),
@@ -107,9 +87,6 @@ proof fn falls_from_peak(base: Vector, up: Vector, down: Vector, step: Vector) {
   claim if turn(base, up) > 0 and turn(down, step) > 0 { turn(base, step) < 0 }
 
   turns_cancel(base, up, down, step)
-  signs_multiply(turn(up, down), turn(base, step))
-  signs_multiply(turn(base, down), turn(up, step))
-  signs_multiply(turn(base, up), turn(down, step))
 }
 
 // Whether the search for side `i`'s opposite vertex has reached `far` without passing it.
@@ -130,10 +107,8 @@ pub proof fn climb_goes_on(polygon: [Vector], i: Int, far: Int) {
   }
 
   j = next(polygon, i)
-  height_grows_by_turn(polygon, i, far)
   sides_turn_left(polygon, i)
   if is_opposite(polygon, i, far) and far != next(polygon, j) {
-    sides_turn_left(polygon, previous(polygon, i))
     is_left_of_side(polygon, i, far)
     is_left_of_side(polygon, j, far)
     is_left_of_side(polygon, previous(polygon, far), j)
@@ -155,11 +130,7 @@ proof fn still_rises(old_base: Vector, base: Vector, up: Vector, from: Vector, f
 
   claim turn(base, up) > 0
 
-  prove turn(up, step) <= 0
   turns_cancel(old_base, base, up, step)
-  signs_multiply(turn(base, up), turn(old_base, step))
-  signs_multiply(turn(old_base, up), turn(base, step))
-  signs_multiply(turn(old_base, base), turn(up, step))
 }
 
 pub spec fn is_top(polygon: [Vector], heading: Vector, at: Int) -> Bool {
@@ -188,10 +159,8 @@ pub proof fn falls_after_last_top(polygon: [Vector], heading: Vector) {
 
   first = top(polygon, heading)
   second = next(polygon, first)
-  unfold last_top(polygon, heading)
   sides_turn_left(polygon, first)
   one_is_not_level(side(polygon, first), side(polygon, second), heading)
-  prove dot(heading, polygon[next(polygon, second)]) <= dot(heading, polygon[first])
 }
 
 pub proof fn one_is_not_level(a: Vector, b: Vector, heading: Vector) {
@@ -217,8 +186,6 @@ pub proof fn sides_flank_top(polygon: [Vector], heading: Vector, at: Int, k: Int
   sides_turn_left(polygon, previous(polygon, at))
   is_left_of_side(polygon, previous(polygon, at), k)
   is_left_of_side(polygon, at, k)
-  prove dot(heading, polygon[previous(polygon, at)]) <= dot(heading, polygon[at])
-  prove dot(heading, polygon[next(polygon, at)]) <= dot(heading, polygon[at])
 }
 
 // A heading in which a segment or a point has no extent.

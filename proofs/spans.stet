@@ -1,7 +1,7 @@
 // Facts about a point that's within the convex outline of some others.
 
 import ../plane { Point }
-import ../terms { Vector, along, dot, is_spanned, is_within, place, places, signed_area }
+import ../terms { Vector, dot, is_spanned, is_within, place, places, signed_area }
 import ./vectors { area_is_depth, outward }
 
 // The position of a vertex that's farthest along a heading.
@@ -21,21 +21,11 @@ pub spec fn top(vertices: [Vector], heading: Vector) -> Int {
 pub proof fn within_is_spanned(query: Point, points: [Point]) {
   require is_within(query, points)
   claim is_spanned(place(query), places(points))
-
-  prove every heading: Vector {
-    any vertex in places(points) { dot(heading, place(query)) <= dot(heading, vertex) }
-  } by {
-    if points.find_where(point => along(heading, query) <= along(heading, point)) is some(i) {
-      prove dot(heading, place(query)) <= dot(heading, places(points)[i])
-    }
-  }
 }
 
 pub proof fn stays_below_top(query: Vector, vertices: [Vector], heading: Vector) {
   require is_spanned(query, vertices)
   claim vertices.size > 0 and dot(heading, query) <= dot(heading, vertices[top(vertices, heading)])
-
-  prove any vertex in vertices { dot(heading, query) <= dot(heading, vertex) }
 }
 
 pub proof fn stays_left(query: Vector, vertices: [Vector], a: Vector, b: Vector) {
@@ -55,15 +45,4 @@ pub spec fn holds_enlarged(polygon: [Vector], points: [Vector], scale: Int) -> B
 
 pub spec fn has_all(points: [Vector], some_points: [Vector]) -> Bool {
   every point in some_points { points.has(point) }
-}
-
-pub proof fn places_keep_members(some_points: [Point], points: [Point]) {
-  require every point in some_points { points.has(point) }
-  claim has_all(places(points), places(some_points))
-
-  prove every i in 0..some_points.size { places(points).has(places(some_points)[i]) } by {
-    if points.find(some_points[i]) is some(at) {
-      prove places(points)[at] == places(some_points)[i]
-    }
-  }
 }

@@ -23,11 +23,6 @@ pub proof fn turns_cancel(a: Vector, b: Vector, c: Vector, d: Vector) {
   claim turn(a, c) * turn(b, d) == turn(b, c) * turn(a, d) + turn(a, b) * turn(c, d)
 }
 
-pub proof fn factors_come_out(a: Vector, times_a: Int, b: Vector, times_b: Int) {
-  claim turn(a.times(times_a), b.times(times_b)) == turn(a, b) * (times_a * times_b)
-  claim dot(a.times(times_a), b.times(times_b)) == dot(a, b) * (times_a * times_b)
-}
-
 pub proof fn length_is_positive(vector: Vector) {
   claim squared_length(vector) >= 0
   claim (squared_length(vector) > 0) == (vector.x != 0 or vector.y != 0)

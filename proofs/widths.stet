@@ -43,10 +43,6 @@ pub proof fn least_gap_can_shrink(
 ) {
   require gaps_are_at_least(polygon, far, count, least), less.bottom > 0, less.is_at_most(least)
   claim gaps_are_at_least(polygon, far, count, less)
-
-  prove every i in 0..count { less.is_at_most(gap(polygon, i, far[i])) } by {
-    order_is_transitive(less, least, gap(polygon, i, far[i]))
-  }
 }
 
 pub proof fn gap_holds_polygon(polygon: [Vector], i: Int, far: Int) {
@@ -55,7 +51,6 @@ pub proof fn gap_holds_polygon(polygon: [Vector], i: Int, far: Int) {
 
   (from, to) = (polygon[i], polygon[next(polygon, i)])
   heading = outward(from, to)
-  prove from != to
   length_is_positive(heading)
   prove every a in 0..polygon.size {
     every b in 0..polygon.size {
@@ -64,8 +59,6 @@ pub proof fn gap_holds_polygon(polygon: [Vector], i: Int, far: Int) {
   } by {
     gap_holds_pair(polygon, i, far, a, b)
   }
-
-  prove spreads_at_most(polygon, heading, gap(polygon, i, far))
 }
 
 proof fn gap_holds_pair(polygon: [Vector], i: Int, far: Int, a: Int, b: Int) {
@@ -85,9 +78,6 @@ proof fn gap_holds_pair(polygon: [Vector], i: Int, far: Int, a: Int, b: Int) {
   area_is_depth(from, to, polygon[a])
   area_is_depth(from, to, polygon[b])
   spread_is_limited(heading, polygon[a], polygon[b], most)
-  prove gap(polygon, i, far) == Ratio { top: most * most, bottom: squared_length(heading) } by {
-    unfold gap(polygon, i, far)
-  }
 }
 
 proof fn spread_is_limited(heading: Vector, a: Vector, b: Vector, most: Int) {
@@ -96,8 +86,6 @@ proof fn spread_is_limited(heading: Vector, a: Vector, b: Vector, most: Int) {
     .is_at_most(Ratio { top: most * most, bottom: squared_length(heading) })
 
   spread = dot(heading, b) - dot(heading, a)
-  length_is_positive(heading)
-  mul_nonnegative(most - spread, most + spread)
   mul_monotonic(spread * spread, most * most, squared_length(heading))
 }
 
@@ -120,13 +108,8 @@ pub proof fn no_gap_is_narrower(polygon: [Vector], far: [Size], least: Ratio) {
   } by {
     back = heading.times(-1)
     (a, b) = (last_top(polygon, heading), last_top(polygon, back))
-    length_is_positive(heading)
     falls_after_last_top(polygon, heading)
     prove dot(back, polygon[next(polygon, a)]) <= dot(back, polygon[b])
-    prove is_grip(polygon, heading, a, b) and is_grip(polygon, back, b, a)
-    prove squared_spread(heading, polygon[b], polygon[a])
-      == squared_spread(back, polygon[a], polygon[b])
-    prove closes_leftward(polygon, heading, a, b) == closes_leftward(polygon, back, b, a)
     if meets_side_first(polygon, heading, a, b) {
       closing_reaches_a_gap(polygon, far, least, heading, a, b)
     } else {
@@ -173,16 +156,9 @@ proof fn closing_reaches_a_gap(
 
   i = if closes_leftward(polygon, heading, a, b) { a } else { previous(polygon, a) }
   closing_keeps_grip(polygon, heading, a, b, i)
-  prove is_opposite(polygon, i, far[i])
   peak_is_highest(polygon, i, b, far[i])
   peak_is_highest(polygon, i, far[i], b)
-  prove gap(polygon, i, b) == gap(polygon, i, far[i]) by {
-    unfold gap(polygon, i, b)
-    unfold gap(polygon, i, far[i])
-  }
-
-  length_is_positive(heading)
-  order_is_transitive(least, gap(polygon, i, b), squared_spread(heading, polygon[b], polygon[a]))
+  prove gap(polygon, i, b) == gap(polygon, i, far[i])
 }
 
 proof fn closing_keeps_grip(polygon: [Vector], heading: Vector, a: Int, b: Int, i: Int) {
@@ -211,10 +187,8 @@ proof fn closing_keeps_grip(polygon: [Vector], heading: Vector, a: Int, b: Int, 
     rising_sides_converge(side(polygon, b), base, polygon[b], polygon[a], heading)
   }
 
-  prove height(polygon, i, b) == turn(base, fall)
   signs_multiply(turn(rise, heading), dot(heading, base))
   turning_closes(heading, base, polygon[b], polygon[a])
-  unfold gap(polygon, i, b)
 }
 
 proof fn rising_sides_converge(
@@ -232,8 +206,6 @@ proof fn rising_sides_converge(
   prove turn(rise, last) >= 0 and dot(heading, rise) > 0
   dots_cancel(first, rise, last, heading)
   signs_multiply(turn(first, last), dot(heading, rise))
-  mul_nonnegative(turn(first, rise), dot(heading, last))
-  mul_nonnegative(turn(rise, last), dot(heading, first))
 }
 
 proof fn turning_closes(heading: Vector, base: Vector, from: Vector, to: Vector) {
@@ -261,8 +233,6 @@ proof fn turning_loses_a_square(heading: Vector, base: Vector, rise: Vector) {
   tilt = dot(heading, base)
   prove spread * spread * squared_length(base) - across * across * squared_length(heading)
     == squared_length(rise.times(tilt)) + 2 * (across * -(turn(rise, heading) * tilt))
-  length_is_positive(rise.times(tilt))
-  mul_nonnegative(across, -(turn(rise, heading) * tilt))
 }
 
 pub proof fn width_bounds_widen(points: [Vector], low: Ratio, exact: Ratio, high: Ratio) {
@@ -271,55 +241,15 @@ pub proof fn width_bounds_widen(points: [Vector], low: Ratio, exact: Ratio, high
     exact.is_between(low, high)
   claim width_is_at_least(points, low) and width_is_at_most(points, high)
 
-  signs_multiply(low.top, exact.bottom)
   prove every heading: Vector {
     (spreads_at_least(points, heading, low) or not spreads_at_least(points, heading, exact))
       and (spreads_at_most(points, heading, high) or not spreads_at_most(points, heading, exact))
-  } by {
-    spread_bounds_widen(points, heading, low, exact, high)
-  }
-}
-
-proof fn spread_bounds_widen(
-  points: [Vector],
-  heading: Vector,
-  low: Ratio,
-  exact: Ratio,
-  high: Ratio,
-) {
-  require exact.is_between(low, high)
-  claim if spreads_at_least(points, heading, exact) { spreads_at_least(points, heading, low) }
-  claim if spreads_at_most(points, heading, exact) { spreads_at_most(points, heading, high) }
-
-  length_is_positive(heading)
-  prove every a in points {
-    every b in points {
-      if squared_spread(heading, a, b).is_at_most(exact) {
-        squared_spread(heading, a, b).is_at_most(high)
-      }
-    }
-  } by {
-    order_is_transitive(squared_spread(heading, a, b), exact, high)
-  }
-
-  prove every a in points {
-    every b in points {
-      if exact.is_at_most(squared_spread(heading, a, b)) {
-        low.is_at_most(squared_spread(heading, a, b))
-      }
-    }
-  } by {
-    order_is_transitive(low, exact, squared_spread(heading, a, b))
   }
 }
 
 pub proof fn width_grows_with_points(inner: [Vector], points: [Vector], low: Ratio) {
   require has_all(points, inner), width_is_at_least(inner, low)
   claim width_is_at_least(points, low)
-
-  prove every heading: Vector {
-    if spreads_at_least(inner, heading, low) { spreads_at_least(points, heading, low) }
-  }
 }
 
 pub proof fn width_is_held(points: [Vector], outer: [Vector], scale: Int, high: Ratio) {
@@ -352,13 +282,14 @@ proof fn spread_is_held(
     every b in points { squared_spread(heading, a, b).is_at_most(high) }
   } by {
     (from, to, back) = (a.times(scale), b.times(scale), heading.times(-1))
+
+    // Both points are between the outer polygon's extremes.
     stays_below_top(from, outer, heading)
     stays_below_top(from, outer, back)
     stays_below_top(to, outer, heading)
     stays_below_top(to, outer, back)
     (behind, beyond) = (outer[top(outer, back)], outer[top(outer, heading)])
     spread_is_limited(heading, from, to, dot(heading, beyond) - dot(heading, behind))
-    prove squared_spread(heading, a, b).scaled(scale) == squared_spread(heading, from, to)
     order_is_transitive(
       squared_spread(heading, from, to),
       squared_spread(heading, behind, beyond),
