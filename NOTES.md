@@ -12,6 +12,7 @@
 4. I'm told "inside" or "outside" only when that's true of the full convex outline, and I'm told "undecided" only between the two polygons.
 5. The true width, diameter and area are never below their lower bounds or above their upper ones, even by a rounding error.
 6. A summary keeps one point for each direction, however long the stream is.
+7. Asking for my extent never crashes or hangs my program.
 
 ## Other rules
 - An empty summary has a width, diameter and area of 0, and every point is outside it.

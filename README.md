@@ -29,7 +29,7 @@ demo/main.stet maps where two robots have been. To see it, run `stet build demo/
 ## Calls
 | Call | What it does |
 |-|-|
-| `Directions.spread(n)` | Returns 4n directions, spread roughly evenly. More directions usually give tighter bounds. |
+| `Directions.spread(n)` | Returns 4n directions, spread roughly evenly: each gap is 0.63 to 1.28 times an even share. More directions usually give tighter bounds. |
 | `Directions.of(list)` | Makes a set from your own, such as `Direction { x: 2, y: -1 }`. It fails with `Unbounded` if they leave a gap of a half turn or more. |
 | `Outline.new(directions)` | Starts an empty summary. |
 | `add(point)`, `add_all(points)` | Adds to the stream. |
@@ -47,18 +47,25 @@ Memory, and the time of each call on a summary, are proportional to the number o
 
 ## What's proved
 For any points and any directions:
-- Every point that was added lies within the convex polygon spanned by `outer()`'s vertices. Their order is only tested.
+- Every point that was added lies within the outer polygon. That polygon is no larger than its lines make it: no vertex is beyond any line, and it holds exactly the `Point`s that no line cuts off.
 - Every vertex that `inner()` returns is a point that was added, and a farthest point in each direction is among them.
+- Both polygons are convex and go once counterclockwise, with no repeats and no three vertices in line.
 - The same points give equal summaries, whatever their order or repeats, and however they were split up and merged.
-- `locate` says `:inside` or `:outside` only when that's true of the full convex outline. It says `:outside` exactly when the summary is empty or one of the lines cuts the point off.
+- `locate` says `:inside` or `:outside` only when that's true of the full convex outline. It says `:inside` exactly for the points of the inner polygon, and `:outside` exactly for those beyond the outer one. So it says `:undecided` only between them.
+- The true width, diameter and area are within their bounds, by the floats' exact values, and no bound is negative or NaN. How close the bounds come is only tested.
 - A summary never stores more than one point for each direction.
-- Comparing points and finding corners never overflow.
+- A set of directions goes once round in order of angle, with no gap of a half turn. If `Directions.of` accepts a list, the set has just the directions that were given. Which lists it accepts is only tested.
+- `Directions.spread(n)` has 4n directions. For n above 1, the tangent of each gap is between 1/(n − 1) and 2/(n − 1).
+- No call panics or overflows, given enough memory, and measuring always ends.
+
+The claims are written in the terms of three files, which call none of the code that they judge: terms.stet for the geometry, ratio.stet for a float's exact value, and sizes.stet for the true sizes. There, the true area is that of the largest convex polygon whose vertices were all added. The proofs rely on what Stet's `big` package claims of its arithmetic.
+
+A program that adds the package proves again that it can't panic, which takes about half a minute the first time. To read a file without its proofs, run `stet doc measure.stet --code`.
 
 ## What's only tested
-Most of these are compared with a slow, exact model that keeps every point, on generated streams and at the ends of Int's range.
-- The true width, diameter and area are within their bounds, and the bounds are the two polygons' sizes to within a float's last digit.
-- `locate` says `:undecided` exactly for the points between the two polygons.
-- Both polygons are convex and run counterclockwise, with no repeats.
-- `Directions.of` keeps the directions that it's given, and refuses just the sets that enclose nothing.
+- The bounds are the two polygons' sizes to within a float's last digit, and so are finite. They're compared with a slow, exact model that keeps every point, on generated streams and at the ends of Int's range.
+- `Directions.of` refuses just the sets that enclose nothing, and two sets of the same directions are equal however they were made.
+- A spread includes the axes, and its gaps are 0.63 to 1.28 times an even share.
 - A saved summary comes back the same.
-- Making directions and measuring never panic. Measuring checks as it runs that no triangle's area is negative.
+- A corner's `approximate()` gives its coordinates.
+- Measuring stays quick at a large size. test/importer.sh adds the package to a new program, and measures 8,000 vertices in 40,000 directions.
