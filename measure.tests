@@ -89,6 +89,18 @@ test "an area that's a hair from a float is still within its bounds" {
   }
 }
 
+test "a printed diameter holds the true one" {
+  printed = points_at([(1, 8), (3, 6), (1 << 60, 0)]).map(end => {
+    "{summary(Directions.spread(1), [Point { x: 0, y: 0 }, end]).diameter()}"
+  })
+
+  expect printed == [
+    "8.062257748298547 to 8.062257748298551",      // The root of 65 is 8.06225774829854965.
+    "6.7082039324993685 to 6.70820393249937",      // The root of 45 is 6.70820393249936909.
+    "1152921504606846800 to 1152921504606847000",  // 2^60 is 1152921504606846976.
+  ]
+}
+
 // The polygons whose sizes a pair of bounds is compared with.
 data Nest { inner: Enlarged, full: Enlarged, outer: Enlarged }
 
