@@ -1,3 +1,5 @@
+import ./model
+
 fn over(numerator: i128, denominator: i128) -> Fraction {
   Fraction { numerator: Integer.from_i128(numerator), denominator: Integer.from_i128(denominator) }
 }
@@ -44,4 +46,30 @@ test "a number beyond the range of floats still has bounds, and so does its root
   expect small.bounds() == Bounds { low: 0.0, high: 5e-324 }
   expect large.root_bounds() == Bounds { low: F64(1).ldexp(600), high: F64(1).ldexp(600) }
   expect small.root_bounds() == Bounds { low: F64(1).ldexp(-600), high: F64(1).ldexp(-600) }
+}
+
+type FiniteRank = Rank where it < infinite_rank - 2
+
+test "any bounds are printed rounded outward" (low: FiniteRank, high: FiniteRank) {
+  expect_printed_outward(Bounds { low: float_at(low), high: float_at(high) })
+}
+
+test "a length's bounds are printed rounded outward" (squared: u64, denominator: u16) {
+  expect_printed_outward(over(squared, i128(denominator) + 1).root_bounds())
+}
+
+test "a power of two is printed rounded outward, though the floats below it are closer together" {
+  number = F64(1).ldexp(each(-1074..=1023))
+  expect_printed_outward(Bounds { low: number, high: number })
+}
+
+fn expect_printed_outward(bounds: Bounds) {
+  (low, high) = model.range_of_text("{bounds}")
+  expect low.is_at_most(model.ratio_of(bounds.low))
+  expect model.ratio_of(bounds.high).is_at_most(high)
+
+  // Neither end moves by more than two floats.
+  up = F64.infinity()
+  expect model.ratio_of(bounds.low.nextafter(0.0).nextafter(0.0)).is_at_most(low)
+  expect high.is_at_most(model.ratio_of(bounds.high.nextafter(up).nextafter(up)))
 }

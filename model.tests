@@ -94,6 +94,23 @@ pub fn ratio_of(number: F64) -> Ratio {
   }
 }
 
+// Reads a decimal's exact value, as a person would. It may have an exponent, as 1.5e-7 does.
+fn ratio_of_text(text: Str) -> Ratio {
+  (number, suffix) = text.cut('e')
+  (whole, after_point) = number.cut('.')
+  decimals = after_point else ""
+  digits = Integer.parse_decimal(whole + decimals) else panic("it's a decimal")
+  exponent = ((suffix else "0").to_int() else panic("it's a decimal")) - decimals.size
+  ten = Integer.from_int(10)
+  Ratio { top: digits.mul(ten.pow(max(exponent, 0))), bottom: ten.pow(max(-exponent, 0)) }
+}
+
+// Reads a range such as "1.5 to 2".
+pub fn range_of_text(text: Str) -> (Ratio, Ratio) {
+  [low, "to", high] = text.words().list() else panic("it's a range")
+  (ratio_of_text(low), ratio_of_text(high))
+}
+
 pub fn outline_of(points: [Point]) -> Enlarged {
   Enlarged { vertices: hull(places(points)), scale: Integer.from_int(1) }
 }
