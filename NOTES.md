@@ -10,7 +10,7 @@
 2. Every vertex of the inner polygon is a point that I added.
 3. The same points give me the same summary, in whatever order they arrive and however they're split up and merged.
 4. I'm told "inside" or "outside" only when that's true of the full convex outline, and I'm told "undecided" only between the two polygons.
-5. The true width, diameter and area are never below their lower bounds or above their upper ones, even by a rounding error.
+5. The true width, diameter and area are never below their lower bounds or above their upper ones, even by a rounding error, and even as the range is printed.
 6. A summary keeps one point for each direction, however long the stream is.
 7. Asking for my extent never crashes or hangs my program.
 

@@ -41,6 +41,8 @@ demo/main.stet maps where two robots have been. To see it, run `stet build demo/
 
 A point's coordinates are any Ints, so pick a unit such as millimeters. A direction's components are within ±(2³¹ − 1), which keeps every corner exact. Vertices run counterclockwise, with y pointing up, and never repeat: a segment has two, a point has one, and an empty summary has none.
 
+Printed `Bounds` are rounded outward too, so the decimals still hold the true size. If you print `low` or `high` by itself, it's rounded either way, like any float.
+
 To save a summary or send it elsewhere, write its `directions.list` and its `inner()`, in any format. Adding those points to a new `Outline` with those directions gives the same summary.
 
 Memory, and the time of each call on a summary, are proportional to the number of directions. With 16, it adds or locates about ten million points a second.
@@ -64,6 +66,7 @@ A program that adds the package proves again that it can't panic, which takes ab
 
 ## What's only tested
 - The bounds are the two polygons' sizes to within a float's last digit, and so are finite. They're compared with a slow, exact model that keeps every point, on generated streams and at the ends of Int's range.
+- Printed `Bounds` are rounded outward, by no more than two floats.
 - `Directions.of` refuses just the sets that enclose nothing, and two sets of the same directions are equal however they were made.
 - A spread includes the axes, and its gaps are 0.63 to 1.28 times an even share.
 - A saved summary comes back the same.

@@ -9,7 +9,13 @@ import ./ratio { Ratio, is_size, square_of, value_of }
 pub data Bounds { low: F64, high: F64 }
 
 Bounds is Shown {
-  fn text(self) -> Text { "{@low} to {@high}" }
+  // A float prints as a short decimal that may be on either side of it. Where that would narrow the
+  // range, this prints the next float out.
+  fn text(self) -> Text {
+    low = if printing_error(@low) > 0 { @low.nextafter(-F64.infinity()) } else { @low }
+    high = if printing_error(@high) < 0 { @high.nextafter(F64.infinity()) } else { @high }
+    "{low} to {high}"
+  }
 }
 
 // Whether they're the same float or neighboring ones, and neither is negative or NaN.
@@ -164,4 +170,19 @@ fn exactly(rank: Rank) -> Fraction {
     numerator: Integer.from_int(mantissa).shl(max(shift, 0)),
     denominator: Integer.from_int(1).shl(max(-shift, 0)),
   }
+}
+
+// Returns -1, 0 or 1, as the decimal that a float prints as is below, equal to or above it. An
+// infinity or a NaN prints as itself.
+fn printing_error(number: F64) -> Int {
+  rank = Int(number.bits() % (1 << 63))
+  if rank >= infinite_rank { return 0 }
+  (digits, exponent) = number.decimal_digits() else return 0
+  ten = Integer.from_int(10)
+  decimal = Fraction {
+    numerator: ten.pow(max(exponent, 0)).mul_int(digits.abs()),
+    denominator: ten.pow(max(-exponent, 0)),
+  }
+
+  digits.sign() * decimal.compare(exactly(rank))
 }

@@ -12,10 +12,10 @@ test "a number that a float holds is both of its bounds" {
 }
 
 test "any other number is between two neighboring floats, whichever is nearer" {
-  expect "{over(1, 3).bounds()}" == "0.3333333333333333 to 0.33333333333333337"
-  expect "{over(1, 10).bounds()}" == "0.09999999999999999 to 0.1"
-  expect "{over(2, 1).root_bounds()}" == "1.414213562373095 to 1.4142135623730951"
-  expect "{over(3, 1).root_bounds()}" == "1.7320508075688772 to 1.7320508075688774"
+  expect over(1, 3).bounds() == Bounds { low: 0.3333333333333333, high: 0.33333333333333337 }
+  expect over(1, 10).bounds() == Bounds { low: 0.09999999999999999, high: 0.1 }
+  expect over(2, 1).root_bounds() == Bounds { low: 1.414213562373095, high: 1.4142135623730951 }
+  expect over(3, 1).root_bounds() == Bounds { low: 1.7320508075688772, high: 1.7320508075688774 }
 }
 
 test "a difference that's too small for a float still widens the bounds" {
@@ -46,6 +46,16 @@ test "a number beyond the range of floats still has bounds, and so does its root
   expect small.bounds() == Bounds { low: 0.0, high: 5e-324 }
   expect large.root_bounds() == Bounds { low: F64(1).ldexp(600), high: F64(1).ldexp(600) }
   expect small.root_bounds() == Bounds { low: F64(1).ldexp(-600), high: F64(1).ldexp(-600) }
+}
+
+test "a bound that prints exactly isn't moved" {
+  expect "{Bounds { low: 0.0, high: 0.0 }}" == "0 to 0"
+  expect "{Bounds { low: 12.5, high: 750.0 }}" == "12.5 to 750"
+}
+
+test "a caller's own bounds may be negative, infinite or NaN" {
+  expect "{Bounds { low: -0.1, high: -0.1 }}" == "-0.10000000000000002 to -0.1"
+  expect "{Bounds { low: F64.nan(), high: F64.infinity() }}" == "NaN to Infinity"
 }
 
 type FiniteRank = Rank where it < infinite_rank - 2
