@@ -7,13 +7,15 @@ part proofs/directions
 import ./plane { Component, Direction }
 import ./ring { after, successor }
 import ./terms {
-  Vector, ahead, comes_before, dot, is_even_gap, is_in_angle_order, leaves_no_gap, turn,
+  Vector, ahead, comes_before, dot, is_even_gap, is_in_angle_order, is_shortest, leaves_no_gap,
+  turn,
 }
 
 // The list runs counterclockwise from the positive x axis, and has each direction once, in lowest
 // terms. So two sets are equal however they were written.
 pub type Directions { pub readonly list: List<Direction> }
   claim leaves_no_gap(@list) and is_in_angle_order(@list)
+  claim every direction in @list { is_shortest(direction) }
 
 pub Directions is Equal
 

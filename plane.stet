@@ -3,7 +3,8 @@
 
 must not panic
 
-import ./terms { ahead, is_farthest, is_same_way }
+import ./proofs/shortest { dividing_leaves_shortest }
+import ./terms { ahead, is_farthest, is_same_way, is_shortest }
 
 pub data Point { x: Int, y: Int }
 
@@ -17,6 +18,7 @@ pub data Direction { x: Component, y: Component } where x != 0 or y != 0
 pub fn Direction.reduced(self) -> Direction {
   claim is_same_way(ahead(result), ahead(self))
   claim ahead(result).times(@x.gcd(@y)) == ahead(self)
+  claim is_shortest(result) by { dividing_leaves_shortest(self, result) }
 
   divisor = @x.gcd(@y)
   Direction { x: @x / divisor, y: @y / divisor }

@@ -30,6 +30,19 @@ pub spec fn squared_length(vector: Vector) -> Int { dot(vector, vector) }
 
 pub spec fn is_same_way(a: Vector, b: Vector) -> Bool { turn(a, b) == 0 and dot(a, b) > 0 }
 
+// Whether each of `others` points the same way as one in the list.
+pub spec fn has_ways_of(list: [Direction], others: [Direction]) -> Bool {
+  every other in others {
+    any direction in list { is_same_way(ahead(direction), ahead(other)) }
+  }
+}
+
+// Whether a direction is in lowest terms.
+pub spec fn is_shortest(direction: Direction) -> Bool {
+  opaque
+  direction.x.gcd(direction.y) == 1
+}
+
 // Whether its angle is less than a half turn. Angles run counterclockwise from the positive x axis.
 pub spec fn is_upward(heading: Vector) -> Bool {
   heading.y > 0 or (heading.y == 0 and heading.x > 0)

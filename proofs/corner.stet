@@ -11,7 +11,7 @@ proof fn dividing_keeps_ratio(a: Int, b: Int, divisor: Int) {
   claim a * (b / divisor) == a / divisor * b
 }
 
-proof fn multiple_divides(multiple: Int, factor: Int, divisor: Int) {
+pub proof fn multiple_divides(multiple: Int, factor: Int, divisor: Int) {
   require divisor > 0, multiple == factor * divisor
   claim multiple % divisor == 0
 }
