@@ -5,10 +5,12 @@ must not panic
 part proofs/directions
 
 import ./plane { Component, Direction }
+import ./proofs/gaps { gap_leaves_one_side, no_gap_encloses }
+import ./proofs/shortest { shortest_never_tie }
 import ./ring { after, successor }
 import ./terms {
-  Vector, ahead, comes_before, dot, is_even_gap, is_in_angle_order, is_shortest, leaves_no_gap,
-  turn,
+  Vector, ahead, comes_before, dot, is_even_gap, is_in_angle_order, is_left_of, is_one_sided,
+  is_shortest, leaves_no_gap, turn,
 }
 
 // The list runs counterclockwise from the positive x axis, and has each direction once, in lowest
@@ -31,6 +33,7 @@ pub type PerQuadrant = Component where it >= 1
 
 // Makes a set from directions in any order. Those that point the same way count as one.
 pub fn Directions.of(directions: [Direction]) -> Directions fails Unbounded {
+  claim fails == is_one_sided(directions)
   claim if succeeds {
     every given in directions { result.list.has(given.reduced()) }
   }
@@ -43,8 +46,10 @@ pub fn Directions.of(directions: [Direction]) -> Directions fails Unbounded {
   proof angles_can_be_sorted(list)
   list.sort_with(has_smaller_angle)
   list.dedup()
+  proof distinct_angles_are_in_order(list)
+  proof reducing_keeps_sides(directions, list)
+  proof if leaves_no_gap(list) { no_gap_encloses(list) } else { gap_leaves_one_side(list) }
   if not has_no_gap(list) { fail Unbounded {} }
-  proof neighbors_give_order(list)
   Directions { list }
 }
 

@@ -17,6 +17,7 @@ import ./proofs/diameters { diameter_grows_with_points, diameter_is_held }
 import ./proofs/extremes {
   angles_go_round, are_extremes, extremes_keep_left, leads, picked_extremes_are_convex, wins_ties,
 }
+import ./proofs/gaps { flanks, some_pair_flanks }
 import ./proofs/scaling {
   enlarging_is_exact, enlarging_keeps_apart, enlarging_keeps_lead, is_enlarged, polygons_nest,
   whole_corners_stay,

@@ -67,6 +67,15 @@ pub spec fn leaves_no_gap(list: [Direction]) -> Bool {
     and every i in 1..list.size { turn(ahead(list[i - 1]), ahead(list[i])) > 0 }
 }
 
+// Whether the directions all fit in one half of the plane, counting its edge.
+pub spec fn is_one_sided(list: [Direction]) -> Bool {
+  any edge: Vector { is_left_of(list, edge) }
+}
+
+pub spec fn is_left_of(list: [Direction], edge: Vector) -> Bool {
+  (edge.x != 0 or edge.y != 0) and every direction in list { turn(edge, ahead(direction)) >= 0 }
+}
+
 // Whether the angle from `a` to `b` is close to a quarter turn over n. Its tangent is between
 // 1 / (n - 1) and 2 / (n - 1), so it's a right angle if n is 1.
 pub spec fn is_even_gap(a: Vector, b: Vector, n: Int) -> Bool {

@@ -13,6 +13,21 @@ proof fn angles_can_be_sorted(list: [Direction]) {
   claim is_strict_weak_order(list, has_smaller_angle)
 }
 
+proof fn distinct_angles_are_in_order(list: [Direction]) {
+  require every direction in list { is_shortest(direction) }
+  require every i in 1..list.size {
+    list[i - 1] != list[i] and not comes_before(ahead(list[i]), ahead(list[i - 1]))
+  }
+
+  claim is_in_angle_order(list)
+
+  prove every i in 1..list.size { comes_before(ahead(list[i - 1]), ahead(list[i])) } by {
+    shortest_never_tie(list[i - 1], list[i])
+  }
+
+  neighbors_give_order(list)
+}
+
 proof fn neighbors_give_order(list: [Direction]) {
   require every i in 1..list.size { comes_before(ahead(list[i - 1]), ahead(list[i])) }
   claim is_in_angle_order(list)
@@ -33,6 +48,27 @@ proof fn order_carries_on(list: [Direction], from: Int, to: Int) {
     order_carries_on(list, from, to - 1)
     angles_are_ordered(ahead(list[from]), ahead(list[to - 1]), ahead(list[to]))
   }
+}
+
+proof fn reducing_keeps_sides(given: [Direction], list: [Direction]) {
+  require every direction in given { list.has(direction.reduced()) }
+  require every kept in list { given.map(direction => direction.reduced()).has(kept) }
+  claim is_one_sided(list) == is_one_sided(given)
+
+  prove every edge: Vector { is_left_of(list, edge) == is_left_of(given, edge) } by {
+    prove every direction in given {
+      (turn(edge, ahead(direction)) >= 0) == (turn(edge, ahead(direction.reduced())) >= 0)
+    } by {
+      reducing_keeps_side(direction, edge)
+    }
+  }
+}
+
+proof fn reducing_keeps_side(direction: Direction, edge: Vector) {
+  claim (turn(edge, ahead(direction)) >= 0) == (turn(edge, ahead(direction.reduced())) >= 0)
+
+  prove turn(edge, ahead(direction))
+    == turn(edge, ahead(direction.reduced())) * direction.x.gcd(direction.y)
 }
 
 proof fn diamond_is_even(list: [Direction], radius: PerQuadrant) {

@@ -25,13 +25,6 @@ proof fn lines_enclose(list: [Direction], kept: [Point], corners: [Corner], poin
   }
 }
 
-// Whether `heading` is between direction `i` and the next one.
-spec fn flanks(list: [Direction], i: Int, heading: Vector) -> Bool {
-  0 <= i < list.size
-    and turn(ahead(list[i]), heading) >= 0
-    and turn(ahead(list[successor(i, list.size)]), heading) <= 0
-}
-
 proof fn leads_between(a: Vector, b: Vector, heading: Vector, vertex: Corner, point: Point) {
   require turn(a, b) > 0, turn(a, heading) >= 0, turn(b, heading) <= 0
   require lead(a, vertex, point) >= 0, lead(b, vertex, point) >= 0
@@ -39,54 +32,6 @@ proof fn leads_between(a: Vector, b: Vector, heading: Vector, vertex: Corner, po
 
   prove turn(a, b) * lead(heading, vertex, point)
     == turn(a, heading) * lead(b, vertex, point) - turn(b, heading) * lead(a, vertex, point)
-}
-
-// Otherwise the directions would all be on one side of the heading, where turning left can never
-// lead back to the start.
-proof fn some_pair_flanks(list: [Direction], heading: Vector) {
-  require leaves_no_gap(list)
-  claim any i in 0..list.size { flanks(list, i, heading) }
-
-  if every i in 0..list.size { not flanks(list, i, heading) } {
-    last = list.size - 1
-    prove every i in 0..list.size { is_same_side(ahead(list[0]), ahead(list[i]), heading) } by {
-      stays_right(list, heading, i, last)
-    }
-
-    turns_add_up(list, heading, last)
-  }
-}
-
-spec fn is_same_side(a: Vector, b: Vector, heading: Vector) -> Bool {
-  (turn(a, heading) > 0 and turn(b, heading) > 0) or (turn(a, heading) < 0 and turn(b, heading) < 0)
-}
-
-proof fn stays_right(list: [Direction], heading: Vector, from: Int, to: Int) {
-  require 0 <= from <= to < list.size, every i in 0..list.size { not flanks(list, i, heading) }
-  claim if from < to and turn(ahead(list[from]), heading) >= 0 {
-    turn(ahead(list[to]), heading) > 0
-  }
-
-  if from < to { stays_right(list, heading, from, to - 1) }
-}
-
-proof fn turns_add_up(list: [Direction], heading: Vector, to: Int) {
-  require leaves_no_gap(list), 1 <= to < list.size
-  require every i in 0..list.size { is_same_side(ahead(list[0]), ahead(list[i]), heading) }
-  claim turn(ahead(list[0]), ahead(list[to])) > 0
-
-  if to > 1 {
-    turns_add_up(list, heading, to - 1)
-    two_turns_add_up(ahead(list[0]), ahead(list[to - 1]), ahead(list[to]), heading)
-  }
-}
-
-proof fn two_turns_add_up(a: Vector, b: Vector, c: Vector, heading: Vector) {
-  require is_same_side(a, b, heading), is_same_side(a, c, heading), turn(a, b) > 0, turn(b, c) > 0
-  claim turn(a, c) > 0
-
-  prove turn(a, c) * turn(b, heading)
-    == turn(a, b) * turn(c, heading) + turn(b, c) * turn(a, heading)
 }
 
 proof fn kept_are_extremes(outline: Outline) {
