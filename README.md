@@ -56,6 +56,7 @@ For any points and any directions:
 - `locate` says `:inside` or `:outside` only when that's true of the full convex outline. It says `:inside` exactly for the points of the inner polygon, and `:outside` exactly for those beyond the outer one. So it says `:undecided` only between them.
 - The true width, diameter and area are within their bounds, by the floats' exact values, and no bound is negative or NaN. How close the bounds come is only tested.
 - A summary never stores more than one point for each direction.
+- A summary that's rebuilt from its `directions.list` and its `inner()` is the same summary.
 - A set of directions goes once round in order of angle, with no gap of a half turn. `Directions.of` refuses exactly the lists that fit in one half of the plane. Otherwise the set has just the directions that were given.
 - Two sets that point the same ways are equal, however they were made, so their summaries merge.
 - `Directions.spread(n)` has 4n directions. For n above 1, the tangent of each gap is between 1/(n − 1) and 2/(n − 1).
@@ -69,6 +70,6 @@ A program that adds the package proves again that it can't panic, which takes ab
 - The bounds are the two polygons' sizes to within a float's last digit, and so are finite. They're compared with a slow, exact model that keeps every point, on generated streams and at the ends of Int's range.
 - Printed `Bounds` are rounded outward, by no more than two floats.
 - A spread includes the axes, and its gaps are 0.63 to 1.28 times an even share.
-- A saved summary comes back the same.
+- A summary that's saved as JSON comes back the same.
 - A corner's `approximate()` gives its coordinates.
 - Measuring stays quick at a large size. test/importer.sh adds the package to a new program, and measures 8,000 vertices in 40,000 directions.

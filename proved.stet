@@ -1,6 +1,7 @@
 // Laws about several summaries. This file is only here for its proofs.
 
 import ./outline { Direction, Directions, Outline, Point }
+import ./proofs/gaps { no_gap_encloses }
 import ./proofs/shortest { shortest_never_tie }
 import ./terms { ahead, comes_before, has_ways_of, is_behind, is_same_way }
 
@@ -39,6 +40,22 @@ pub proof fn same_ways_make_equal_sets(a: Directions, b: Directions) {
 pub proof fn kept_points_are_enough(outline: Outline, seen: [Point]) {
   require outline.summarizes(seen)
   claim outline.summarizes(outline.farthest)
+}
+
+// A summary comes back from its list of directions and its inner polygon.
+pub fn restored(outline: Outline) -> Outline {
+  claim succeeds and result == outline
+
+  proof no_gap_encloses(outline.directions.list)
+  directions = Directions.of(outline.directions.list)
+  proof same_ways_make_equal_sets(directions, outline.directions)
+
+  vertices = outline.inner()
+  var rebuilt = Outline.new(directions)
+  rebuilt.add_all(vertices)
+  prove outline.summarizes(outline.farthest)
+  proof order_never_matters(rebuilt, vertices, outline, outline.farthest)
+  rebuilt
 }
 
 proof fn only_one_is_farthest(a: Point, b: Point, direction: Direction) {
