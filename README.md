@@ -54,7 +54,8 @@ For any points and any directions:
 - Both polygons are convex and go once counterclockwise, with no repeats and no three vertices in line.
 - The same points give equal summaries, whatever their order or repeats, and however they were split up and merged.
 - `locate` says `:inside` or `:outside` only when that's true of the full convex outline. It says `:inside` exactly for the points of the inner polygon, and `:outside` exactly for those beyond the outer one. So it says `:undecided` only between them.
-- The true width, diameter and area are within their bounds, by the floats' exact values, and no bound is negative or NaN. How close the bounds come is only tested.
+- The true width, diameter and area are within their bounds, by the floats' exact values, and no bound is negative or NaN.
+- Each bound on the width or the diameter is within one float of its polygon's size.
 - A summary never stores more than one point for each direction.
 - A summary that's rebuilt from its `directions.list` and its `inner()` is the same summary.
 - A set of directions goes once round in order of angle, with no gap of a half turn. `Directions.of` refuses exactly the lists that fit in one half of the plane. Otherwise the set has just the directions that were given.

@@ -3,7 +3,7 @@
 must not panic
 
 import big { Integer, power }
-import ./ratio { Ratio, is_size, square_of, value_of }
+import ./ratio { Ratio, is_within_one_float, square_of, value_of }
 
 // A quantity is at least `low` and at most `high`.
 pub data Bounds { low: F64, high: F64 }
@@ -18,10 +18,8 @@ Bounds is Shown {
   }
 }
 
-// Whether they're the same float or neighboring ones, and neither is negative or NaN.
-pub spec fn Bounds.are_tight(self) -> Bool {
-  is_size(@high) and @low.bits() <= @high.bits() <= @low.bits() + 1
-}
+// Whether they're the same float or neighboring ones.
+pub spec fn Bounds.are_tight(self) -> Bool { is_within_one_float(@low, @high) }
 
 // It's never negative. It needn't be in lowest terms, so use `compare` and not `==`.
 pub type Fraction { numerator: Integer, denominator: Integer }

@@ -24,7 +24,7 @@ import ./proofs/scaling {
 }
 import ./proofs/vectors { signs_multiply }
 import ./proofs/widths { width_grows_with_points, width_is_held }
-import ./ratio { is_size, square_of, value_of }
+import ./ratio { is_size, is_within_one_float, square_of, value_of }
 import ./ring { after, is_picked, neighbors_differ, run_starts, successor, without_repeats }
 import ./sizes {
   area_is_at_least, area_is_at_most, diameter_is_at_least, diameter_is_at_most, width_is_at_least,
@@ -197,6 +197,16 @@ pub fn Outline.width(self) -> Bounds {
     width_is_held(places(seen), enlarged(@outer()), scale_of(@outer()), square_of(result.high))
   }
 
+  // Neither bound is more than one float from its polygon's width.
+  claim any above: F64 {
+    is_within_one_float(result.low, above) and width_is_at_most(places(@inner()), square_of(above))
+  }
+
+  claim any below: F64 {
+    is_within_one_float(below, result.high)
+      and width_is_at_least(enlarged(@outer()), square_of(below).scaled(scale_of(@outer())))
+  }
+
   between(measure.width(@inner_corners()), measure.width(@outer()))
 }
 
@@ -213,6 +223,17 @@ pub fn Outline.diameter(self) -> Bounds {
     polygons_nest(seen, @inner(), @outer())
     diameter_grows_with_points(places(@inner()), places(seen), square_of(result.low))
     diameter_is_held(places(seen), enlarged(@outer()), scale_of(@outer()), square_of(result.high))
+  }
+
+  // Neither bound is more than one float from its polygon's diameter.
+  claim any above: F64 {
+    is_within_one_float(result.low, above)
+      and diameter_is_at_most(places(@inner()), square_of(above))
+  }
+
+  claim any below: F64 {
+    is_within_one_float(below, result.high)
+      and diameter_is_at_least(enlarged(@outer()), square_of(below).scaled(scale_of(@outer())))
   }
 
   between(measure.diameter(@inner_corners()), measure.diameter(@outer()))

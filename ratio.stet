@@ -38,6 +38,11 @@ pub spec fn Ratio.scaled(self, scale: Int) -> Ratio {
 // Whether a float is from 0 to infinity, and so isn't negative or NaN.
 pub spec fn is_size(number: F64) -> Bool { number.bits() <= 0x7ff << 52 }
 
+// Whether `high` is `low` or the next float above it, and neither is negative or NaN.
+pub spec fn is_within_one_float(low: F64, high: F64) -> Bool {
+  is_size(high) and low.bits() <= high.bits() <= low.bits() + 1
+}
+
 // The exact value that IEEE 754 gives to a float that `is_size`.
 pub spec fn value_of(number: F64) -> Ratio {
   opaque
