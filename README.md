@@ -55,7 +55,7 @@ For any points and any directions:
 - The same points give equal summaries, whatever their order or repeats, and however they were split up and merged.
 - `locate` says `:inside` or `:outside` only when that's true of the full convex outline. It says `:inside` exactly for the points of the inner polygon, and `:outside` exactly for those beyond the outer one. So it says `:undecided` only between them.
 - The true width, diameter and area are within their bounds, by the floats' exact values, and no bound is negative or NaN.
-- Each bound on the width or the diameter is within one float of its polygon's size.
+- Each lower bound is within one float of the inner polygon's size, and each upper bound is within one float of the outer polygon's. An area may be 2⁻²⁰⁰ farther out.
 - A summary never stores more than one point for each direction.
 - A summary that's rebuilt from its `directions.list` and its `inner()` is the same summary.
 - A set of directions goes once round in order of angle, with no gap of a half turn. `Directions.of` refuses exactly the lists that fit in one half of the plane. Otherwise the set has just the directions that were given.
@@ -68,7 +68,7 @@ The claims are written in the terms of three files, which call none of the code 
 A program that adds the package proves again that it can't panic, which takes about half a minute the first time. To read a file without its proofs, run `stet doc measure.stet --code`.
 
 ## What's only tested
-- The bounds are the two polygons' sizes to within a float's last digit, and so are finite. They're compared with a slow, exact model that keeps every point, on generated streams and at the ends of Int's range.
+- The bounds are finite. They're also compared with a slow, exact model that keeps every point, on generated streams and at the ends of Int's range.
 - Printed `Bounds` are rounded outward, by no more than two floats.
 - A spread includes the axes, and its gaps are 0.63 to 1.28 times an even share.
 - A summary that's saved as JSON comes back the same.

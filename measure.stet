@@ -9,7 +9,9 @@ import big { Integer, power }
 import ./corner { Corner }
 import ./fraction { Bounds, Fraction }
 import ./proofs/diameters { diameter_bounds_widen, ends_are_near, opposites_give_diameter }
-import ./proofs/ratios { bounds_enlarge, compare_enlarged, order_is_transitive, quotient_enlarges }
+import ./proofs/ratios {
+  bounds_enlarge, compare_enlarged, nearness_carries_on, order_is_transitive, quotient_enlarges,
+}
 import ./proofs/scaling { enlarging_is_exact, is_enlarged }
 import ./proofs/sides {
   climb_goes_on, fan_grows_by_height, height, is_climbing, is_left_of_side, is_opposite,
@@ -19,11 +21,11 @@ import ./proofs/widths {
   gap, gap_holds_polygon, gaps_are_at_least, least_gap_can_shrink, no_gap_is_narrower,
   segment_has_no_width, width_bounds_widen,
 }
-import ./ratio { Ratio, is_size, square_of, value_of }
+import ./ratio { Ratio, is_size, is_within_one_float, square_of, value_of }
 import ./ring { after }
 import ./sizes {
-  area_of, diameter_is_at_least, diameter_is_at_most, fan_area, squared_span, width_is_at_least,
-  width_is_at_most,
+  area_of, area_of_corners, diameter_is_at_least, diameter_is_at_most, fan_area, squared_span,
+  width_is_at_least, width_is_at_most,
 }
 import ./terms { Vector, dot, enlarged, is_convex, scale_of, squared_length, turn }
 
@@ -38,6 +40,15 @@ pub fn area(vertices: [Corner]) -> Bounds {
   claim is_size(result.low) and is_size(result.high)
   claim value_of(result.low).scaled(scale).is_at_most(area_of(polygon))
   claim area_of(polygon).is_at_most(value_of(result.high).scaled(scale))
+  claim any above: F64 {
+    is_within_one_float(result.low, above)
+      and area_of_corners(vertices).is_nearly_at_most(value_of(above))
+  }
+
+  claim any below: F64 {
+    is_within_one_float(below, result.high)
+      and value_of(below).is_nearly_at_most(area_of_corners(vertices))
+  }
 
   // An exact sum's denominator would grow with every vertex, and take quadratic time. So the
   // triangles are added up in fixed point, once rounded down and once rounded up.
@@ -45,6 +56,7 @@ pub fn area(vertices: [Corner]) -> Bounds {
   spec unit = power(2, area_fraction_bits)
   for i in 2..vertices.size {
     invariant sums_hold(low.value(), high.value(), unit, fan_area(polygon, i - 1), scale)
+    invariant high.value() <= low.value() + i - 2
 
     triangle = doubled_area(vertices, i - 1, 0)
     (down, up) = triangle.in_fixed_point(area_fraction_bits)
@@ -62,7 +74,9 @@ pub fn area(vertices: [Corner]) -> Bounds {
 
   denominator = Integer.from_int(2).shl(area_fraction_bits)
   (least, most) = (Fraction(low, denominator), Fraction(high, denominator))
-  bounds = Bounds { low: least.bounds().low, high: most.bounds().high }
+  (around_least, around_most) = (least.bounds(), most.bounds())
+  bounds = Bounds { low: around_least.low, high: around_most.high }
+  proof sums_stay_close(vertices, least.value(), most.value(), around_least.high, around_most.low)
   proof rounding_keeps_area(least.value(), most.value(), unit, area_of(polygon), bounds, scale)
   bounds
 }

@@ -27,8 +27,8 @@ import ./proofs/widths { width_grows_with_points, width_is_held }
 import ./ratio { is_size, is_within_one_float, square_of, value_of }
 import ./ring { after, is_picked, neighbors_differ, run_starts, successor, without_repeats }
 import ./sizes {
-  area_is_at_least, area_is_at_most, diameter_is_at_least, diameter_is_at_most, width_is_at_least,
-  width_is_at_most,
+  area_is_at_least, area_is_at_most, area_of, area_of_corners, diameter_is_at_least,
+  diameter_is_at_most, width_is_at_least, width_is_at_most,
 }
 import ./terms {
   Vector, ahead, along, enlarge, enlarged, is_behind, is_beyond, is_convex, is_farthest,
@@ -251,6 +251,17 @@ pub fn Outline.area(self) -> Bounds {
     polygons_nest(seen, @inner(), @outer())
     area_grows_with_points(@inner(), seen, value_of(result.low))
     area_is_held(seen, enlarged(@outer()), scale_of(@outer()), value_of(result.high))
+  }
+
+  // Neither bound is more than one float and 2^-200 from its polygon's area.
+  claim any above: F64 {
+    is_within_one_float(result.low, above)
+      and area_of(places(@inner())).is_nearly_at_most(value_of(above))
+  }
+
+  claim any below: F64 {
+    is_within_one_float(below, result.high)
+      and value_of(below).is_nearly_at_most(area_of_corners(@outer()))
   }
 
   between(measure.area(@inner_corners()), measure.area(@outer()))

@@ -20,6 +20,14 @@ pub spec fn Ratio.is_between(self, low: Ratio, high: Ratio) -> Bool {
     and @is_at_most(high)
 }
 
+// A hair is 2^-200.
+pub spec fn Ratio.plus_a_hair(self) -> Ratio {
+  opaque
+  Ratio { top: @top * (1 << 200) + @bottom, bottom: @bottom * (1 << 200) }
+}
+
+pub spec fn Ratio.is_nearly_at_most(self, other: Ratio) -> Bool { @is_at_most(other.plus_a_hair()) }
+
 pub spec fn Ratio.is_same_as(self, other: Ratio) -> Bool {
   @top * other.bottom == other.top * @bottom
 }

@@ -1,9 +1,10 @@
 // What the true sizes of a set of points are. These definitions say nothing of directions, calipers
 // or floats. Lengths are squared, so that they stay exact.
 
+import ./corner { Corner }
 import ./plane { Point }
 import ./ratio { Ratio }
-import ./terms { Vector, dot, is_convex, places, signed_area, squared_length }
+import ./terms { Vector, dot, enlarged, is_convex, places, scale_of, signed_area, squared_length }
 
 pub spec fn squared_span(a: Vector, b: Vector) -> Ratio {
   Ratio { top: squared_length(b.minus(a)) }
@@ -61,6 +62,11 @@ pub spec fn fan_area(polygon: [Vector], last: Int) -> Int {
 
 pub spec fn area_of(polygon: [Vector]) -> Ratio {
   Ratio { top: fan_area(polygon, polygon.size - 1), bottom: 2 }
+}
+
+// The same as `area_of`, for a polygon whose vertices are fractions.
+pub spec fn area_of_corners(corners: [Corner]) -> Ratio {
+  area_of(enlarged(corners)).over(Ratio { top: scale_of(corners) * scale_of(corners) })
 }
 
 // Whether a convex polygon has only these points for vertices. The largest is their convex outline.

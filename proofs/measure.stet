@@ -207,3 +207,20 @@ proof fn rounding_keeps_area(
   order_is_transitive(low.scaled(scale), least.scaled(scale), exact)
   order_is_transitive(exact, most.scaled(scale), high.scaled(scale))
 }
+
+// The two sums differ by at most one unit for each triangle, and a list has fewer than 2^57 items.
+proof fn sums_stay_close(vertices: [Corner], least: Ratio, most: Ratio, above: F64, below: F64) {
+  spec doubled = area_of(enlarged(vertices)).top
+  spec exact = area_of_corners(vertices)
+
+  require least.bottom == most.bottom, least.bottom >= 1 << 257, most.top <= least.top + (1 << 57)
+  require sums_hold(2 * least.top, 2 * most.top, least.bottom, doubled, scale_of(vertices))
+  require least.is_at_most(value_of(above)), value_of(below).is_at_most(most)
+
+  claim exact.is_nearly_at_most(value_of(above)) and value_of(below).is_nearly_at_most(exact)
+
+  prove exact.is_between(least, most)
+  prove most.is_nearly_at_most(least)
+  nearness_carries_on(exact, most, least, value_of(above))
+  nearness_carries_on(value_of(below), most, least, exact)
+}

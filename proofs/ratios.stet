@@ -39,3 +39,12 @@ pub proof fn quotient_enlarges(a: Ratio, large_a: Int, b: Ratio, large_b: Int, s
     .scaled(scale)
     .is_same_as(Ratio { top: large_a * large_a, bottom: large_b })
 }
+
+pub proof fn nearness_carries_on(a: Ratio, b: Ratio, c: Ratio, d: Ratio) {
+  require a.bottom >= 0, b.bottom > 0, c.bottom > 0, d.bottom >= 0
+  require a.is_at_most(b), b.is_nearly_at_most(c), c.is_at_most(d)
+  claim a.is_nearly_at_most(d)
+
+  order_is_transitive(a, b, c.plus_a_hair())
+  order_is_transitive(a, c.plus_a_hair(), d.plus_a_hair())
+}
