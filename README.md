@@ -60,7 +60,7 @@ For any points and any directions:
 - A summary that's rebuilt from its `directions.list` and its `inner()` is the same summary.
 - A set of directions goes once round in order of angle, with no gap of a half turn. `Directions.of` refuses exactly the lists that fit in one half of the plane. Otherwise the set has just the directions that were given.
 - Two sets that point the same ways are equal, however they were made, so their summaries merge.
-- `Directions.spread(n)` has 4n directions. For n above 1, the tangent of each gap is between 1/(n − 1) and 2/(n − 1).
+- `Directions.spread(n)` has 4n directions, including the axes. For n above 1, the tangent of each gap is between 1/(n − 1) and 2/(n − 1).
 - No call panics or overflows, given enough memory, and measuring always ends.
 
 The claims are written in the terms of three files, which call none of the code that they judge: terms.stet for the geometry, ratio.stet for a float's exact value, and sizes.stet for the true sizes. There, the true area is that of the largest convex polygon whose vertices were all added. The proofs rely on what Stet's `big` package claims of its arithmetic.
@@ -70,7 +70,7 @@ A program that adds the package proves again that it can't panic, which takes ab
 ## What's only tested
 - The bounds are finite. They're also compared with a slow, exact model that keeps every point, on generated streams and at the ends of Int's range.
 - Printed `Bounds` are rounded outward, by no more than two floats.
-- A spread includes the axes, and its gaps are 0.63 to 1.28 times an even share.
+- A spread's gaps are 0.63 to 1.28 times an even share.
 - A summary that's saved as JSON comes back the same.
 - A corner's `approximate()` gives its coordinates.
 - Measuring stays quick at a large size. test/importer.sh adds the package to a new program, and measures 8,000 vertices in 40,000 directions.

@@ -57,12 +57,17 @@ pub fn Directions.of(directions: [Direction]) -> Directions fails Unbounded {
 // outer polygon is the bounding box, and 2 adds the diagonals.
 pub fn Directions.spread(per_quadrant: PerQuadrant) -> Directions {
   claim result.list.size == 4 * per_quadrant
+  claim result.list[0] == Direction { x: 1, y: 0 }
+    and result.list[per_quadrant] == Direction { x: 0, y: 1 }
+    and result.list[2 * per_quadrant] == Direction { x: -1, y: 0 }
+    and result.list[3 * per_quadrant] == Direction { x: 0, y: -1 }
   claim every i, direction in result.list {
     is_even_gap(ahead(direction), ahead(result.list[successor(i, result.list.size)]), per_quadrant)
   }
 
   list = List.filled_by(4 * per_quadrant, step => on_diamond(step, per_quadrant).reduced())
   proof diamond_is_even(list, per_quadrant)
+  proof diamond_has_axes(per_quadrant)
   Directions { list }
 }
 

@@ -88,6 +88,13 @@ proof fn diamond_is_even(list: [Direction], radius: PerQuadrant) {
   neighbors_give_order(list)
 }
 
+proof fn diamond_has_axes(radius: PerQuadrant) {
+  claim on_diamond(0, radius).reduced() == Direction { x: 1, y: 0 }
+  claim on_diamond(radius, radius).reduced() == Direction { x: 0, y: 1 }
+  claim on_diamond(2 * radius, radius).reduced() == Direction { x: -1, y: 0 }
+  claim on_diamond(3 * radius, radius).reduced() == Direction { x: 0, y: -1 }
+}
+
 proof fn step_is_even(from: Size, to: Size, radius: PerQuadrant, a: Direction, b: Direction) {
   require from < 4 * radius, to < 4 * radius, to == from + 1 or (to == 0 and from == 4 * radius - 1)
   require a == on_diamond(from, radius).reduced(), b == on_diamond(to, radius).reduced()
