@@ -72,5 +72,5 @@ A program that adds the package proves again that it can't panic, which takes ab
 - Printed `Bounds` are rounded outward, by no more than two floats.
 - A spread's gaps are 0.63 to 1.28 times an even share.
 - A summary that's saved as JSON comes back the same.
-- A corner's `approximate()` gives its coordinates.
+- A corner's `approximate()` gives its coordinates to about 15 digits.
 - Measuring stays quick at a large size. test/importer.sh adds the package to a new program, and measures 8,000 vertices in 40,000 directions.

@@ -12,7 +12,7 @@ pub type Denominator = Int where it > 0
 // The point (x / denominator, y / denominator).
 pub data Corner { x: i128, y: i128, denominator: Denominator = 1 }
 
-// Returns the coordinates to within a rounding error, which may go either way. It's for drawing.
+// Returns the coordinates to about 15 digits, which may be rounded either way. It's for drawing.
 pub fn Corner.approximate(self) -> (F64, F64) {
   (F64(@x) / F64(@denominator), F64(@y) / F64(@denominator))
 }
