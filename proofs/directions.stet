@@ -58,17 +58,8 @@ proof fn reducing_keeps_sides(given: [Direction], list: [Direction]) {
   prove every edge: Vector { is_left_of(list, edge) == is_left_of(given, edge) } by {
     prove every direction in given {
       (turn(edge, ahead(direction)) >= 0) == (turn(edge, ahead(direction.reduced())) >= 0)
-    } by {
-      reducing_keeps_side(direction, edge)
     }
   }
-}
-
-proof fn reducing_keeps_side(direction: Direction, edge: Vector) {
-  claim (turn(edge, ahead(direction)) >= 0) == (turn(edge, ahead(direction.reduced())) >= 0)
-
-  prove turn(edge, ahead(direction))
-    == turn(edge, ahead(direction.reduced())) * direction.x.gcd(direction.y)
 }
 
 proof fn diamond_is_even(list: [Direction], radius: PerQuadrant) {

@@ -5,7 +5,6 @@ import ../ring { successor }
 import ../terms {
   Vector, ahead, comes_before, is_in_angle_order, is_one_sided, is_left_of, leaves_no_gap, turn,
 }
-import ./vectors { length_is_positive }
 
 // Whether `heading` is between direction `i` and the next one.
 pub spec fn flanks(list: [Direction], i: Int, heading: Vector) -> Bool {
@@ -70,7 +69,6 @@ pub proof fn no_gap_encloses(list: [Direction]) {
     // Two neighbors flank the heading that's straight to the right, so one of them is on that side.
     heading = Vector { x: edge.y, y: -edge.x }
     some_pair_flanks(list, heading)
-    length_is_positive(edge)
     prove every i in 0..list.size {
       if flanks(list, i, heading) { not is_left_of(list, edge) }
     } by {
@@ -100,12 +98,6 @@ pub proof fn gap_leaves_one_side(list: [Direction]) {
     } by {
       gap_ends_at_edge(list, i)
     }
-
-    prove every i in 1..list.size {
-      is_gap_after(list, i - 1) or turn(ahead(list[i - 1]), ahead(list[i])) > 0
-    }
-
-    prove list.size >= 3 or is_gap_after(list, 0) or is_gap_after(list, list.size - 1)
   }
 }
 

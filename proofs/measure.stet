@@ -219,6 +219,7 @@ proof fn sums_stay_close(vertices: [Corner], least: Ratio, most: Ratio, above: F
 
   claim exact.is_nearly_at_most(value_of(above)) and value_of(below).is_nearly_at_most(exact)
 
+  // The area is between two sums that are within a hair of each other.
   prove exact.is_between(least, most)
   prove most.is_nearly_at_most(least)
   nearness_carries_on(exact, most, least, value_of(above))

@@ -45,6 +45,7 @@ pub proof fn nearness_carries_on(a: Ratio, b: Ratio, c: Ratio, d: Ratio) {
   require a.is_at_most(b), b.is_nearly_at_most(c), c.is_at_most(d)
   claim a.is_nearly_at_most(d)
 
+  // Adding a hair to both `c` and `d` keeps them in order.
   order_is_transitive(a, b, c.plus_a_hair())
   order_is_transitive(a, c.plus_a_hair(), d.plus_a_hair())
 }

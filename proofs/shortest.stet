@@ -10,9 +10,10 @@ pub proof fn dividing_leaves_shortest(long: Direction, short: Direction) {
   claim is_shortest(short)
 
   (removed, left) = (long.x.gcd(long.y), short.x.gcd(short.y))
+
+  // Their product divides both components, and no divisor is greater than `removed`.
   multiple_divides(long.x, short.x / left, removed * left)
   multiple_divides(long.y, short.y / left, removed * left)
-  prove removed % (removed * left) == 0
 }
 
 pub proof fn shortest_never_tie(a: Direction, b: Direction) {
@@ -20,6 +21,7 @@ pub proof fn shortest_never_tie(a: Direction, b: Direction) {
   claim a == b or comes_before(ahead(a), ahead(b)) or comes_before(ahead(b), ahead(a))
 
   if is_upward(ahead(a)) == is_upward(ahead(b)) and turn(ahead(a), ahead(b)) == 0 {
+    // Their components have the same signs, so they meet the diamond at the same place.
     signs_multiply(a.x, b.y)
     signs_multiply(a.y, b.x)
     lowest_terms_are_unique(on_unit_diamond(a), on_unit_diamond(b))
