@@ -4,6 +4,8 @@
 - **What are coordinates?** The spec says only that directions are integers. Points are pairs of Ints too, over the whole 64-bit range, so that every comparison is exact. A caller with floats picks a unit, such as millimeters.
 - **Is a point on the boundary inside?** Here it is, since the outline is made of points that were visited.
 - **What is "width"?** Here it's the narrowest gap between two parallel lines that hold every point, at any angle, and not the extent along x.
+- **Does "merge freely" cover summaries with different directions?** Here such a merge is refused, even if one summary is empty, or has all of the other's directions. The alternative is to keep just the directions that they share, which would loosen the bounds without saying so.
+- **Should the number of directions have a limit?** Here only memory limits it. `Directions.spread` accepts up to 2³¹ − 1 for each quadrant, and measuring with a million takes over 400 MB. So a caller who reads that number from outside has to limit it. The alternative is to refuse any above a limit that the owner chooses.
 
 ## Rules that must always hold
 1. Every point that I've added lies within the outer polygon.

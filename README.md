@@ -43,7 +43,7 @@ A point's coordinates are any Ints, so pick a unit such as millimeters. A direct
 
 Printed `Bounds` are rounded outward too, so the decimals still hold the true size. If you print `low` or `high` by itself, it's rounded either way, like any float.
 
-To save a summary or send it elsewhere, write its `directions.list` and its `inner()`, in any format. Adding those points to a new `Outline` with those directions gives the same summary.
+To save a summary or send it elsewhere, write its `directions.list` and its `inner()`, in any format that keeps Ints exact. Adding those points to a new `Outline` with those directions gives the same summary.
 
 Memory, and the time of each call on a summary, are proportional to the number of directions. With 16, it adds or locates about ten million points a second.
 
