@@ -1,22 +1,28 @@
 # Notes
 
 ## Open questions about the spec
-- **What are coordinates?** The spec says only that directions are integers. Points are pairs of Ints too, over the whole 64-bit range, so that every comparison is exact. A caller with floats picks a unit, such as millimeters.
-- **Is a point on the boundary inside?** Here it is, since the outline is made of points that were visited.
-- **What is "width"?** Here it's the narrowest gap between two parallel lines that hold every point, at any angle, and not the extent along x.
-- **Does "merge freely" cover summaries with different directions?** Here such a merge is refused, even if one summary is empty, or has all of the other's directions. The alternative is to keep just the directions that they share, which would loosen the bounds without saying so.
-- **Should the number of directions have a limit?** Here only memory limits it. `Directions.spread` accepts up to 2³¹ − 1 for each quadrant, and measuring with a million takes over 400 MB. So a caller who reads that number from outside has to limit it. The alternative is to refuse any above a limit that the owner chooses.
+None.
 
 ## Rules that must always hold
 1. Every point that I've added lies within the outer polygon.
 2. Every vertex of the inner polygon is a point that I added.
 3. The same points give me the same summary, in whatever order they arrive and however they're split up and merged.
-4. I'm told "inside" or "outside" only when that's true of the full convex outline, and I'm told "undecided" only between the two polygons.
-5. The true width, diameter and area are never below their lower bounds or above their upper ones, even by a rounding error, and even as the range is printed.
+4. I'm told "inside", "outside", "near" or "apart" only when that's true of the full convex outlines at my margin, and I'm told "undecided" only when the polygons don't settle it.
+5. The true width, diameter and area, and the true distance to a point or between two outlines, are never below their lower bounds or above their upper ones, even by a rounding error, and even as the range is printed.
 6. A summary keeps one point for each direction, however long the stream is.
-7. Asking for my extent never crashes or hangs my program.
+7. Asking for my extent, a distance or a verdict never crashes or hangs my program, for any coordinates, directions or margin.
 
 ## Other rules
-- An empty summary has a width, diameter and area of 0, and every point is outside it.
+- Coordinates are whole 64-bit numbers.
+- The boundary is inside.
+- Width is the narrowest gap between two parallel lines that hold every point, at any angle.
+- A merge of different directions is refused, even if one summary is empty, or has all of the other's directions.
+- Only memory limits the number of directions.
+- Distance is the shortest straight line, at any angle. It's 0 when two things touch or cross, or one holds the other.
+- A distance's lower bound comes from the outer polygons, and its upper bound from the inner ones. Each is the nearest float on its safe side.
+- A margin is a whole number from 0 to the largest coordinate. Verdicts compare it with the exact distances, and a distance that equals it is within it.
+- Any two summaries can be compared, whatever their directions. Swapping them changes no answer.
+- A question takes time in proportion to the number of directions, or for two summaries, to the sum of theirs.
+- An empty summary has a width, diameter and area of 0, and no distance from anything. At any margin, every point is outside it and every summary is apart from it.
 - When points tie in a direction, the one on the left as you face that way is kept, so it's a corner of the full outline.
 - Directions that point the same way count as one, and their order doesn't matter. So summaries merge even if their directions were written differently.
