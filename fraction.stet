@@ -50,6 +50,10 @@ pub fn Fraction.compare(self, other: Fraction) -> Int {
   @numerator.mul(other.denominator).compare(other.numerator.mul(@denominator))
 }
 
+pub fn Fraction.max(take self, take other: Fraction) -> Fraction {
+  if @compare(other) >= 0 { self } else { other }
+}
+
 pub fn Fraction.squared(self) -> Fraction {
   claim result.value() == @value().squared()
 

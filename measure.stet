@@ -8,6 +8,7 @@ part proofs/measure
 import big { Integer, power }
 import ./corner { Corner }
 import ./fraction { Bounds, Fraction }
+import ./offsets { offset }
 import ./proofs/diameters { diameter_bounds_widen, ends_are_near, opposites_give_diameter }
 import ./proofs/ratios {
   bounds_enlarge, compare_enlarged, nearness_carries_on, order_is_transitive, quotient_enlarges,
@@ -27,7 +28,7 @@ import ./sizes {
   area_of, area_of_corners, diameter_is_at_least, diameter_is_at_most, fan_area, squared_span,
   width_is_at_least, width_is_at_most,
 }
-import ./terms { Vector, dot, enlarged, is_convex, scale_of, squared_length, turn }
+import ./terms { Vector, dot, enlarged, is_convex, numerators, scale_of, squared_length, turn }
 
 // A triangle of Corners has an area of at least 2^-190, so this keeps more of its bits than a float
 // can.
@@ -239,24 +240,4 @@ fn doubled_area(vertices: [Corner], i: Size, tip: Size) -> Fraction {
   proof is_left_of_side(enlarged(vertices), i, tip)
   proof offsets_enlarge(vertices, i, to, tip)
   Fraction(base.x.mul(to_tip.y).sub(base.y.mul(to_tip.x)), base.denominator.mul(to_tip.denominator))
-}
-
-// The vector (x / denominator, y / denominator).
-data Offset { x: Integer, y: Integer, denominator: Integer }
-
-fn offset(from: Corner, to: Corner) -> Offset {
-  claim result.x.value() == numerators(from, to).x and result.y.value() == numerators(from, to).y
-  claim result.denominator.value() == from.denominator * to.denominator
-
-  Offset {
-    x: product(to.x, from.denominator).sub(product(from.x, to.denominator)),
-    y: product(to.y, from.denominator).sub(product(from.y, to.denominator)),
-    denominator: product(from.denominator, to.denominator),
-  }
-}
-
-fn product(a: i128, b: Int) -> Integer {
-  claim result.value() == a * b
-
-  Integer.from_i128(a).mul_int(b)
 }

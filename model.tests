@@ -15,6 +15,8 @@ pub fn places(points: [Point]) -> List<Place> { points.map(point => place(point)
 
 pub fn Place.times(self, scale: Integer) -> Place { Place { x: @x.mul(scale), y: @y.mul(scale) } }
 
+fn Place.minus(self, other: Place) -> Place { Place { x: @x.sub(other.x), y: @y.sub(other.y) } }
+
 // A polygon that's been enlarged `scale` times, so that its coordinates are whole.
 pub data Enlarged { vertices: List<Place>, scale: Integer }
 
@@ -145,6 +147,33 @@ pub fn squared_width(polygon: Enlarged) -> Ratio {
   }
 
   narrowest
+}
+
+// The square of the shortest line from one polygon to the other. Those lines, drawn from the
+// origin, end in the convex outline of the lines between vertices.
+pub fn squared_separation(a: Enlarged, b: Enlarged) -> Ratio {
+  ends = hull(a.vertices.flat_map(from => {
+    b.vertices.map(to => to.times(a.scale).minus(from.times(b.scale)))
+  }))
+
+  origin = place(Point { x: 0, y: 0 })
+  if hull_has(ends, origin) { return ratio_of(0.0) }
+  var least = squared_distance_to_side(origin, ends[0], ends[0])
+  for i, from in ends {
+    here = squared_distance_to_side(origin, from, ends[(i + 1) % ends.size])
+    if here.is_at_most(least) { least = here }
+  }
+
+  Ratio { top: least.top, bottom: least.bottom.mul(a.scale.mul(b.scale).pow(2)) }
+}
+
+// An end is the nearest point unless the triangle's angle there is acute.
+fn squared_distance_to_side(query: Place, a: Place, b: Place) -> Ratio {
+  (to_a, to_b) = (squared_distance(query, a), squared_distance(query, b))
+  side = squared_distance(a, b)
+  if to_a.add(side).compare(to_b) <= 0 { return Ratio { top: to_a, bottom: Integer.from_int(1) } }
+  if to_b.add(side).compare(to_a) <= 0 { return Ratio { top: to_b, bottom: Integer.from_int(1) } }
+  Ratio { top: turn(a, b, query).pow(2), bottom: side }
 }
 
 fn largest(sizes: [Integer]) -> Integer {

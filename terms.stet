@@ -133,6 +133,15 @@ pub spec fn is_same_place(a: Corner, b: Corner) -> Bool {
   a.x * b.denominator == b.x * a.denominator and a.y * b.denominator == b.y * a.denominator
 }
 
+// The vector from one corner to another, times both of their denominators.
+pub spec fn numerators(from: Corner, to: Corner) -> Vector {
+  opaque
+  Vector {
+    x: to.x * from.denominator - from.x * to.denominator,
+    y: to.y * from.denominator - from.y * to.denominator,
+  }
+}
+
 // The same as `is_within`, for a polygon whose vertices are fractions.
 pub spec fn is_within_corners(query: Point, corners: [Corner]) -> Bool {
   every heading: Vector {

@@ -5,15 +5,6 @@ spec fn enlarges_to(size: Fraction, vertices: [Corner], large: Ratio) -> Bool {
   large.bottom > 0 and size.value().scaled(scale_of(vertices)).is_same_as(large)
 }
 
-// The vector from one corner to another, times both of their denominators.
-spec fn numerators(from: Corner, to: Corner) -> Vector {
-  opaque
-  Vector {
-    x: to.x * from.denominator - from.x * to.denominator,
-    y: to.y * from.denominator - from.y * to.denominator,
-  }
-}
-
 proof fn offsets_enlarge(vertices: [Corner], a: Size, b: Size, c: Size) {
   require a < vertices.size, b < vertices.size, c < vertices.size
 
