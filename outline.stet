@@ -26,6 +26,7 @@ import ./proofs/vectors { signs_multiply }
 import ./proofs/widths { width_grows_with_points, width_is_held }
 import ./ratio { is_size, is_within_one_float, square_of, value_of }
 import ./ring { after, is_picked, neighbors_differ, run_starts, successor, without_repeats }
+import ./separation
 import ./sizes {
   area_is_at_least, area_is_at_most, area_of, area_of_corners, diameter_is_at_least,
   diameter_is_at_most, width_is_at_least, width_is_at_most,
@@ -43,6 +44,7 @@ pub type Component = plane.Component
 pub type Direction = plane.Direction
 pub type Corner = corner.Corner
 pub type Bounds = fraction.Bounds
+pub type Margin = separation.Margin
 pub type Directions = directions.Directions
 pub type PerQuadrant = directions.PerQuadrant
 pub type Unbounded = directions.Unbounded
@@ -275,8 +277,10 @@ fn Outline.inner_corners(self) -> List<Corner> {
     whole_corners_stay(result, @inner())
   }
 
-  @inner().map(point => Corner { x: point.x, y: point.y })
+  @inner().map(point => corner_at(point))
 }
+
+fn corner_at(point: Point) -> Corner { Corner { x: point.x, y: point.y } }
 
 // Returns `:inside` for a point of the inner polygon, `:outside` for one that's beyond the outer
 // polygon, and `:undecided` for one between them.
@@ -303,6 +307,24 @@ pub fn Outline.locate(self, query: Point) -> Verdict {
   }
 
   if convex.polygon_has(@farthest, query) { :inside } else { :undecided }
+}
+
+// Bounds the distance from a point to the whole stream's convex outline, which is 0 inside it.
+// Returns none if the summary is empty.
+pub fn Outline.distance_to_point(self, query: Point) -> Bounds? {
+  if @farthest.is_empty() { return none }
+  Bounds {
+    low: separation.distance(@outer(), [corner_at(query)]).low,
+    high: separation.distance(@inner_corners(), [corner_at(query)]).high,
+  }
+}
+
+// Returns `:inside` for a point that's at most `margin` from the inner polygon, `:outside` for one
+// that's more than that from the outer polygon, and `:undecided` for any other.
+pub fn Outline.locate_within(self, query: Point, margin: Margin) -> Verdict {
+  if @farthest.is_empty() { return :outside }
+  if separation.are_within(@inner_corners(), [corner_at(query)], margin) { return :inside }
+  if separation.are_within(@outer(), [corner_at(query)], margin) { :undecided } else { :outside }
 }
 
 // Whether this is the summary of the points in `seen`. The claims use it to speak of the whole

@@ -9,9 +9,27 @@ must not panic
 
 import big { Integer }
 import ./corner { Corner }
-import ./fraction { Fraction }
+import ./fraction { Bounds, Fraction }
 import ./offsets { Heading, offset }
 import ./ring { after }
+
+// A distance, in the same unit as the coordinates.
+pub type Margin = Int where it >= 0
+
+// Returns the nearest float on each side of the distance.
+pub fn distance(ours: [Corner], theirs: [Corner]) -> Bounds {
+  require ours.size > 0, theirs.size > 0
+
+  squared_distance(ours, theirs).root_bounds()
+}
+
+// Whether the exact distance is at most `margin`.
+pub fn are_within(ours: [Corner], theirs: [Corner], margin: Margin) -> Bool {
+  require ours.size > 0, theirs.size > 0
+
+  limit = Fraction(Integer.from_int(margin), Integer.from_int(1)).squared()
+  squared_distance(ours, theirs).compare(limit) <= 0
+}
 
 // Two lines across a heading. One touches the front of our polygon, at vertex `ours`, and the other
 // touches the back of theirs, at vertex `theirs`.
@@ -19,7 +37,7 @@ data Calipers { heading: Heading, ours: Size, theirs: Size }
 
 // Turns the calipers once round. Their vertices only move forward, so the time is in proportion to
 // the sum of the polygons' sizes.
-pub fn squared_distance(ours: [Corner], theirs: [Corner]) -> Fraction {
+fn squared_distance(ours: [Corner], theirs: [Corner]) -> Fraction {
   require ours.size > 0, theirs.size > 0
 
   start = Heading.along_x()

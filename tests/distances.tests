@@ -1,0 +1,137 @@
+// Asks how far things are from a summary, as a user would.
+
+import big { Integer }
+import outline { Bounds, Directions, Margin, Outline, Point, Verdict }
+import ../helpers { Choice, Spot, Stream, far_corners, nearly_parallel, points_at, summary }
+import ../model { Ratio }
+
+fn in_axes(pairs: [(Int, Int)]) -> Outline { summary(Directions.spread(1), points_at(pairs)) }
+
+// Its outer polygon also has the corner (10, 30).
+fn triangle() -> Outline {
+  summary(Directions.spread(2), points_at([(0, 0), (40, 0), (0, 30)]))
+}
+
+const origin = Point { x: 0, y: 0 }
+
+// The root of 200 is 14.14213562373095049, and the nearest float is above it.
+const below_root_200 = 14.14213562373095
+
+fn verdicts(log: Outline, query: Point, margins: [Margin]) -> List<Verdict> {
+  margins.map(margin => log.locate_within(query, margin))
+}
+
+test "a point's distance is exact where the two polygons agree" {
+  (held, behind) = (Point { x: 10, y: 10 }, Point { x: -3, y: -4 })
+  expect triangle().distance_to_point(held) == Bounds { low: 0.0, high: 0.0 }
+  expect triangle().locate_within(held, 0) == :inside
+  expect triangle().distance_to_point(behind) == Bounds { low: 5.0, high: 5.0 }
+  expect verdicts(triangle(), behind, [4, 5]) == [:outside, :inside]
+}
+
+test "a point is undecided at the margins between its two distances" {
+  (corner, beyond) = (Point { x: 10, y: 30 }, Point { x: 30, y: 30 })
+  expect triangle().distance_to_point(corner) == Bounds { low: 0.0, high: 6.0 }
+  expect verdicts(triangle(), corner, [0, 5, 6]) == [:undecided, :undecided, :inside]
+  expect triangle().distance_to_point(beyond) == Bounds { low: below_root_200, high: 18.0 }
+  expect verdicts(triangle(), beyond, [14, 15, 17, 18])
+    == [:outside, :undecided, :undecided, :inside]
+}
+
+test "a point's verdict goes by its exact distance, and not by the floats" {
+  (log, far) = (in_axes([(0, 0)]), 1 << 60)
+  query = Point { x: far, y: 1 }
+  expect log.distance_to_point(query) == Bounds { low: F64(far), high: F64(far + 256) }
+  expect verdicts(log, query, [far, far + 1]) == [:outside, :inside]
+}
+
+test "an empty summary has no distance from a point, which is outside at any margin" {
+  expect in_axes([]).distance_to_point(origin) is none
+  expect verdicts(in_axes([]), origin, [0, Int.max_value()]) == [:outside, :outside]
+}
+
+test "a margin is any Int that isn't negative" (number: Int) {
+  expect (Margin.of(number) is none) == (number < 0)
+}
+
+test "a margin of 0 gives locate's verdict" (choice: Choice, stream: Stream, spot: Spot) {
+  log = summary(choice.directions(), stream.points())
+  for query in stream.points().first_items(8) + [spot.point()] {
+    expect log.locate_within(query, 0) == log.locate(query)
+  }
+}
+
+test "any point's bounds and verdicts are the model's" (
+  choice: Choice,
+  stream: Stream,
+  spot: Spot,
+) {
+  expect_model_point(choice.directions(), stream.points(), spot.point())
+}
+
+test "a point's bounds and verdicts hold at the ends of Int's range" {
+  directions = each(Directions.spread(3), nearly_parallel())
+  expect_model_point(directions, far_corners[..each(1..=4)], far_corners[each(0..4)])
+}
+
+fn expect_model_point(directions: Directions, points: [Point], query: Point) {
+  log = summary(directions, points)
+  found = log.distance_to_point(query)
+  expect (found is none) == points.is_empty()
+  bounds = found else return
+  exact = model_distances(log, points, summary(directions, [query]), [query])
+  exact.expect_bounds(bounds)
+  for margin in exact.telling_margins() {
+    expect log.locate_within(query, margin) == exact.verdict(margin)
+  }
+}
+
+// The squares of the distances between outer polygons, full outlines and inner polygons.
+data Distances { outer: Ratio, full: Ratio, inner: Ratio }
+
+fn model_distances(a: Outline, in_a: [Point], b: Outline, in_b: [Point]) -> Distances {
+  Distances {
+    outer: model.squared_separation(model.enlarged(a.outer()), model.enlarged(b.outer())),
+    full: model.squared_separation(model.outline_of(in_a), model.outline_of(in_b)),
+    inner: model.squared_separation(model.outline_of(a.inner()), model.outline_of(b.inner())),
+  }
+}
+
+fn squared(length: F64) -> Ratio { model.ratio_of(length).squared() }
+
+fn Distances.expect_bounds(self, bounds: Bounds) {
+  expect squared(bounds.low).is_at_most(@outer) and @outer.is_at_most(@full)
+  expect @full.is_at_most(@inner) and @inner.is_at_most(squared(bounds.high))
+
+  // The next float inward wouldn't be safe.
+  expect not squared(bounds.low.nextafter(F64.infinity())).is_at_most(@outer)
+  expect bounds.high == 0.0 or not @inner.is_at_most(squared(bounds.high.nextafter(0.0)))
+
+  (low, high) = model.range_of_text("{bounds}")
+  expect low.squared().is_at_most(@outer) and @inner.is_at_most(high.squared())
+}
+
+// The least and greatest margins, and those on each side of where the verdict changes.
+fn Distances.telling_margins(self) -> List<Margin> {
+  var margins: List<Margin> = [0, Int.max_value()]
+  for square in [@outer, @inner] {
+    whole = square.top.div_rem_floor(square.bottom) else panic("a distance is finite")
+    root = whole.quotient.magnitude.sqrt().to_integer()
+    for step in -1..=1 {
+      if root.add_int(step).to_int() is some(margin) and margin >= 0 { margins.push(margin) }
+    }
+  }
+
+  margins
+}
+
+fn Distances.verdict(self, margin: Margin) -> Verdict {
+  limit = Ratio { top: Integer.from_int(margin), bottom: Integer.from_int(1) }.squared()
+  if @inner.is_at_most(limit) {
+    :inside
+  } else if @outer.is_at_most(limit) {
+    :undecided
+  } else {
+    :outside
+  }
+}
