@@ -72,6 +72,10 @@ DifferentDirections is Shown {
 // Where a point is, compared with the convex outline of the whole stream. Its boundary is inside.
 pub type Verdict = inside | outside | undecided
 
+// Whether the convex outlines of two whole streams come within a margin of each other. They can be
+// near though no point of one stream is close to a point of the other.
+pub type Proximity = near | apart | undecided
+
 pub fn Outline.new(directions: Directions) -> Outline {
   claim result.directions == directions and result.summarizes([])
 
@@ -325,6 +329,24 @@ pub fn Outline.locate_within(self, query: Point, margin: Margin) -> Verdict {
   if @farthest.is_empty() { return :outside }
   if separation.are_within(@inner_corners(), [corner_at(query)], margin) { return :inside }
   if separation.are_within(@outer(), [corner_at(query)], margin) { :undecided } else { :outside }
+}
+
+// Bounds the distance between the convex outlines of two whole streams, which is 0 if they meet.
+// Their directions may differ. Returns none if either summary is empty.
+pub fn Outline.distance_to(self, other: Outline) -> Bounds? {
+  if @farthest.is_empty() or other.farthest.is_empty() { return none }
+  Bounds {
+    low: separation.distance(@outer(), other.outer()).low,
+    high: separation.distance(@inner_corners(), other.inner_corners()).high,
+  }
+}
+
+// Returns `:near` if the inner polygons are at most `margin` apart, `:apart` if the outer polygons
+// are more than that apart, and `:undecided` otherwise.
+pub fn Outline.proximity(self, other: Outline, margin: Margin) -> Proximity {
+  if @farthest.is_empty() or other.farthest.is_empty() { return :apart }
+  if separation.are_within(@inner_corners(), other.inner_corners(), margin) { return :near }
+  if separation.are_within(@outer(), other.outer(), margin) { :undecided } else { :apart }
 }
 
 // Whether this is the summary of the points in `seen`. The claims use it to speak of the whole

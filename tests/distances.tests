@@ -1,7 +1,7 @@
 // Asks how far things are from a summary, as a user would.
 
 import big { Integer }
-import outline { Bounds, Directions, Margin, Outline, Point, Verdict }
+import outline { Bounds, Direction, Directions, Margin, Outline, Point, Proximity, Verdict }
 import ../helpers { Choice, Spot, Stream, far_corners, nearly_parallel, points_at, summary }
 import ../model { Ratio }
 
@@ -84,6 +84,97 @@ fn expect_model_point(directions: Directions, points: [Point], query: Point) {
   for margin in exact.telling_margins() {
     expect log.locate_within(query, margin) == exact.verdict(margin)
   }
+}
+
+fn expect_distance(a: Outline, b: Outline, low: F64, high: F64) {
+  expect a.distance_to(b) == Bounds { low, high }
+  expect b.distance_to(a) == Bounds { low, high }
+}
+
+fn proximities(a: Outline, b: Outline, margins: [Margin]) -> List<Proximity> {
+  answers = margins.map(margin => a.proximity(b, margin))
+  expect answers == margins.map(margin => b.proximity(a, margin))
+  answers
+}
+
+test "two summaries may have different directions" {
+  square = in_axes([(30, 30), (50, 30), (50, 50), (30, 50)])
+  expect_distance(square, triangle(), below_root_200, 18.0)
+  expect proximities(square, triangle(), [14, 15, 17, 18])
+    == [:apart, :undecided, :undecided, :near]
+}
+
+test "directions across two lanes settle what the axes can't" {
+  (lane, other) = ([(0, 0), (40, 30)], [(-3, 4), (37, 34)])
+  expect_distance(in_axes(lane), in_axes(other), 0.0, 5.0)
+  expect proximities(in_axes(lane), in_axes(other), [0, 4, 5]) == [:undecided, :undecided, :near]
+
+  across = [Direction { x: 3, y: -4 }, Direction { x: -3, y: 4 }]
+  directions = Directions.of(Directions.spread(1).list + across)
+  (a, b) = (summary(directions, points_at(lane)), summary(directions, points_at(other)))
+  expect_distance(a, b, 5.0, 5.0)
+  expect proximities(a, b, [4, 5]) == [:apart, :near]
+}
+
+test "outlines meet even if they cross at no whole point" {
+  (rising, falling) = (in_axes([(0, 0), (1, 1)]), in_axes([(0, 1), (1, 0)]))
+  expect_distance(rising, falling, 0.0, 0.0)
+  expect proximities(rising, falling, [0]) == [:near]
+}
+
+test "outlines meet if one holds the other" {
+  held = in_axes([(5, 5), (6, 6)])
+  expect_distance(held, triangle(), 0.0, 0.0)
+  expect proximities(held, triangle(), [0]) == [:near]
+}
+
+test "two summaries can be farther apart than any margin" {
+  (left, right) = (in_axes([(Int.min_value(), 0)]), in_axes([(Int.max_value(), 0)]))
+  expect_distance(left, right, F64(1).ldexp(64) - 2048.0, F64(1).ldexp(64))
+  expect proximities(left, right, [Int.max_value()]) == [:apart]
+}
+
+test "an empty summary has no distance from another, which is apart at any margin" {
+  (empty, other) = (in_axes([]), each(triangle(), in_axes([])))
+  expect empty.distance_to(other) is none and other.distance_to(empty) is none
+  expect proximities(empty, other, [0, Int.max_value()]) == [:apart, :apart]
+}
+
+test "any two summaries' bounds and verdicts are the model's, either way round" (
+  choices: (Choice, Choice),
+  ours: Stream,
+  theirs: Stream,
+) {
+  expect_model_pair(choices.0.directions(), ours.points(), choices.1.directions(), theirs.points())
+}
+
+// Generated streams mostly overlap, but these two halves never do.
+test "so are those of the points on each side of a line" (
+  choices: (Choice, Choice),
+  stream: Stream,
+  across: Direction,
+) {
+  ahead = stream.points().filter(point => across.reach(point) > 0)
+  behind = stream.points().filter(point => across.reach(point) <= 0)
+  expect_model_pair(choices.0.directions(), ahead, choices.1.directions(), behind)
+}
+
+fn expect_model_pair(of_a: Directions, in_a: [Point], of_b: Directions, in_b: [Point]) {
+  (a, b) = (summary(of_a, in_a), summary(of_b, in_b))
+  found = a.distance_to(b)
+  expect found == b.distance_to(a)
+  expect (found is none) == (in_a.is_empty() or in_b.is_empty())
+  bounds = found else return
+  exact = model_distances(a, in_a, b, in_b)
+  exact.expect_bounds(bounds)
+  margins = exact.telling_margins()
+  expect proximities(a, b, margins) == margins.map(margin => as_proximity(exact.verdict(margin)))
+}
+
+table as_proximity(verdict: Verdict) -> Proximity {
+  :inside    => :near
+  :outside   => :apart
+  :undecided => :undecided
 }
 
 // The squares of the distances between outer polygons, full outlines and inner polygons.
