@@ -51,6 +51,8 @@ pub fn Fraction.compare(self, other: Fraction) -> Int {
 }
 
 pub fn Fraction.max(take self, take other: Fraction) -> Fraction {
+  claim result.value() == @value().max(other.value())
+
   if @compare(other) >= 0 { self } else { other }
 }
 

@@ -13,7 +13,7 @@ import ./proofs/diameters { diameter_bounds_widen, ends_are_near, opposites_give
 import ./proofs/ratios {
   bounds_enlarge, compare_enlarged, nearness_carries_on, order_is_transitive, quotient_enlarges,
 }
-import ./proofs/scaling { enlarging_is_exact, is_enlarged }
+import ./proofs/scaling { enlarging_is_exact, offset_enlarges }
 import ./proofs/sides {
   climb_goes_on, fan_grows_by_height, height, is_climbing, is_left_of_side, is_opposite,
 }

@@ -32,6 +32,10 @@ pub spec fn Ratio.is_same_as(self, other: Ratio) -> Bool {
   @top * other.bottom == other.top * @bottom
 }
 
+pub spec fn Ratio.max(self, other: Ratio) -> Ratio {
+  if other.is_at_most(self) { self } else { other }
+}
+
 pub spec fn Ratio.squared(self) -> Ratio { Ratio { top: @top * @top, bottom: @bottom * @bottom } }
 
 pub spec fn Ratio.over(self, other: Ratio) -> Ratio {

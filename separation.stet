@@ -10,8 +10,19 @@ must not panic
 import big { Integer }
 import ./corner { Corner }
 import ./fraction { Bounds, Fraction }
-import ./offsets { Heading, offset }
+import ./offsets { Heading, Offset, offset }
+import ./proofs/calipers {
+  Grip, arc_is_covered, are_convex, grips, exit, first_stop, is_slight_turn, left_to_go,
+  nearest_in_arc, next_stop_grips, axis, quarters_are_covered, quarters_join, stop_adds_gap,
+}
+import ./proofs/distances {
+  distance_is_never_negative, lead_is_a_quotient, no_heading_has_no_gap, quotient,
+}
+import ./proofs/scaling { enlarging_keeps_order }
+import ./proofs/sides { is_top }
 import ./ring { after }
+import ./sizes { distance_is_at_least, distance_is_at_most, gap_is_at_most, squared_lead }
+import ./terms { Vector, dot, enlarged, is_convex, numerators, squared_length, turn }
 
 // A distance, in the same unit as the coordinates.
 pub type Margin = Int where it >= 0
@@ -19,6 +30,7 @@ pub type Margin = Int where it >= 0
 // Returns the nearest float on each side of the distance.
 pub fn distance(ours: [Corner], theirs: [Corner]) -> Bounds {
   require ours.size > 0, theirs.size > 0
+  proved require are_convex(ours, theirs)
 
   squared_distance(ours, theirs).root_bounds()
 }
@@ -26,6 +38,7 @@ pub fn distance(ours: [Corner], theirs: [Corner]) -> Bounds {
 // Whether the exact distance is at most `margin`.
 pub fn are_within(ours: [Corner], theirs: [Corner], margin: Margin) -> Bool {
   require ours.size > 0, theirs.size > 0
+  proved require are_convex(ours, theirs)
 
   limit = Fraction(Integer.from_int(margin), Integer.from_int(1)).squared()
   squared_distance(ours, theirs).compare(limit) <= 0
@@ -35,10 +48,24 @@ pub fn are_within(ours: [Corner], theirs: [Corner], margin: Margin) -> Bool {
 // touches the back of theirs, at vertex `theirs`.
 data Calipers { heading: Heading, ours: Size, theirs: Size }
 
+spec fn Calipers.grip(self, ours: [Corner], theirs: [Corner]) -> Bool {
+  grips(ours, theirs, @value())
+}
+
+spec fn Calipers.value(self) -> Grip {
+  Grip { heading: @heading.value(), ours: @ours, theirs: @theirs }
+}
+
 // Turns the calipers once round. Their vertices only move forward, so the time is in proportion to
 // the sum of the polygons' sizes.
 fn squared_distance(ours: [Corner], theirs: [Corner]) -> Fraction {
   require ours.size > 0, theirs.size > 0
+  proved require are_convex(ours, theirs)
+  claim terminates
+  claim distance_is_at_least(ours, theirs, result.value())
+  claim distance_is_at_most(ours, theirs, result.value()) by {
+    no_heading_has_no_gap(ours, theirs, result.value())
+  }
 
   start = Heading.along_x()
   var widest = Fraction.zero()
@@ -48,8 +75,18 @@ fn squared_distance(ours: [Corner], theirs: [Corner]) -> Fraction {
     theirs: front(theirs, start.reversed()),
   }
 
+  proof distance_is_never_negative(ours, theirs)
+
   // They go a quarter turn at a time, since `is_before` can't put a whole turn in order.
-  for _ in 0..4 { widest = widest.max(calipers.turn_quarter(ours, theirs)) }
+  for quarter in 0..4 {
+    invariant calipers.grip(ours, theirs) and calipers.heading.value() == axis(quarter)
+    invariant distance_is_at_least(ours, theirs, widest.value())
+    invariant quarters_are_covered(ours, theirs, quarter, widest.value())
+
+    gap = calipers.turn_quarter(ours, theirs)
+    proof quarters_join(ours, theirs, quarter, widest.value(), gap.value())
+    widest = widest.max(gap)
+  }
 
   widest
 }
@@ -57,9 +94,15 @@ fn squared_distance(ours: [Corner], theirs: [Corner]) -> Fraction {
 // Returns the position of a vertex that's farthest along a heading.
 fn front(vertices: [Corner], heading: Heading) -> Size {
   require vertices.size > 0
+  claim is_top(enlarged(vertices), heading.value(), result)
 
   var best: Size = 0
   for i in 1..vertices.size {
+    invariant best < i and every k in 0..i {
+      dot(heading.value(), enlarged(vertices)[k]) <= dot(heading.value(), enlarged(vertices)[best])
+    }
+
+    proof enlarging_keeps_order(vertices, heading.value(), best, i)
     if heading.dot(offset(vertices[best], vertices[i]).heading()).sign() > 0 { best = i }
   }
 
@@ -69,11 +112,25 @@ fn front(vertices: [Corner], heading: Heading) -> Size {
 // Makes a quarter turn to the left, and returns the square of the widest gap on the way.
 fn Calipers.turn_quarter(edit self, ours: [Corner], theirs: [Corner]) -> Fraction {
   require @ours < ours.size, @theirs < theirs.size
+  proved require are_convex(ours, theirs) and @grip(ours, theirs)
+  claim @heading.value() == (old @heading).value().left() and @grip(ours, theirs)
+  claim distance_is_at_least(ours, theirs, result.value())
+  claim arc_is_covered(ours, theirs, (old @heading).value(), @heading.value(), result.value())
 
+  spec start = @heading.value()
+  proof distance_is_never_negative(ours, theirs)
   end = @heading.left()
   var widest = Fraction.zero()
   while @heading.is_before(end) {
+    invariant @grip(ours, theirs) and is_slight_turn(@heading.value(), end.value())
+    invariant @heading.value() == end.value() or turn(@heading.value(), end.value()) > 0
+    invariant distance_is_at_least(ours, theirs, widest.value())
+    invariant arc_is_covered(ours, theirs, start, @heading.value(), widest.value())
+    decreases left_to_go(ours, theirs, @value(), end.value())
+
     next = @next_stop(ours, theirs, end)
+    proof next_stop_grips(ours, theirs, @value(), end.value())
+    proof stop_adds_gap(ours, theirs, start, @value(), next.heading.value(), widest.value())
     widest = widest.max(widest_gap(ours[@ours], theirs[@theirs], @heading, next.heading))
     self = next
   }
@@ -85,24 +142,33 @@ fn Calipers.turn_quarter(edit self, ours: [Corner], theirs: [Corner]) -> Fractio
 // side. That line moves on to the side's other vertex.
 fn Calipers.next_stop(self, ours: [Corner], theirs: [Corner], end: Heading) -> Calipers {
   require @ours < ours.size, @theirs < theirs.size
+  claim result.value() == first_stop(ours, theirs, @value(), end.value())
 
-  (our_next, their_next) = (after(@ours, ours.size), after(@theirs, theirs.size))
-
-  // A single point's side has no length, so its heading isn't before any other.
-  out_of_ours = offset(ours[our_next], ours[@ours]).heading().left()
-  into_theirs = offset(theirs[@theirs], theirs[their_next]).heading().left()
+  (out_of_ours, into_theirs) = (out_across(ours, @ours), out_across(theirs, @theirs).reversed())
   if out_of_ours.is_before(end) and not into_theirs.is_before(out_of_ours) {
-    Calipers { heading: out_of_ours, ours: our_next, theirs: @theirs }
+    Calipers { heading: out_of_ours, ours: after(@ours, ours.size), theirs: @theirs }
   } else if into_theirs.is_before(end) {
-    Calipers { heading: into_theirs, ours: @ours, theirs: their_next }
+    Calipers { heading: into_theirs, ours: @ours, theirs: after(@theirs, theirs.size) }
   } else {
     Calipers { heading: end, ours: @ours, theirs: @theirs }
   }
 }
 
+// The heading straight out across the side that starts at vertex `i`. A single point's has no
+// length, so it isn't before any other, and the calipers never stop there.
+fn out_across(vertices: [Corner], i: Size) -> Heading {
+  require i < vertices.size
+  claim result.value() == exit(vertices, i)
+
+  offset(vertices[after(i, vertices.size)], vertices[i]).heading().left()
+}
+
 // The square of the widest gap from one vertex to another, along the headings from `first` to
 // `last`. It's along the one that's nearest to pointing straight there.
 fn widest_gap(from: Corner, to: Corner, first: Heading, last: Heading) -> Fraction {
+  claim result.value()
+    == squared_lead(nearest_in_arc(numerators(from, to), first.value(), last.value()), from, to)
+
   step = offset(from, to)
   straight = step.heading()
   nearest = if not first.is_before(straight) {
@@ -113,7 +179,19 @@ fn widest_gap(from: Corner, to: Corner, first: Heading, last: Heading) -> Fracti
     last
   }
 
-  ahead = nearest.dot(straight)
+  proof lead_is_a_quotient(nearest.value(), from, to)
+  squared_length_along(nearest, step)
+}
+
+// The square of how far a step goes along a heading, or 0 if it doesn't go forward.
+fn squared_length_along(heading: Heading, step: Offset) -> Fraction {
+  spec vector = Vector { x: step.x.value(), y: step.y.value() }
+  spec under = step.denominator.value()
+  proved require under > 0
+  claim result.value()
+    == quotient(dot(heading.value(), vector), squared_length(heading.value()), under)
+
+  ahead = heading.dot(step.heading())
   if ahead.sign() <= 0 { return Fraction.zero() }
-  Fraction(ahead.mul(ahead), nearest.dot(nearest).mul(step.denominator.mul(step.denominator)))
+  Fraction(ahead.mul(ahead), heading.dot(heading).mul(step.denominator.mul(step.denominator)))
 }

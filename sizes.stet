@@ -1,10 +1,13 @@
-// What the true sizes of a set of points are. These definitions say nothing of directions, calipers
-// or floats. Lengths are squared, so that they stay exact.
+// What the true sizes of a set of points are, and the true distance between two sets. These
+// definitions say nothing of directions, calipers or floats. Lengths are squared, so that they stay
+// exact.
 
 import ./corner { Corner }
 import ./plane { Point }
 import ./ratio { Ratio }
-import ./terms { Vector, dot, enlarged, is_convex, places, scale_of, signed_area, squared_length }
+import ./terms {
+  Vector, dot, enlarged, is_convex, numerators, places, scale_of, signed_area, squared_length,
+}
 
 pub spec fn squared_span(a: Vector, b: Vector) -> Ratio {
   Ratio { top: squared_length(b.minus(a)) }
@@ -83,5 +86,50 @@ pub spec fn area_is_at_least(points: [Point], limit: Ratio) -> Bool {
 pub spec fn area_is_at_most(points: [Point], limit: Ratio) -> Bool {
   every polygon: List<Point> {
     not is_polygon_of(polygon, points) or area_of(places(polygon)).is_at_most(limit)
+  }
+}
+
+// How far `to` is ahead of `from` along a heading, which is 0 if it isn't ahead.
+pub spec fn squared_lead(heading: Vector, from: Corner, to: Corner) -> Ratio {
+  opaque
+
+  claim result.top >= 0 and result.bottom > 0
+
+  (ahead, under) = (dot(heading, numerators(from, to)), from.denominator * to.denominator)
+  if ahead <= 0 { return Ratio { top: 0 } }
+  Ratio { top: ahead * ahead, bottom: squared_length(heading) * (under * under) }
+}
+
+// Whether a straight strip of this width, at some angle, fits between two sets of points. The
+// widest strip runs across the shortest line between their convex outlines, and is as wide as that
+// line is long.
+pub spec fn distance_is_at_least(ours: [Corner], theirs: [Corner], squared: Ratio) -> Bool {
+  any heading: Vector { gap_is_at_least(ours, theirs, heading, squared) }
+}
+
+pub spec fn gap_is_at_least(
+  ours: [Corner],
+  theirs: [Corner],
+  heading: Vector,
+  squared: Ratio,
+) -> Bool {
+  every a in ours {
+    every b in theirs { squared.is_at_most(squared_lead(heading, a, b)) }
+  }
+}
+
+// Whether no wider strip fits between them, at any angle. It's false if either set is empty.
+pub spec fn distance_is_at_most(ours: [Corner], theirs: [Corner], squared: Ratio) -> Bool {
+  every heading: Vector { gap_is_at_most(ours, theirs, heading, squared) }
+}
+
+pub spec fn gap_is_at_most(
+  ours: [Corner],
+  theirs: [Corner],
+  heading: Vector,
+  squared: Ratio,
+) -> Bool {
+  any a in ours {
+    any b in theirs { squared_lead(heading, a, b).is_at_most(squared) }
   }
 }

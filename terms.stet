@@ -26,6 +26,8 @@ pub spec fn Vector.minus(self, other: Vector) -> Vector {
 
 pub spec fn Vector.times(self, factor: Int) -> Vector { Vector { x: @x * factor, y: @y * factor } }
 
+pub spec fn Vector.left(self) -> Vector { Vector { x: -@y, y: @x } }
+
 pub spec fn squared_length(vector: Vector) -> Int { dot(vector, vector) }
 
 pub spec fn is_same_way(a: Vector, b: Vector) -> Bool { turn(a, b) == 0 and dot(a, b) > 0 }

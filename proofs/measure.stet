@@ -39,18 +39,6 @@ spec fn products_agree(
     and (turn(u, v) >= 0) == (turn(large_u, large_v) >= 0)
 }
 
-proof fn offset_enlarges(
-  from: Corner,
-  large_from: Vector,
-  to: Corner,
-  large_to: Vector,
-  scale: Int,
-) {
-  require is_enlarged(large_from, from, scale), is_enlarged(large_to, to, scale)
-  claim numerators(from, to).times(scale)
-    == large_to.minus(large_from).times(from.denominator * to.denominator)
-}
-
 proof fn side_has_length(vertices: [Corner], from: Size, to: Size, squared: Fraction) {
   spec polygon = enlarged(vertices)
 

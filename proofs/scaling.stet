@@ -3,8 +3,8 @@
 import ../corner { Corner }
 import ../plane { Point }
 import ../terms {
-  Vector, dot, enlarge, enlarged, is_same_place, is_spanned, is_within_corners, lead, place, places,
-  scale_of,
+  Vector, dot, enlarge, enlarged, is_same_place, is_spanned, is_within_corners, lead, numerators,
+  place, places, scale_of,
 }
 import ./spans { has_all, holds_enlarged }
 
@@ -44,6 +44,49 @@ pub proof fn enlarging_keeps_lead(
   claim (ahead_by <= 0) == (lead(heading, corner, point) <= 0)
 
   prove ahead_by * corner.denominator == lead(heading, corner, point) * scale
+}
+
+pub proof fn offset_enlarges(
+  from: Corner,
+  large_from: Vector,
+  to: Corner,
+  large_to: Vector,
+  scale: Int,
+) {
+  require is_enlarged(large_from, from, scale), is_enlarged(large_to, to, scale)
+  claim numerators(from, to).times(scale)
+    == large_to.minus(large_from).times(from.denominator * to.denominator)
+}
+
+pub proof fn enlarging_keeps_order(corners: [Corner], heading: Vector, from: Int, to: Int) {
+  require 0 <= from < corners.size, 0 <= to < corners.size
+
+  spec polygon = enlarged(corners)
+  spec small = dot(heading, numerators(corners[from], corners[to]))
+  spec large = dot(heading, polygon[to]) - dot(heading, polygon[from])
+  claim (small > 0) == (large > 0) and (small < 0) == (large < 0)
+
+  (a, b, scale) = (corners[from], corners[to], scale_of(corners))
+  enlarging_is_exact(corners, a)
+  enlarging_is_exact(corners, b)
+  offset_enlarges(a, polygon[from], b, polygon[to], scale)
+  multiples_agree(
+    heading,
+    numerators(a, b),
+    scale,
+    polygon[from],
+    polygon[to],
+    a.denominator * b.denominator,
+  )
+}
+
+proof fn multiples_agree(heading: Vector, step: Vector, m: Int, from: Vector, to: Vector, n: Int) {
+  require m > 0, n > 0, step.times(m) == to.minus(from).times(n)
+
+  spec rise = dot(heading, to) - dot(heading, from)
+  claim (dot(heading, step) > 0) == (rise > 0) and (dot(heading, step) < 0) == (rise < 0)
+
+  prove dot(heading, step) * m == rise * n
 }
 
 pub proof fn enlarging_keeps_apart(vector: Vector, a: Corner, b: Corner, scale: Int) {
