@@ -21,6 +21,8 @@ Bounds is Shown {
 // Whether they're the same float or neighboring ones.
 pub spec fn Bounds.are_tight(self) -> Bool { is_within_one_float(@low, @high) }
 
+pub spec fn Bounds.are_equal(self) -> Bool { @low.bits() == @high.bits() }
+
 // It's never negative. It needn't be in lowest terms, so use `compare` and not `==`.
 pub type Fraction { numerator: Integer, denominator: Integer }
   claim @numerator.value() >= 0 and @denominator.value() > 0
@@ -96,6 +98,8 @@ pub fn Fraction.root_bounds(self) -> Bounds {
   claim result.are_tight()
   claim square_of(result.low).is_at_most(@value())
   claim @value().is_at_most(square_of(result.high))
+  claim result.are_equal() == @value().is_at_most(square_of(result.low))
+  claim result.are_equal() == square_of(result.high).is_at_most(@value())
 
   @bracket(:root, @estimate().sqrt())
 }
@@ -132,6 +136,8 @@ fn Fraction.bracket(self, meaning: Meaning, estimate: F64) -> Bounds {
   claim result.are_tight()
   claim meaning.of_float(result.low).is_at_most(@value())
   claim @value().is_at_most(meaning.of_float(result.high))
+  claim result.are_equal() == @value().is_at_most(meaning.of_float(result.low))
+  claim result.are_equal() == meaning.of_float(result.high).is_at_most(@value())
 
   guess = Int(estimate.bits().clamp(1, infinite_rank - 2))
   var low: Rank = if @compare_float(guess - 1, meaning) >= 0 { guess - 1 } else { 0 }
@@ -139,7 +145,7 @@ fn Fraction.bracket(self, meaning: Meaning, estimate: F64) -> Bounds {
   while high - low > 1 {
     invariant low < high
     invariant meaning.of_float(float_at(low)).is_at_most(@value())
-    invariant @value().is_at_most(meaning.of_float(float_at(high)))
+    invariant not meaning.of_float(float_at(high)).is_at_most(@value())
     decreases high - low
 
     middle = low + (high - low) / 2

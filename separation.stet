@@ -16,10 +16,12 @@ import ./proofs/calipers {
   nearest_in_arc, next_stop_grips, axis, quarters_are_covered, quarters_join, stop_adds_gap,
 }
 import ./proofs/distances {
-  distance_is_never_negative, lead_is_a_quotient, no_heading_has_no_gap, quotient,
+  distance_is_never_negative, distance_is_unique, lead_is_a_quotient, no_heading_has_no_gap,
+  quotient,
 }
 import ./proofs/scaling { enlarging_keeps_order }
 import ./proofs/sides { is_top }
+import ./ratio { Ratio, square_of }
 import ./ring { after }
 import ./sizes { distance_is_at_least, distance_is_at_most, gap_is_at_most, squared_lead }
 import ./terms { Vector, dot, enlarged, is_convex, numerators, squared_length, turn }
@@ -31,17 +33,35 @@ pub type Margin = Int where it >= 0
 pub fn distance(ours: [Corner], theirs: [Corner]) -> Bounds {
   require ours.size > 0, theirs.size > 0
   proved require are_convex(ours, theirs)
+  claim are_nearest_floats(ours, theirs, result)
 
-  squared_distance(ours, theirs).root_bounds()
+  squared = squared_distance(ours, theirs)
+  bounds = squared.root_bounds()
+  proof distance_is_unique(ours, theirs, squared.value(), square_of(bounds.low))
+  proof distance_is_unique(ours, theirs, squared.value(), square_of(bounds.high))
+  bounds
+}
+
+// Whether both bounds are the distance, or else they're neighbors and it's strictly between them.
+pub spec fn are_nearest_floats(ours: [Corner], theirs: [Corner], bounds: Bounds) -> Bool {
+  (low, high) = (square_of(bounds.low), square_of(bounds.high))
+  is_at_an_end = distance_is_at_most(ours, theirs, low) or distance_is_at_least(ours, theirs, high)
+  bounds.are_tight()
+    and distance_is_at_least(ours, theirs, low)
+    and distance_is_at_most(ours, theirs, high)
+    and (bounds.are_equal() or not is_at_an_end)
 }
 
 // Whether the exact distance is at most `margin`.
 pub fn are_within(ours: [Corner], theirs: [Corner], margin: Margin) -> Bool {
   require ours.size > 0, theirs.size > 0
   proved require are_convex(ours, theirs)
+  claim result == distance_is_at_most(ours, theirs, Ratio { top: margin }.squared())
 
+  squared = squared_distance(ours, theirs)
   limit = Fraction(Integer.from_int(margin), Integer.from_int(1)).squared()
-  squared_distance(ours, theirs).compare(limit) <= 0
+  proof distance_is_unique(ours, theirs, squared.value(), limit.value())
+  squared.compare(limit) <= 0
 }
 
 // Two lines across a heading. One touches the front of our polygon, at vertex `ours`, and the other

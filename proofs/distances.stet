@@ -2,7 +2,9 @@
 
 import ../corner { Corner }
 import ../ratio { Ratio }
-import ../sizes { distance_is_at_least, gap_is_at_least, gap_is_at_most, squared_lead }
+import ../sizes {
+  distance_is_at_least, distance_is_at_most, gap_is_at_least, gap_is_at_most, squared_lead,
+}
 import ../terms { Vector, dot, numerators, squared_length, turn }
 import ./ratios { order_is_transitive }
 import ./vectors { length_is_positive, signs_multiply }
@@ -39,6 +41,39 @@ pub proof fn limit_can_grow(
     }
   } by {
     order_is_transitive(squared_lead(heading, a, b), limit, more)
+  }
+}
+
+// A distance that's known exactly settles whether it's at least, or at most, any other.
+pub proof fn distance_is_unique(ours: [Corner], theirs: [Corner], exact: Ratio, other: Ratio) {
+  require distance_is_at_least(ours, theirs, exact), distance_is_at_most(ours, theirs, exact)
+  require exact.bottom > 0, other.bottom >= 0
+  claim distance_is_at_least(ours, theirs, other) == other.is_at_most(exact)
+  claim distance_is_at_most(ours, theirs, other) == exact.is_at_most(other)
+
+  if distance_is_at_least(ours, theirs, other) { bounds_are_in_order(ours, theirs, other, exact) }
+  if distance_is_at_most(ours, theirs, other) { bounds_are_in_order(ours, theirs, exact, other) }
+  if other.is_at_most(exact) { lower_bound_can_shrink(ours, theirs, exact, other) }
+  if exact.is_at_most(other) {
+    prove every heading: Vector { gap_is_at_most(ours, theirs, heading, other) } by {
+      limit_can_grow(ours, theirs, heading, exact, other)
+    }
+  }
+}
+
+proof fn bounds_are_in_order(ours: [Corner], theirs: [Corner], low: Ratio, high: Ratio) {
+  require distance_is_at_least(ours, theirs, low), distance_is_at_most(ours, theirs, high)
+  require low.bottom >= 0, high.bottom >= 0
+  claim low.is_at_most(high)
+}
+
+proof fn lower_bound_can_shrink(ours: [Corner], theirs: [Corner], low: Ratio, less: Ratio) {
+  require distance_is_at_least(ours, theirs, low)
+  require low.bottom > 0, less.bottom >= 0, less.is_at_most(low)
+  claim distance_is_at_least(ours, theirs, less)
+
+  prove every heading: Vector {
+    if gap_is_at_least(ours, theirs, heading, low) { gap_is_at_least(ours, theirs, heading, less) }
   }
 }
 
