@@ -18,21 +18,23 @@ import ./proofs/extremes {
   angles_go_round, are_extremes, extremes_keep_left, leads, picked_extremes_are_convex, wins_ties,
 }
 import ./proofs/gaps { flanks, some_pair_flanks }
+import ./proofs/nesting { covers_are_no_farther, is_no_farther, more_points_cover, outer_covers }
 import ./proofs/scaling {
   enlarging_is_exact, enlarging_keeps_apart, enlarging_keeps_lead, is_enlarged, polygons_nest,
   whole_corners_stay,
 }
 import ./proofs/vectors { signs_multiply }
 import ./proofs/widths { width_grows_with_points, width_is_held }
-import ./ratio { is_size, is_within_one_float, square_of, value_of }
+import ./ratio { Ratio, is_size, is_within_one_float, square_of, value_of }
 import ./ring { after, is_picked, neighbors_differ, run_starts, successor, without_repeats }
-import ./separation
+import ./separation { is_rounded_down, is_rounded_up }
 import ./sizes {
   area_is_at_least, area_is_at_most, area_of, area_of_corners, diameter_is_at_least,
-  diameter_is_at_most, width_is_at_least, width_is_at_most,
+  diameter_is_at_most, distance_is_at_least, distance_is_at_most, width_is_at_least,
+  width_is_at_most,
 }
 import ./terms {
-  Vector, ahead, along, enlarge, enlarged, is_behind, is_beyond, is_convex, is_farthest,
+  Vector, ahead, along, corners_at, enlarge, enlarged, is_behind, is_beyond, is_convex, is_farthest,
   is_in_angle_order, is_in_lowest_terms, is_on_line, is_within, is_within_corners, lead,
   leaves_no_gap, place, places, scale_of, turn,
 }
@@ -277,6 +279,7 @@ pub fn Outline.area(self) -> Bounds {
 fn between(inner: Bounds, outer: Bounds) -> Bounds { Bounds { low: inner.low, high: outer.high } }
 
 fn Outline.inner_corners(self) -> List<Corner> {
+  claim result == corners_at(@inner())
   claim scale_of(result) == 1 and enlarged(result) == places(@inner()) by {
     whole_corners_stay(result, @inner())
   }
@@ -316,6 +319,23 @@ pub fn Outline.locate(self, query: Point) -> Verdict {
 // Bounds the distance from a point to the whole stream's convex outline, which is 0 inside it.
 // Returns none if the summary is empty.
 pub fn Outline.distance_to_point(self, query: Point) -> Bounds? {
+  spec target = corners_at([query])
+  claim terminates
+  claim (result is none) == (@farthest.size == 0)
+  claim every seen: List<Point> {
+    if @summarizes(seen) and result is some(bounds) {
+      distance_is_at_least(corners_at(seen), target, square_of(bounds.low))
+        and distance_is_at_most(corners_at(seen), target, square_of(bounds.high))
+    }
+  } by {
+    polygons_bound_distance_to_point(self, seen, query)
+  }
+
+  claim if result is some(bounds) {
+    is_rounded_down(bounds.low, @outer(), target)
+      and is_rounded_up(bounds.high, corners_at(@inner()), target)
+  }
+
   if @farthest.is_empty() { return none }
   Bounds {
     low: separation.distance(@outer(), [corner_at(query)]).low,
@@ -326,6 +346,22 @@ pub fn Outline.distance_to_point(self, query: Point) -> Bounds? {
 // Returns `:inside` for a point that's at most `margin` from the inner polygon, `:outside` for one
 // that's more than that from the outer polygon, and `:undecided` for any other.
 pub fn Outline.locate_within(self, query: Point, margin: Margin) -> Verdict {
+  spec target = corners_at([query])
+  spec limit = Ratio { top: margin }.squared()
+  claim terminates
+  claim every seen: List<Point> {
+    if @summarizes(seen) and result != :undecided {
+      (result == :inside) == distance_is_at_most(corners_at(seen), target, limit)
+    }
+  } by {
+    polygons_bound_distance_to_point(self, seen, query)
+  }
+
+  claim (result == :inside) == distance_is_at_most(corners_at(@inner()), target, limit)
+  claim (result == :outside) == not distance_is_at_most(@outer(), target, limit) by {
+    polygons_bound_distance_to_point(self, @farthest, query)
+  }
+
   if @farthest.is_empty() { return :outside }
   if separation.are_within(@inner_corners(), [corner_at(query)], margin) { return :inside }
   if separation.are_within(@outer(), [corner_at(query)], margin) { :undecided } else { :outside }
@@ -334,6 +370,24 @@ pub fn Outline.locate_within(self, query: Point, margin: Margin) -> Verdict {
 // Bounds the distance between the convex outlines of two whole streams, which is 0 if they meet.
 // Their directions may differ. Returns none if either summary is empty.
 pub fn Outline.distance_to(self, other: Outline) -> Bounds? {
+  claim terminates
+  claim (result is none) == (@farthest.size == 0 or other.farthest.size == 0)
+  claim every ours: List<Point> {
+    every theirs: List<Point> {
+      if @summarizes(ours) and other.summarizes(theirs) and result is some(bounds) {
+        distance_is_at_least(corners_at(ours), corners_at(theirs), square_of(bounds.low))
+          and distance_is_at_most(corners_at(ours), corners_at(theirs), square_of(bounds.high))
+      }
+    }
+  } by {
+    polygons_bound_distance(self, ours, other, theirs)
+  }
+
+  claim if result is some(bounds) {
+    is_rounded_down(bounds.low, @outer(), other.outer())
+      and is_rounded_up(bounds.high, corners_at(@inner()), corners_at(other.inner()))
+  }
+
   if @farthest.is_empty() or other.farthest.is_empty() { return none }
   Bounds {
     low: separation.distance(@outer(), other.outer()).low,
@@ -344,6 +398,24 @@ pub fn Outline.distance_to(self, other: Outline) -> Bounds? {
 // Returns `:near` if the inner polygons are at most `margin` apart, `:apart` if the outer polygons
 // are more than that apart, and `:undecided` otherwise.
 pub fn Outline.proximity(self, other: Outline, margin: Margin) -> Proximity {
+  spec limit = Ratio { top: margin }.squared()
+  claim terminates
+  claim every ours: List<Point> {
+    every theirs: List<Point> {
+      if @summarizes(ours) and other.summarizes(theirs) and result != :undecided {
+        (result == :near) == distance_is_at_most(corners_at(ours), corners_at(theirs), limit)
+      }
+    }
+  } by {
+    polygons_bound_distance(self, ours, other, theirs)
+  }
+
+  claim (result == :near)
+    == distance_is_at_most(corners_at(@inner()), corners_at(other.inner()), limit)
+  claim (result == :apart) == not distance_is_at_most(@outer(), other.outer(), limit) by {
+    polygons_bound_distance(self, @farthest, other, other.farthest)
+  }
+
   if @farthest.is_empty() or other.farthest.is_empty() { return :apart }
   if separation.are_within(@inner_corners(), other.inner_corners(), margin) { return :near }
   if separation.are_within(@outer(), other.outer(), margin) { :undecided } else { :apart }

@@ -52,6 +52,20 @@ pub spec fn are_nearest_floats(ours: [Corner], theirs: [Corner], bounds: Bounds)
     and (bounds.are_equal() or not is_at_an_end)
 }
 
+// Whether `low` is the nearest float that isn't above the distance.
+pub spec fn is_rounded_down(low: F64, ours: [Corner], theirs: [Corner]) -> Bool {
+  any around: Bounds {
+    are_nearest_floats(ours, theirs, around) and identical(around.low, low)
+  }
+}
+
+// Whether `high` is the nearest float that isn't below the distance.
+pub spec fn is_rounded_up(high: F64, ours: [Corner], theirs: [Corner]) -> Bool {
+  any around: Bounds {
+    are_nearest_floats(ours, theirs, around) and identical(around.high, high)
+  }
+}
+
 // Whether the exact distance is at most `margin`.
 pub fn are_within(ours: [Corner], theirs: [Corner], margin: Margin) -> Bool {
   require ours.size > 0, theirs.size > 0

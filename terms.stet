@@ -11,6 +11,11 @@ pub spec fn place(point: Point) -> Vector { Vector { x: point.x, y: point.y } }
 
 pub spec fn places(points: [Point]) -> [Vector] { points.map(point => place(point)) }
 
+// The same points, as fractions.
+pub spec fn corners_at(points: [Point]) -> [Corner] {
+  points.map(point => Corner { x: point.x, y: point.y })
+}
+
 pub spec fn ahead(direction: Direction) -> Vector { Vector { x: direction.x, y: direction.y } }
 
 spec fn leftward(direction: Direction) -> Vector { Vector { x: -direction.y, y: direction.x } }

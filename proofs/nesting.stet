@@ -1,0 +1,101 @@
+// Why two convex outlines are no farther apart than anything that they hold.
+
+import ../corner { Corner }
+import ../plane { Point }
+import ../ratio { Ratio }
+import ../sizes {
+  distance_is_at_least, distance_is_at_most, gap_is_at_least, gap_is_at_most, squared_lead,
+}
+import ../terms { Vector, corners_at, dot, is_within_corners, lead, numerators }
+import ./distances { lead_grows, limit_can_grow }
+
+// Whether one of the vertices is as far along a heading as `held` is.
+spec fn reaches(vertices: [Corner], heading: Vector, held: Corner) -> Bool {
+  any vertex in vertices { dot(heading, numerators(held, vertex)) >= 0 }
+}
+
+// Whether all of `held` is in the convex outline of the vertices.
+pub spec fn covers(vertices: [Corner], held: [Corner]) -> Bool {
+  every i in 0..held.size {
+    every heading: Vector { reaches(vertices, heading, held[i]) }
+  }
+}
+
+pub proof fn outer_covers(outer: [Corner], points: [Point]) {
+  require every point in points { is_within_corners(point, outer) }
+  claim covers(outer, corners_at(points))
+
+  prove every i in 0..points.size {
+    every heading: Vector { reaches(outer, heading, corners_at(points)[i]) }
+  } by {
+    if outer.find_where(vertex => lead(heading, vertex, points[i]) >= 0) is some(k) {
+      prove dot(heading, numerators(corners_at(points)[i], outer[k]))
+        == lead(heading, outer[k], points[i])
+    }
+  }
+}
+
+pub proof fn more_points_cover(points: [Point], held: [Point]) {
+  require every point in held { points.has(point) }
+  claim covers(corners_at(points), corners_at(held))
+
+  prove every i in 0..held.size {
+    every heading: Vector { reaches(corners_at(points), heading, corners_at(held)[i]) }
+  } by {
+    if points.find(held[i]) is some(k) {
+      prove dot(heading, numerators(corners_at(held)[i], corners_at(points)[k])) == 0
+    }
+  }
+}
+
+// Whether `a` is no farther from `b` than `c` is from `d`.
+pub spec fn is_no_farther(a: [Corner], b: [Corner], c: [Corner], d: [Corner]) -> Bool {
+  every limit: Ratio {
+    limit.bottom < 0
+      or ((distance_is_at_least(c, d, limit) or not distance_is_at_least(a, b, limit))
+        and (distance_is_at_most(a, b, limit) or not distance_is_at_most(c, d, limit)))
+  }
+}
+
+pub proof fn covers_are_no_farther(a: [Corner], b: [Corner], in_a: [Corner], in_b: [Corner]) {
+  require covers(a, in_a), covers(b, in_b)
+  claim is_no_farther(a, b, in_a, in_b)
+
+  prove every limit: Ratio {
+    every heading: Vector {
+      if limit.bottom >= 0 {
+        (gap_is_at_least(in_a, in_b, heading, limit) or not gap_is_at_least(a, b, heading, limit))
+          and (gap_is_at_most(a, b, heading, limit)
+            or not gap_is_at_most(in_a, in_b, heading, limit))
+      }
+    }
+  } by {
+    covers_narrow_gap(a, b, in_a, in_b, heading, limit)
+  }
+}
+
+proof fn covers_narrow_gap(
+  a: [Corner],
+  b: [Corner],
+  in_a: [Corner],
+  in_b: [Corner],
+  heading: Vector,
+  limit: Ratio,
+) {
+  require covers(a, in_a), covers(b, in_b), limit.bottom >= 0
+  claim if gap_is_at_least(a, b, heading, limit) { gap_is_at_least(in_a, in_b, heading, limit) }
+  claim if gap_is_at_most(in_a, in_b, heading, limit) { gap_is_at_most(a, b, heading, limit) }
+
+  back = heading.times(-1)
+  prove every from in in_a {
+    every to in in_b {
+      gap_is_at_most(a, b, heading, squared_lead(heading, from, to))
+    }
+  } by {
+    prove reaches(a, heading, from) and reaches(b, back, to)
+    if a.first_where(vertex => dot(heading, numerators(from, vertex)) >= 0) is some(front)
+        and b.first_where(vertex => dot(back, numerators(to, vertex)) >= 0) is some(rear) {
+      lead_grows(heading, from, front, rear, to)
+    }
+  }
+}
