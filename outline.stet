@@ -18,7 +18,10 @@ import ./proofs/extremes {
   angles_go_round, are_extremes, extremes_keep_left, leads, picked_extremes_are_convex, wins_ties,
 }
 import ./proofs/gaps { flanks, some_pair_flanks }
-import ./proofs/nesting { covers_are_no_farther, is_no_farther, more_points_cover, outer_covers }
+import ./proofs/nesting {
+  corners_keep_within, covers_are_no_farther, is_no_farther, more_points_cover, outer_covers,
+  within_is_no_distance,
+}
 import ./proofs/scaling {
   enlarging_is_exact, enlarging_keeps_apart, enlarging_keeps_lead, is_enlarged, polygons_nest,
   whole_corners_stay,
@@ -360,6 +363,12 @@ pub fn Outline.locate_within(self, query: Point, margin: Margin) -> Verdict {
   claim (result == :inside) == distance_is_at_most(corners_at(@inner()), target, limit)
   claim (result == :outside) == not distance_is_at_most(@outer(), target, limit) by {
     polygons_bound_distance_to_point(self, @farthest, query)
+  }
+
+  claim if margin == 0 { result == @locate(query) } by {
+    within_is_no_distance(query, @outer())
+    within_is_no_distance(query, corners_at(@inner()))
+    corners_keep_within(query, @farthest, @inner())
   }
 
   if @farthest.is_empty() { return :outside }

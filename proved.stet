@@ -1,9 +1,13 @@
 // Laws about several summaries. This file is only here for its proofs.
 
-import ./outline { Direction, Directions, Outline, Point }
+import ./outline { Bounds, Direction, Directions, Margin, Outline, Point, Proximity }
+import ./proofs/distances { distance_is_mutual }
 import ./proofs/gaps { no_gap_encloses }
+import ./proofs/nesting { pair_bounds_distance }
 import ./proofs/shortest { shortest_never_tie }
-import ./terms { ahead, comes_before, has_ways_of, is_behind, is_same_way }
+import ./ratio { Ratio, square_of }
+import ./sizes { squared_span }
+import ./terms { ahead, comes_before, corners_at, has_ways_of, is_behind, is_same_way, place }
 
 // However each was built, summaries of the same set of points are equal. With the claims on `add`,
 // `add_all` and `merge`, this says that order, repeats and grouping never matter.
@@ -56,6 +60,51 @@ pub fn restored(outline: Outline) -> Outline {
   prove outline.summarizes(outline.farthest)
   proof order_never_matters(rebuilt, vertices, outline, outline.farthest)
   rebuilt
+}
+
+// Swapping two summaries doesn't change the verdict.
+pub fn proximity_is_mutual(a: Outline, b: Outline, margin: Margin) -> Bool {
+  claim result
+
+  (one_way, other_way) = (a.proximity(b, margin), b.proximity(a, margin))
+  spec limit = Ratio { top: margin }.squared()
+  proof distance_is_mutual(a.outer(), b.outer(), limit)
+  proof distance_is_mutual(corners_at(a.inner()), corners_at(b.inner()), limit)
+  one_way == other_way
+}
+
+// No two positions were ever closer than we're told. This is in terms of the plain distance between
+// two points, so it doesn't rest on how sizes.stet defines the distance between outlines.
+pub fn clearance(
+  a: Outline,
+  in_a: List<Point>,
+  b: Outline,
+  in_b: List<Point>,
+  margin: Margin,
+) -> (Bounds?, Proximity) {
+  proved require a.summarizes(in_a) and b.summarizes(in_b)
+  claim every ours in in_a {
+    every theirs in in_b {
+      result.0 is some(bounds)
+        and square_of(bounds.low).is_at_most(squared_span(place(ours), place(theirs)))
+    }
+  } by {
+    if result.0 is some(bounds) {
+      pair_bounds_distance(in_a, in_b, ours, theirs, square_of(bounds.low))
+    }
+  }
+
+  claim every ours in in_a {
+    every theirs in in_b {
+      if result.1 == :apart {
+        squared_span(place(ours), place(theirs)).top > margin * margin
+      }
+    }
+  } by {
+    pair_bounds_distance(in_a, in_b, ours, theirs, Ratio { top: margin }.squared())
+  }
+
+  (a.distance_to(b), a.proximity(b, margin))
 }
 
 proof fn only_one_is_farthest(a: Point, b: Point, direction: Direction) {

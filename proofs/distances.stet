@@ -93,6 +93,37 @@ pub proof fn lead_is_a_quotient(heading: Vector, from: Corner, to: Corner) {
   claim squared_lead(heading, from, to) == quotient(ahead, squared_length(heading), under)
 }
 
+pub proof fn distance_is_mutual(ours: [Corner], theirs: [Corner], limit: Ratio) {
+  claim distance_is_at_most(ours, theirs, limit) == distance_is_at_most(theirs, ours, limit)
+
+  if distance_is_at_most(ours, theirs, limit) { gaps_reverse(ours, theirs, limit) }
+  if distance_is_at_most(theirs, ours, limit) { gaps_reverse(theirs, ours, limit) }
+}
+
+proof fn gaps_reverse(ours: [Corner], theirs: [Corner], limit: Ratio) {
+  require distance_is_at_most(ours, theirs, limit)
+  claim distance_is_at_most(theirs, ours, limit)
+
+  prove every heading: Vector { gap_is_at_most(theirs, ours, heading, limit) } by {
+    back = heading.times(-1)
+    prove gap_is_at_most(ours, theirs, back, limit)
+    prove every a in ours {
+      every b in theirs { squared_lead(back, a, b) == squared_lead(heading, b, a) }
+    } by {
+      lead_reverses(heading, a, b)
+    }
+  }
+}
+
+proof fn lead_reverses(heading: Vector, a: Corner, b: Corner) {
+  claim squared_lead(heading.times(-1), a, b) == squared_lead(heading, b, a)
+
+  prove dot(heading.times(-1), numerators(a, b)) == dot(heading, numerators(b, a))
+
+  lead_is_a_quotient(heading.times(-1), a, b)
+  lead_is_a_quotient(heading, b, a)
+}
+
 // A lead only grows if its start moves back and its end moves ahead.
 pub proof fn lead_grows(heading: Vector, behind: Corner, from: Corner, to: Corner, beyond: Corner) {
   require dot(heading, numerators(behind, from)) >= 0

@@ -5,9 +5,13 @@ import ../plane { Point }
 import ../ratio { Ratio }
 import ../sizes {
   distance_is_at_least, distance_is_at_most, gap_is_at_least, gap_is_at_most, squared_lead,
+  squared_span,
 }
-import ../terms { Vector, corners_at, dot, is_within_corners, lead, numerators }
-import ./distances { lead_grows, limit_can_grow }
+import ../terms {
+  Vector, along, corners_at, dot, is_within, is_within_corners, lead, numerators, place,
+  squared_length, turn,
+}
+import ./distances { lead_grows, lead_is_a_quotient, limit_can_grow, quotient }
 
 // Whether one of the vertices is as far along a heading as `held` is.
 spec fn reaches(vertices: [Corner], heading: Vector, held: Corner) -> Bool {
@@ -98,4 +102,88 @@ proof fn covers_narrow_gap(
       lead_grows(heading, from, front, rear, to)
     }
   }
+}
+
+pub proof fn within_is_no_distance(query: Point, vertices: [Corner]) {
+  spec target = corners_at([query])
+  claim distance_is_at_most(vertices, target, Ratio { top: 0 })
+    == is_within_corners(query, vertices)
+
+  prove every heading: Vector {
+    gap_is_at_most(vertices, target, heading, Ratio { top: 0 })
+      == any vertex in vertices { lead(heading, vertex, query) >= 0 }
+  } by {
+    prove every vertex in vertices {
+      (squared_lead(heading, vertex, target[0]).top == 0) == (lead(heading, vertex, query) >= 0)
+    } by {
+      point_has_no_lead(heading, vertex, query)
+    }
+  }
+}
+
+proof fn point_has_no_lead(heading: Vector, vertex: Corner, point: Point) {
+  spec to = Corner { x: point.x, y: point.y }
+  claim (squared_lead(heading, vertex, to).top == 0) == (lead(heading, vertex, point) >= 0)
+
+  prove dot(heading, numerators(vertex, to)) == -lead(heading, vertex, point)
+  lead_is_a_quotient(heading, vertex, to)
+}
+
+pub proof fn corners_keep_within(query: Point, points: [Point], same: [Point]) {
+  require every point in points { same.has(point) }
+  require every point in same { points.has(point) }
+  claim is_within_corners(query, corners_at(same)) == is_within(query, points)
+
+  prove is_within(query, same) == is_within(query, points)
+  prove every heading: Vector {
+    every i in 0..same.size {
+      (lead(heading, corners_at(same)[i], query) >= 0)
+        == (along(heading, query) <= along(heading, same[i]))
+    }
+  }
+}
+
+pub proof fn pair_bounds_distance(
+  ours: [Point],
+  theirs: [Point],
+  a: Point,
+  b: Point,
+  limit: Ratio,
+) {
+  require ours.has(a), theirs.has(b), limit.bottom >= 0
+
+  spec span = squared_span(place(a), place(b))
+  claim if distance_is_at_least(corners_at(ours), corners_at(theirs), limit) {
+    limit.is_at_most(span)
+  }
+
+  claim if span.is_at_most(limit) {
+    distance_is_at_most(corners_at(ours), corners_at(theirs), limit)
+  }
+
+  prove corners_at(ours).has(Corner { x: a.x, y: a.y })
+  prove corners_at(theirs).has(Corner { x: b.x, y: b.y })
+  prove every heading: Vector {
+    gap_is_at_most(corners_at(ours), corners_at(theirs), heading, span)
+  } by {
+    lead_is_at_most_span(heading, a, b)
+  }
+}
+
+proof fn lead_is_at_most_span(heading: Vector, a: Point, b: Point) {
+  spec from = Corner { x: a.x, y: a.y }
+  spec to = Corner { x: b.x, y: b.y }
+  claim squared_lead(heading, from, to).is_at_most(squared_span(place(a), place(b)))
+
+  prove numerators(from, to) == place(b).minus(place(a))
+  lead_is_a_quotient(heading, from, to)
+  shadow_is_no_longer(heading, numerators(from, to))
+}
+
+proof fn shadow_is_no_longer(heading: Vector, step: Vector) {
+  claim quotient(dot(heading, step), squared_length(heading), 1)
+    .is_at_most(Ratio { top: squared_length(step) })
+
+  prove squared_length(heading) * squared_length(step)
+    == dot(heading, step) * dot(heading, step) + turn(heading, step) * turn(heading, step)
 }
