@@ -12,8 +12,8 @@ import ./corner { Corner }
 import ./fraction { Bounds, Fraction }
 import ./offsets { Heading, Offset, offset }
 import ./proofs/calipers {
-  Grip, arc_is_covered, are_convex, grips, exit, first_stop, is_slight_turn, left_to_go,
-  nearest_in_arc, next_stop_grips, axis, quarters_are_covered, quarters_join, stop_adds_gap,
+  Grip, arc_is_covered, are_convex, grips, exit, first_stop, is_slight_turn, nearest_in_arc,
+  next_stop_grips, axis, quarters_are_covered, quarters_join, stop_adds_gap, stops_left,
 }
 import ./proofs/distances {
   distance_is_never_negative, distance_is_unique, lead_is_a_quotient, no_heading_has_no_gap,
@@ -155,13 +155,15 @@ fn Calipers.turn_quarter(edit self, ours: [Corner], theirs: [Corner]) -> Fractio
   proof distance_is_never_negative(ours, theirs)
   end = @heading.left()
   var widest = Fraction.zero()
-  while @heading.is_before(end) {
+  most_stops = ours.size + theirs.size + 1  // One for each side, and one at the end.
+  for stops in 0..most_stops {
     invariant @grip(ours, theirs) and is_slight_turn(@heading.value(), end.value())
     invariant @heading.value() == end.value() or turn(@heading.value(), end.value()) > 0
     invariant distance_is_at_least(ours, theirs, widest.value())
     invariant arc_is_covered(ours, theirs, start, @heading.value(), widest.value())
-    decreases left_to_go(ours, theirs, @value(), end.value())
+    invariant stops + stops_left(ours, theirs, @value(), end.value()) <= most_stops
 
+    if not @heading.is_before(end) { break }
     next = @next_stop(ours, theirs, end)
     proof next_stop_grips(ours, theirs, @value(), end.value())
     proof stop_adds_gap(ours, theirs, start, @value(), next.heading.value(), widest.value())

@@ -110,25 +110,41 @@ proof fn order_holds_between(first: Vector, middle: Vector, last: Vector, a: Vec
       + turn(middle, last) * (dot(first, b) - dot(first, a))
 }
 
-// How far vertex `i` falls short of the front.
-spec fn shortfall(polygon: [Vector], heading: Vector, i: Int) -> Int {
-  claim result >= 0
+// How many vertices are beyond a level, along a heading.
+spec fn count_beyond(polygon: [Vector], heading: Vector, level: Int) -> Int {
+  opaque
 
-  if 0 <= i < polygon.size {
-    dot(heading, polygon[top(polygon, heading)]) - dot(heading, polygon[i])
-  } else {
-    0
+  claim 0 <= result <= polygon.size
+
+  last = polygon.last() else return 0
+  count_beyond(polygon[..polygon.size - 1], heading, level)
+    + if dot(heading, last) > level { 1 } else { 0 }
+}
+
+proof fn rising_leaves_fewer(polygon: [Vector], heading: Vector, low: Int, high: Int, at: Int) {
+  spec passed = count_beyond(polygon, heading, low) - count_beyond(polygon, heading, high)
+  claim if low < high { passed >= 0 }
+  claim if low < high and 0 <= at < polygon.size and dot(heading, polygon[at]) == high {
+    passed > 0
+  }
+
+  if polygon.size > 0 {
+    rising_leaves_fewer(polygon[..polygon.size - 1], heading, low, high, at)
   }
 }
 
-// Each stop either reaches `end`, or brings a vertex nearer to the one that will be gripped there.
-pub spec fn left_to_go(ours: [Corner], theirs: [Corner], grip: Grip, end: Vector) -> Int {
-  opaque
+spec fn count_ahead(polygon: [Vector], heading: Vector, i: Int) -> Int {
+  require 0 <= i < polygon.size
 
-  claim result >= 0
+  count_beyond(polygon, heading, dot(heading, polygon[i]))
+}
 
-  shortfall(enlarged(ours), end, grip.ours)
-    + shortfall(enlarged(theirs), end.times(-1), grip.theirs)
+// A limit on the stops to come. Each reaches `end`, or moves to a vertex that's farther that way.
+pub spec fn stops_left(ours: [Corner], theirs: [Corner], grip: Grip, end: Vector) -> Int {
+  require 0 <= grip.ours < ours.size, 0 <= grip.theirs < theirs.size
+
+  count_ahead(enlarged(ours), end, grip.ours)
+    + count_ahead(enlarged(theirs), end.times(-1), grip.theirs)
     + if turn(grip.heading, end) > 0 { 1 } else { 0 }
 }
 
@@ -145,7 +161,7 @@ pub spec fn is_next_stop(
     and (to.heading == end or turn(to.heading, end) > 0)
     and grips(ours, theirs, Grip { ..from, heading: to.heading })
     and grips(ours, theirs, to)
-    and left_to_go(ours, theirs, to, end) < left_to_go(ours, theirs, from, end)
+    and stops_left(ours, theirs, to, end) < stops_left(ours, theirs, from, end)
 }
 
 // The heading that's straight out across the side that starts at vertex `i`.
@@ -165,6 +181,19 @@ proof fn passes_at_exit(corners: [Corner], i: Int, heading: Vector) {
   claim (rise < 0) == (turn(exit(corners, i), heading) < 0)
 
   enlarging_keeps_order(corners, heading, successor(i, corners.size), i)
+}
+
+proof fn exit_leaves_fewer(corners: [Corner], i: Int, end: Vector) {
+  require 0 <= i < corners.size
+
+  spec polygon = enlarged(corners)
+  spec j = successor(i, corners.size)
+  claim if turn(exit(corners, i), end) > 0 {
+    count_ahead(polygon, end, j) < count_ahead(polygon, end, i)
+  }
+
+  passes_at_exit(corners, i, end)
+  rising_leaves_fewer(polygon, end, dot(end, polygon[i]), dot(end, polygon[j]), j)
 }
 
 proof fn front_holds_to_exit(corners: [Corner], i: Int, from: Vector, to: Vector) {
@@ -202,8 +231,8 @@ pub proof fn next_stop_grips(ours: [Corner], theirs: [Corner], grip: Grip, end: 
   first_is_past_no_exit(from, exit(ours, grip.ours), exit(theirs, grip.theirs), end, to)
   front_holds_to_exit(ours, grip.ours, from, to)
   front_holds_to_exit(theirs, grip.theirs, from.times(-1), to.times(-1))
-  passes_at_exit(ours, grip.ours, end)
-  passes_at_exit(theirs, grip.theirs, end.times(-1))
+  exit_leaves_fewer(ours, grip.ours, end)
+  exit_leaves_fewer(theirs, grip.theirs, end.times(-1))
 }
 
 proof fn first_is_past_no_exit(
