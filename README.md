@@ -1,6 +1,6 @@
 # outline
 
-A Stet package that keeps the extent of a stream of points in the plane, without keeping the stream. It stores only the farthest point in each of a fixed set of directions. Those points form an **inner polygon**, and the lines through them form an **outer polygon**. The stream's full convex outline lies between the two, which bounds its width, diameter and area.
+A Stet package that keeps the extent of a stream of points in the plane, without keeping the stream. It stores only the farthest point in each of a fixed set of directions. Those points form an **inner polygon**, and the lines through them form an **outer polygon**. The stream's full convex outline lies between the two, which bounds its width, diameter and area, and its distance from a point or another outline.
 
 Add it to a program with `stet add DIR geometry/outline`, where DIR is this folder.
 
@@ -26,6 +26,31 @@ fn main() {
 
 demo/main.stet maps where two robots have been. To see it, run `stet build demo/main.stet -o tmp/demo && tmp/demo`.
 
+## Checking clearance
+Did a robot keep half a meter clear of a forbidden zone? Positions here are in millimeters.
+
+```stet
+import geometry/outline { Directions, Outline, Point }
+
+fn main() {
+  var robot = Outline.new(Directions.spread(2)), zone = Outline.new(Directions.spread(1))
+  robot.add_all([Point { x: 0, y: 0 }, Point { x: 4000, y: 0 }, Point { x: 0, y: 3000 }])
+  for (x, y) in [(3000, 3000), (5000, 3000), (5000, 5000), (3000, 5000)] { zone.add(Point { x, y }) }
+
+  match robot.proximity(zone, 500) {
+    :apart => Console.print("It kept clear.")  // This one.
+    :near => Console.print("Its outline came within half a meter.")
+    :undecided => Console.print("These directions can't tell.")
+  }
+
+  if robot.distance_to(zone) is some(bounds) {
+    Console.print("{bounds}")  // 1414.2135623730946 to 1800
+  }
+}
+```
+
+Only `:apart` shows that it kept clear. **"Near" speaks of the outlines, and doesn't mean that the robots themselves came close.** An outline fills in all the ground between its positions, and knows nothing of time. So a robot that drove round the zone at a safe distance is near it, and so are two robots that used one aisle on different days.
+
 ## Calls
 | Call | What it does |
 |-|-|
@@ -38,6 +63,14 @@ demo/main.stet maps where two robots have been. To see it, run `stet build demo/
 | `outer()` | Returns the outer polygon's vertices, as exact fractions: `Corner { x, y, denominator }`. A corner's `approximate()` gives two floats for drawing. |
 | `width()`, `diameter()`, `area()` | Returns `Bounds { low, high }`, which are floats that were rounded outward. The width is the narrowest gap between two parallel lines, at any angle. |
 | `locate(point)` | Returns `:inside`, `:outside` or `:undecided`. The boundary counts as inside. |
+| `distance_to_point(point)` | Returns `Bounds?`, from the point's distance to the outer polygon up to its distance to the inner one. |
+| `locate_within(point, margin)` | Returns `:inside` if the point is at most `margin` from the inner polygon, `:outside` if it's more than that from the outer one, and otherwise `:undecided`. A margin of 0 is the same as `locate`. |
+| `distance_to(other)` | Returns `Bounds?`, from the distance between two summaries' outer polygons up to that between their inner ones. Their directions may differ. |
+| `proximity(other, margin)` | Returns `:near` if the inner polygons are at most `margin` apart, `:apart` if the outer ones are more than that apart, and otherwise `:undecided`. A margin of 0 asks whether they meet. |
+
+A distance is the shortest straight line, at any angle, and is 0 when two things touch or cross, or one holds the other. An empty summary has no distance from anything, so its bounds are `none`. At any margin, every point is outside it and every summary is apart from it.
+
+A `Margin` is an Int that isn't negative, in the coordinates' unit. A negative literal doesn't compile. For a number from outside, use `Margin.of(n)`, which is `none` if it's negative. As with any ranged type, passing a negative Int unchecked panics in the caller.
 
 A point's coordinates are any Ints, so pick a unit such as millimeters. A direction's components are within ±(2³¹ − 1), which keeps every corner exact. Vertices run counterclockwise, with y pointing up, and never repeat: a segment has two, a point has one, and an empty summary has none.
 
@@ -45,7 +78,9 @@ Printed `Bounds` are rounded outward too, so the decimals still hold the true si
 
 To save a summary or send it elsewhere, write its `directions.list` and its `inner()`, in any format that keeps Ints exact. Adding those points to a new `Outline` with those directions gives the same summary.
 
-Memory, and the time of each call on a summary, are proportional to the number of directions. With 16, it adds or locates about ten million points a second.
+Memory, and the time of each call on a summary, are proportional to the number of directions. With 16, it adds or locates about ten million points a second, and answers about 50,000 questions of distance or margin. For two summaries, the time is proportional to the sum of their directions.
+
+**Only memory limits the number of directions.** `Directions.spread` accepts up to 2³¹ − 1 for each quadrant, and measuring with a million takes over 400 MB. So if you read that number from outside, limit it yourself.
 
 ## What's proved
 For any points and any directions:
@@ -56,21 +91,26 @@ For any points and any directions:
 - `locate` says `:inside` or `:outside` only when that's true of the full convex outline. It says `:inside` exactly for the points of the inner polygon, and `:outside` exactly for those beyond the outer one. So it says `:undecided` only between them.
 - The true width, diameter and area are within their bounds, by the floats' exact values, and no bound is negative or NaN.
 - Each lower bound is within one float of the inner polygon's size, and each upper bound is within one float of the outer polygon's. An area may be 2⁻²⁰⁰ farther out.
+- The true distance, to a point or between two outlines, is within its bounds, by the floats' exact values. The lower bound is the outer polygons' distance rounded down to a float, and the upper is the inner polygons' rounded up. The answer is `none` exactly when a summary is empty.
+- `locate_within` and `proximity` say `:inside`, `:outside`, `:near` or `:apart` only when that's true of the full outlines at that margin, and `:undecided` only when the polygons' exact distances don't settle it. A margin of 0 gives `locate`'s verdict, and swapping two summaries doesn't change theirs.
+- No point that was added to one summary is closer to a point of another than their lower bound, or within the margin if they're `:apart`.
 - A summary never stores more than one point for each direction.
 - A summary that's rebuilt from its `directions.list` and its `inner()` is the same summary.
 - A set of directions goes once round in order of angle, with no gap of a half turn. `Directions.of` refuses exactly the lists that fit in one half of the plane. Otherwise the set has just the directions that were given.
 - Two sets that point the same ways are equal, however they were made, so their summaries merge.
 - `Directions.spread(n)` has 4n directions, including the axes. For n above 1, the tangent of each gap is between 1/(n − 1) and 2/(n − 1).
-- No call panics or overflows, given enough memory, and measuring always ends.
+- No call panics or overflows, given enough memory, and every question of size, distance or margin ends.
 
-The claims are written in the terms of three files, which call none of the code that they judge: terms.stet for the geometry, ratio.stet for a float's exact value, and sizes.stet for the true sizes. There, the true area is that of the largest convex polygon whose vertices were all added. The proofs rely on what Stet's `big` package claims of its arithmetic.
+The claims are written in the terms of three files, which call none of the code that they judge: terms.stet for the geometry, ratio.stet for a float's exact value, and sizes.stet for the true sizes and distances. There, the true area is that of the largest convex polygon whose vertices were all added. The true distance is the width of the widest straight strip that fits between two sets of points, or 0 if none does. The proofs rely on what Stet's `big` package claims of its arithmetic.
 
 A program that adds the package proves again that it can't panic, which takes about half a minute the first time. To read a file without its proofs, run `stet doc measure.stet --code`.
 
 ## What's only tested
 - The bounds are finite. They're also compared with a slow, exact model that keeps every point, on generated streams and at the ends of Int's range.
+- The widest strip is as wide as the shortest line between the outlines is long: the model finds distances by that line.
+- Swapping two summaries doesn't change the bounds on their distance.
 - Printed `Bounds` are rounded outward, by no more than two floats.
 - A spread's gaps are 0.63 to 1.28 times an even share.
 - A summary that's saved as JSON comes back the same.
 - A corner's `approximate()` gives its coordinates to about 15 digits.
-- Measuring stays quick at a large size. test/importer.sh adds the package to a new program, and measures 8,000 vertices in 40,000 directions.
+- Measuring stays quick at a large size. test/importer.sh adds the package to a new program, and measures 8,000 vertices in 40,000 directions. It also asks the four questions of distance and margin about circles in 20,000 directions.
