@@ -12,19 +12,16 @@ import ./corner { Corner }
 import ./fraction { Bounds, Fraction }
 import ./offsets { Heading, Offset, offset }
 import ./proofs/calipers {
-  Grip, arc_is_covered, are_convex, grips, exit, first_stop, is_slight_turn, nearest_in_arc,
-  next_stop_grips, axis, quarters_are_covered, quarters_join, stop_adds_gap, stops_left,
+  Grip, arc_is_covered, are_convex, axis, exit, first_stop, grips, is_slight_turn, nearest_in_arc,
+  next_stop_grips, quarters_are_covered, quarters_join, stop_adds_gap, stops_left,
 }
-import ./proofs/distances {
-  distance_is_never_negative, distance_is_unique, lead_is_a_quotient, no_heading_has_no_gap,
-  quotient,
-}
+import ./proofs/distances { distance_is_unique, no_heading_has_no_gap, quotient }
 import ./proofs/scaling { enlarging_keeps_order }
 import ./proofs/sides { is_top }
 import ./ratio { Ratio, square_of }
 import ./ring { after }
-import ./sizes { distance_is_at_least, distance_is_at_most, gap_is_at_most, squared_lead }
-import ./terms { Vector, dot, enlarged, is_convex, numerators, squared_length, turn }
+import ./sizes { distance_is_at_least, distance_is_at_most, squared_lead }
+import ./terms { Vector, dot, enlarged, numerators, squared_length, turn }
 
 // A distance, in the same unit as the coordinates.
 pub type Margin = Int where it >= 0
@@ -37,6 +34,8 @@ pub fn distance(ours: [Corner], theirs: [Corner]) -> Bounds {
 
   squared = squared_distance(ours, theirs)
   bounds = squared.root_bounds()
+
+  // Each bound compares with the true distance as it does with `squared`.
   proof distance_is_unique(ours, theirs, squared.value(), square_of(bounds.low))
   proof distance_is_unique(ours, theirs, squared.value(), square_of(bounds.high))
   bounds
@@ -109,13 +108,12 @@ fn squared_distance(ours: [Corner], theirs: [Corner]) -> Fraction {
     theirs: front(theirs, start.reversed()),
   }
 
-  proof distance_is_never_negative(ours, theirs)
-
   // They go a quarter turn at a time, since `is_before` can't put a whole turn in order.
   for quarter in 0..4 {
-    invariant calipers.grip(ours, theirs) and calipers.heading.value() == axis(quarter)
+    // `widest` is a gap between the polygons, and none in the quarters so far is wider.
     invariant distance_is_at_least(ours, theirs, widest.value())
-    invariant quarters_are_covered(ours, theirs, quarter, widest.value())
+      and quarters_are_covered(ours, theirs, quarter, widest.value())
+    invariant calipers.grip(ours, theirs) and calipers.heading.value() == axis(quarter)
 
     gap = calipers.turn_quarter(ours, theirs)
     proof quarters_join(ours, theirs, quarter, widest.value(), gap.value())
@@ -152,15 +150,17 @@ fn Calipers.turn_quarter(edit self, ours: [Corner], theirs: [Corner]) -> Fractio
   claim arc_is_covered(ours, theirs, (old @heading).value(), @heading.value(), result.value())
 
   spec start = @heading.value()
-  proof distance_is_never_negative(ours, theirs)
   end = @heading.left()
   var widest = Fraction.zero()
   most_stops = ours.size + theirs.size + 1  // One for each side, and one at the end.
   for stops in 0..most_stops {
+    // `widest` is a gap between the polygons, and none that the calipers have passed is wider.
+    invariant distance_is_at_least(ours, theirs, widest.value())
+      and arc_is_covered(ours, theirs, start, @heading.value(), widest.value())
+
+    // They still touch both polygons, and haven't gone past `end`.
     invariant @grip(ours, theirs) and is_slight_turn(@heading.value(), end.value())
     invariant @heading.value() == end.value() or turn(@heading.value(), end.value()) > 0
-    invariant distance_is_at_least(ours, theirs, widest.value())
-    invariant arc_is_covered(ours, theirs, start, @heading.value(), widest.value())
     invariant stops + stops_left(ours, theirs, @value(), end.value()) <= most_stops
 
     if not @heading.is_before(end) { break }
@@ -215,7 +215,6 @@ fn widest_gap(from: Corner, to: Corner, first: Heading, last: Heading) -> Fracti
     last
   }
 
-  proof lead_is_a_quotient(nearest.value(), from, to)
   squared_length_along(nearest, step)
 }
 

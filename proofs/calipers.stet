@@ -6,13 +6,12 @@
 import ../corner { Corner }
 import ../ratio { Ratio }
 import ../ring { successor }
-import ../sizes { distance_is_at_least, gap_is_at_least, gap_is_at_most, squared_lead }
+import ../sizes { distance_is_at_least, gap_is_at_most, squared_lead }
 import ../terms { Vector, dot, enlarged, is_convex, numerators, squared_length, turn }
 import ./distances { lead_grows, limit_can_grow, turning_away_shrinks_lead }
 import ./scaling { enlarging_keeps_order }
-import ./sides { is_left_of_side, is_top, next, side }
-import ./spans { top }
-import ./vectors { dots_cancel, length_is_positive, signs_multiply }
+import ./sides { is_left_of_side, is_top, next }
+import ./vectors { dots_cancel, length_is_positive, turns_cancel }
 
 // A heading, and the position of a vertex in each polygon.
 pub spec data Grip { heading: Vector, ours: Int, theirs: Int }
@@ -46,8 +45,6 @@ proof fn slight_turn_splits(first: Vector, middle: Vector, last: Vector) {
   dots_cancel(first, middle, last, last)
   prove turn(first, last) * dot(first, middle) > 0
   prove turn(first, last) * dot(last, middle) >= 0
-  signs_multiply(turn(first, last), dot(first, middle))
-  signs_multiply(turn(first, last), dot(last, middle))
   length_is_positive(middle)
 }
 
@@ -80,13 +77,8 @@ proof fn step_stays_backward(u: Vector, v: Vector, edge: Vector, step: Vector) {
 
   if turn(u, v) > 0 {
     prove turn(u, v) * turn(edge, step) == dot(u, edge) * dot(v, step) - dot(u, step) * dot(v, edge)
-    signs_multiply(turn(u, v), turn(edge, step))
-    signs_multiply(dot(u, edge), dot(v, step))
-    signs_multiply(dot(u, step), dot(v, edge))
   } else {
     prove dot(u, u) * dot(v, step) == dot(u, v) * dot(u, step) + turn(u, v) * turn(u, step)
-    signs_multiply(dot(u, u), dot(v, step))
-    signs_multiply(dot(u, v), dot(u, step))
   }
 }
 
@@ -259,7 +251,6 @@ proof fn first_is_past_no_exit(
   claim is_slight_turn(from.times(-1), first.times(-1))
   claim turn(ours, first) <= 0 and turn(theirs, first.times(-1)) <= 0
 
-  prove turn(from, ours) >= 0 and turn(from, back) >= 0
   if first != end { slight_turn_splits(from, first, end) }
   stops_are_ordered(from, ours, back, end)
   stops_are_ordered(from, back, ours, end)
@@ -269,7 +260,7 @@ proof fn stops_are_ordered(from: Vector, a: Vector, b: Vector, end: Vector) {
   require turn(from, end) > 0, turn(from, a) >= 0, turn(from, b) >= 0
   claim if turn(a, end) > 0 and turn(b, end) <= 0 { turn(b, a) <= 0 }
 
-  vectors.turns_cancel(from, b, a, end)
+  turns_cancel(from, b, a, end)
 }
 
 // Whether no gap on an arc is wider than a limit.
@@ -305,8 +296,6 @@ proof fn nearest_has_widest_lead(
   if dot(other, numerators(from, to)) > 0 {
     length_is_positive(numerators(from, to))
     turning_away_shrinks_lead(nearest, other, from, to)
-  } else {
-    prove squared_lead(other, from, to) == Ratio { top: 0 }
   }
 }
 
@@ -325,8 +314,6 @@ proof fn grip_measures_gap(ours: [Corner], theirs: [Corner], grip: Grip) {
     enlarging_keeps_order(theirs, grip.heading.times(-1), j, grip.theirs)
     lead_grows(grip.heading, ours[i], ours[grip.ours], theirs[grip.theirs], theirs[j])
   }
-
-  prove gap_is_at_least(ours, theirs, grip.heading, gap)
 }
 
 pub proof fn stop_adds_gap(
@@ -354,6 +341,8 @@ pub proof fn stop_adds_gap(
 
   if nearest != grip.heading and nearest != stop {
     slight_turn_splits(grip.heading, nearest, stop)
+
+    // Vertices that are gripped at both ends of an arc are gripped all along it.
     top_holds_between(enlarged(ours), grip.ours, grip.heading, nearest, stop)
     top_holds_between(
       enlarged(theirs),
@@ -372,7 +361,6 @@ pub proof fn stop_adds_gap(
       limit_can_grow(ours, theirs, heading, before, widest)
     } else {
       nearest_has_widest_lead(from, to, grip.heading, heading, stop)
-      limit_can_grow(ours, theirs, heading, gap, widest)
     }
   }
 }
@@ -419,15 +407,4 @@ pub proof fn quarters_join(
 
   spec widest = before.max(gap)
   claim quarters_are_covered(ours, theirs, count + 1, widest)
-
-  prove every heading: Vector {
-    if quadrant(heading) <= count { gap_is_at_most(ours, theirs, heading, widest) }
-  } by {
-    if quadrant(heading) < count {
-      limit_can_grow(ours, theirs, heading, before, widest)
-    } else {
-      prove is_in_arc(heading, axis(count), axis(count + 1))
-      limit_can_grow(ours, theirs, heading, gap, widest)
-    }
-  }
 }

@@ -2,24 +2,12 @@
 
 import ../corner { Corner }
 import ../ratio { Ratio }
-import ../sizes {
-  distance_is_at_least, distance_is_at_most, gap_is_at_least, gap_is_at_most, squared_lead,
-}
+import ../sizes { distance_is_at_least, distance_is_at_most, gap_is_at_most, squared_lead }
 import ../terms { Vector, dot, numerators, squared_length, turn }
-import ./ratios { order_is_transitive }
-import ./vectors { length_is_positive, signs_multiply }
-
-pub proof fn distance_is_never_negative(ours: [Corner], theirs: [Corner]) {
-  claim distance_is_at_least(ours, theirs, Ratio { top: 0 })
-
-  prove gap_is_at_least(ours, theirs, Vector { x: 0, y: 0 }, Ratio { top: 0 })
-}
 
 pub proof fn no_heading_has_no_gap(ours: [Corner], theirs: [Corner], limit: Ratio) {
   require ours.size > 0, theirs.size > 0, limit.top >= 0
   claim gap_is_at_most(ours, theirs, Vector { x: 0, y: 0 }, limit)
-
-  prove squared_lead(Vector { x: 0, y: 0 }, ours[0], theirs[0]) == Ratio { top: 0 }
 }
 
 pub proof fn limit_can_grow(
@@ -32,16 +20,6 @@ pub proof fn limit_can_grow(
   require limit.bottom > 0, more.bottom >= 0, limit.is_at_most(more)
   require gap_is_at_most(ours, theirs, heading, limit)
   claim gap_is_at_most(ours, theirs, heading, more)
-
-  prove every a in ours {
-    every b in theirs {
-      if squared_lead(heading, a, b).is_at_most(limit) {
-        squared_lead(heading, a, b).is_at_most(more)
-      }
-    }
-  } by {
-    order_is_transitive(squared_lead(heading, a, b), limit, more)
-  }
 }
 
 // A distance that's known exactly settles whether it's at least, or at most, any other.
@@ -52,29 +30,12 @@ pub proof fn distance_is_unique(ours: [Corner], theirs: [Corner], exact: Ratio, 
   claim distance_is_at_most(ours, theirs, other) == exact.is_at_most(other)
 
   if distance_is_at_least(ours, theirs, other) { bounds_are_in_order(ours, theirs, other, exact) }
-  if distance_is_at_most(ours, theirs, other) { bounds_are_in_order(ours, theirs, exact, other) }
-  if other.is_at_most(exact) { lower_bound_can_shrink(ours, theirs, exact, other) }
-  if exact.is_at_most(other) {
-    prove every heading: Vector { gap_is_at_most(ours, theirs, heading, other) } by {
-      limit_can_grow(ours, theirs, heading, exact, other)
-    }
-  }
 }
 
 proof fn bounds_are_in_order(ours: [Corner], theirs: [Corner], low: Ratio, high: Ratio) {
   require distance_is_at_least(ours, theirs, low), distance_is_at_most(ours, theirs, high)
   require low.bottom >= 0, high.bottom >= 0
   claim low.is_at_most(high)
-}
-
-proof fn lower_bound_can_shrink(ours: [Corner], theirs: [Corner], low: Ratio, less: Ratio) {
-  require distance_is_at_least(ours, theirs, low)
-  require low.bottom > 0, less.bottom >= 0, less.is_at_most(low)
-  claim distance_is_at_least(ours, theirs, less)
-
-  prove every heading: Vector {
-    if gap_is_at_least(ours, theirs, heading, low) { gap_is_at_least(ours, theirs, heading, less) }
-  }
 }
 
 // The same as `squared_lead`, in terms of three numbers, which the prover handles much faster.
@@ -87,17 +48,10 @@ pub spec fn quotient(ahead: Int, length: Int, under: Int) -> Ratio {
   }
 }
 
-pub proof fn lead_is_a_quotient(heading: Vector, from: Corner, to: Corner) {
-  spec ahead = dot(heading, numerators(from, to))
-  spec under = from.denominator * to.denominator
-  claim squared_lead(heading, from, to) == quotient(ahead, squared_length(heading), under)
-}
-
 pub proof fn distance_is_mutual(ours: [Corner], theirs: [Corner], limit: Ratio) {
   claim distance_is_at_most(ours, theirs, limit) == distance_is_at_most(theirs, ours, limit)
 
   if distance_is_at_most(ours, theirs, limit) { gaps_reverse(ours, theirs, limit) }
-  if distance_is_at_most(theirs, ours, limit) { gaps_reverse(theirs, ours, limit) }
 }
 
 proof fn gaps_reverse(ours: [Corner], theirs: [Corner], limit: Ratio) {
@@ -109,19 +63,8 @@ proof fn gaps_reverse(ours: [Corner], theirs: [Corner], limit: Ratio) {
     prove gap_is_at_most(ours, theirs, back, limit)
     prove every a in ours {
       every b in theirs { squared_lead(back, a, b) == squared_lead(heading, b, a) }
-    } by {
-      lead_reverses(heading, a, b)
     }
   }
-}
-
-proof fn lead_reverses(heading: Vector, a: Corner, b: Corner) {
-  claim squared_lead(heading.times(-1), a, b) == squared_lead(heading, b, a)
-
-  prove dot(heading.times(-1), numerators(a, b)) == dot(heading, numerators(b, a))
-
-  lead_is_a_quotient(heading.times(-1), a, b)
-  lead_is_a_quotient(heading, b, a)
 }
 
 // A lead only grows if its start moves back and its end moves ahead.
@@ -134,14 +77,6 @@ pub proof fn lead_grows(heading: Vector, behind: Corner, from: Corner, to: Corne
   (under_short, under_long) =
     (from.denominator * to.denominator, behind.denominator * beyond.denominator)
   leads_add_up(heading, behind, from, to, beyond)
-  mul_nonnegative(dot(heading, numerators(behind, from)), to.denominator * beyond.denominator)
-  mul_nonnegative(
-    dot(heading.times(-1), numerators(beyond, to)),
-    behind.denominator * from.denominator,
-  )
-  length_is_positive(heading)
-  lead_is_a_quotient(heading, from, to)
-  lead_is_a_quotient(heading, behind, beyond)
   if short > 0 {
     squares_keep_order(short, under_short, long, under_long, squared_length(heading))
   }
@@ -157,10 +92,6 @@ proof fn leads_add_up(heading: Vector, a: Corner, b: Corner, c: Corner, d: Corne
 proof fn squares_keep_order(a: Int, under_a: Int, b: Int, under_b: Int, length: Int) {
   require a > 0, under_a > 0, under_b > 0, length >= 0, a * under_b <= b * under_a
   claim quotient(a, length, under_a).is_at_most(quotient(b, length, under_b))
-
-  prove b > 0
-
-  mul_monotonic((a * under_b) * (a * under_b), (b * under_a) * (b * under_a), length)
 }
 
 // A lead only shrinks as its heading turns away from the line between its ends.
@@ -174,12 +105,7 @@ pub proof fn turning_away_shrinks_lead(best: Vector, other: Vector, from: Corner
   claim squared_lead(other, from, to).is_at_most(squared_lead(best, from, to))
 
   under = from.denominator * to.denominator
-  lead_is_a_quotient(best, from, to)
-  lead_is_a_quotient(other, from, to)
-  if dot(other, step) > 0 {
-    signs_multiply(turn(best, other), turn(best, step))
-    shadow_shrinks(best, other, step, under)
-  }
+  if dot(other, step) > 0 { shadow_shrinks(best, other, step, under) }
 }
 
 proof fn shadow_shrinks(best: Vector, other: Vector, step: Vector, under: Int) {
@@ -193,7 +119,6 @@ proof fn shadow_shrinks(best: Vector, other: Vector, step: Vector, under: Int) {
     .is_at_most(quotient(long, squared_length(best), under))
 
   (length, cosine, sine) = (squared_length(best), dot(best, other), turn(best, other))
-  prove length * short == cosine * long + sine * turn(best, step)
   prove length * squared_length(other) == cosine * cosine + sine * sine
   cosine_shrinks(short, long, cosine, length, squared_length(other), under)
 }
@@ -210,7 +135,5 @@ proof fn cosine_shrinks(short: Int, long: Int, cosine: Int, m: Int, n: Int, unde
   prove long > 0
   prove (m * short) * (m * short) <= (cosine * long) * (cosine * long)
 
-  mul_monotonic(cosine * cosine, m * n, long * long)
-  prove m * (short * short * m) <= m * (long * long * n)
   mul_monotonic(short * short * m, long * long * n, under * under)
 }

@@ -8,10 +8,10 @@ import ../sizes {
   squared_span,
 }
 import ../terms {
-  Vector, along, corners_at, dot, is_within, is_within_corners, lead, numerators, place,
-  squared_length, turn,
+  Vector, corners_at, dot, is_within, is_within_corners, lead, numerators, place, squared_length,
+  turn,
 }
-import ./distances { lead_grows, lead_is_a_quotient, limit_can_grow, quotient }
+import ./distances { lead_grows, quotient }
 
 // Whether one of the vertices is as far along a heading as `held` is.
 spec fn reaches(vertices: [Corner], heading: Vector, held: Corner) -> Bool {
@@ -28,28 +28,11 @@ pub spec fn covers(vertices: [Corner], held: [Corner]) -> Bool {
 pub proof fn outer_covers(outer: [Corner], points: [Point]) {
   require every point in points { is_within_corners(point, outer) }
   claim covers(outer, corners_at(points))
-
-  prove every i in 0..points.size {
-    every heading: Vector { reaches(outer, heading, corners_at(points)[i]) }
-  } by {
-    if outer.find_where(vertex => lead(heading, vertex, points[i]) >= 0) is some(k) {
-      prove dot(heading, numerators(corners_at(points)[i], outer[k]))
-        == lead(heading, outer[k], points[i])
-    }
-  }
 }
 
 pub proof fn more_points_cover(points: [Point], held: [Point]) {
   require every point in held { points.has(point) }
   claim covers(corners_at(points), corners_at(held))
-
-  prove every i in 0..held.size {
-    every heading: Vector { reaches(corners_at(points), heading, corners_at(held)[i]) }
-  } by {
-    if points.find(held[i]) is some(k) {
-      prove dot(heading, numerators(corners_at(held)[i], corners_at(points)[k])) == 0
-    }
-  }
 }
 
 // Whether `a` is no farther from `b` than `c` is from `d`.
@@ -96,7 +79,6 @@ proof fn covers_narrow_gap(
       gap_is_at_most(a, b, heading, squared_lead(heading, from, to))
     }
   } by {
-    prove reaches(a, heading, from) and reaches(b, back, to)
     if a.first_where(vertex => dot(heading, numerators(from, vertex)) >= 0) is some(front)
         and b.first_where(vertex => dot(back, numerators(to, vertex)) >= 0) is some(rear) {
       lead_grows(heading, from, front, rear, to)
@@ -115,18 +97,8 @@ pub proof fn within_is_no_distance(query: Point, vertices: [Corner]) {
   } by {
     prove every vertex in vertices {
       (squared_lead(heading, vertex, target[0]).top == 0) == (lead(heading, vertex, query) >= 0)
-    } by {
-      point_has_no_lead(heading, vertex, query)
     }
   }
-}
-
-proof fn point_has_no_lead(heading: Vector, vertex: Corner, point: Point) {
-  spec to = Corner { x: point.x, y: point.y }
-  claim (squared_lead(heading, vertex, to).top == 0) == (lead(heading, vertex, point) >= 0)
-
-  prove dot(heading, numerators(vertex, to)) == -lead(heading, vertex, point)
-  lead_is_a_quotient(heading, vertex, to)
 }
 
 pub proof fn corners_keep_within(query: Point, points: [Point], same: [Point]) {
@@ -135,12 +107,6 @@ pub proof fn corners_keep_within(query: Point, points: [Point], same: [Point]) {
   claim is_within_corners(query, corners_at(same)) == is_within(query, points)
 
   prove is_within(query, same) == is_within(query, points)
-  prove every heading: Vector {
-    every i in 0..same.size {
-      (lead(heading, corners_at(same)[i], query) >= 0)
-        == (along(heading, query) <= along(heading, same[i]))
-    }
-  }
 }
 
 pub proof fn pair_bounds_distance(
@@ -161,8 +127,6 @@ pub proof fn pair_bounds_distance(
     distance_is_at_most(corners_at(ours), corners_at(theirs), limit)
   }
 
-  prove corners_at(ours).has(Corner { x: a.x, y: a.y })
-  prove corners_at(theirs).has(Corner { x: b.x, y: b.y })
   prove every heading: Vector {
     gap_is_at_most(corners_at(ours), corners_at(theirs), heading, span)
   } by {
@@ -175,8 +139,6 @@ proof fn lead_is_at_most_span(heading: Vector, a: Point, b: Point) {
   spec to = Corner { x: b.x, y: b.y }
   claim squared_lead(heading, from, to).is_at_most(squared_span(place(a), place(b)))
 
-  prove numerators(from, to) == place(b).minus(place(a))
-  lead_is_a_quotient(heading, from, to)
   shadow_is_no_longer(heading, numerators(from, to))
 }
 

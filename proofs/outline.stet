@@ -245,6 +245,7 @@ proof fn polygons_bound_distance(a: Outline, in_a: List<Point>, b: Outline, in_b
     corners_at(b.inner()),
   )
 
+  // Each outer polygon covers its stream, which covers its inner polygon.
   outer_covers(a.outer(), in_a)
   outer_covers(b.outer(), in_b)
   covers_are_no_farther(a.outer(), b.outer(), corners_at(in_a), corners_at(in_b))
