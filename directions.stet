@@ -71,6 +71,12 @@ pub fn Directions.spread(per_quadrant: PerQuadrant) -> Directions {
   Directions { list }
 }
 
+// Returns a direction's position in the list, or else that of the nearest one clockwise from it.
+pub fn position_at_or_before(directions: Directions, direction: Direction) -> Size {
+  next = directions.list.partition_point(ours => not has_smaller_angle(direction, ours))
+  if next == 0 { directions.list.size - 1 } else { next - 1 }
+}
+
 // Returns the point that's `step` steps counterclockwise round the diamond |x| + |y| = radius.
 fn on_diamond(step: Size, radius: PerQuadrant) -> Direction {
   require step < 4 * radius

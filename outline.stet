@@ -8,7 +8,7 @@ part proofs/outline
 
 import ./convex
 import ./corner
-import ./directions
+import ./directions { position_at_or_before }
 import ./fraction
 import ./measure
 import ./plane
@@ -72,6 +72,26 @@ pub data DifferentDirections {}
 
 DifferentDirections is Shown {
   fn text(self) -> Text { "can't merge outlines that have different directions" }
+}
+
+// A summary can't be thinned to more directions than it has.
+pub data MoreDirections { kept: Size, wanted: Size }
+
+MoreDirections is Shown {
+  fn text(self) -> Text {
+    "can't thin an outline to {@wanted} directions, since it only has {@kept}"
+  }
+}
+
+// A summary can't be thinned to a set with this direction, since its outer polygon reaches farther
+// that way than its inner one. A line through a kept point might cut off some of the stream.
+pub data UnknownReach { direction: Direction }
+
+UnknownReach is Shown {
+  fn text(self) -> Text {
+    (x, y) = (@direction.x, @direction.y)
+    "can't thin an outline that may not have kept the farthest point in the direction ({x}, {y})"
+  }
 }
 
 // Where a point is, compared with the convex outline of the whole stream. Its boundary is inside.
@@ -144,6 +164,38 @@ pub fn Outline.merge(edit self, other: Outline) fails DifferentDirections {
 
     @farthest[i] = direction.farthest(@farthest[i], [other.farthest[i]])
   }
+}
+
+// Returns the summary of the same stream in a set of directions that's no larger. That always works
+// if they're all among this summary's, and otherwise depends on its points.
+pub fn Outline.thinned(self, directions: Directions) -> Outline
+    fails MoreDirections | UnknownReach {
+  (kept, wanted) = (@directions.list.size, directions.list.size)
+  if wanted > kept { fail MoreDirections { kept, wanted } }
+  if @farthest.is_empty() { return Outline.new(directions) }
+
+  var farthest = List<Point>()
+  for direction in directions.list {
+    point = @farthest_toward(direction) else fail UnknownReach { direction }
+    farthest.push(point)
+  }
+
+  Outline { directions, farthest }
+}
+
+// Returns the stream's farthest point in any direction, or none if the polygons don't settle it.
+fn Outline.farthest_toward(self, direction: Direction) -> Point? {
+  require @farthest.size > 0
+
+  list = @directions.list
+  at = position_at_or_before(@directions, direction)
+  if list[at] == direction { return @farthest[at] }
+
+  // Between two directions, the outer polygon reaches farthest where their lines cross. If that's a
+  // kept point, it's the first direction's, since a tie goes to the left.
+  next = after(at, list.size)
+  if list[next].reach(@farthest[at]) < list[next].reach(@farthest[next]) { return none }
+  @farthest[at]
 }
 
 // Returns the vertices of a convex polygon that lies within the outline of the whole stream. They

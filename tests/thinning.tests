@@ -1,0 +1,136 @@
+// Thins summaries to fewer directions, as a user would.
+
+import big { Integer }
+import outline {
+  Corner, DifferentDirections, Direction, Directions, MoreDirections, Outline, Point, UnknownReach,
+}
+import ../helpers { Choice, Stream, far_corners, nearly_parallel, points_at, summary }
+import ../model
+
+const triangle: List<Point> = points_at([(40, 0), (0, 30), (0, 0)])
+const tips: List<Point> = points_at([(10, 0), (0, 10), (-10, 0), (0, -10)])
+const octagon: List<Point> = tips + points_at([(7, 7), (-7, 7), (-7, -7), (7, -7)])
+
+fn spread_of(count: Int) -> Directions { Directions.spread(count / 4) }
+
+test "a thinned summary has looser bounds, and the original keeps its own" {
+  fine = summary(spread_of(8), triangle)
+  coarse = fine.thinned(spread_of(4))
+  query = Point { x: 30, y: 30 }
+  expect coarse.inner() == triangle
+  expect "{coarse.area()}" == "600 to 1200" and coarse.locate(query) == :undecided
+  expect "{fine.area()}" == "600 to 750" and fine.locate(query) == :outside
+}
+
+test "thinning drops the points that only the other directions kept" {
+  fine = summary(spread_of(16), octagon)
+  expect "{fine.area()}" == "280 to 296"
+  expect "{fine.thinned(spread_of(8)).area()}" == "280 to 328"
+
+  coarse = fine.thinned(spread_of(4))
+  expect "{coarse.area()}" == "200 to 400" and coarse.inner() == tips
+  expect coarse.locate(Point { x: 7, y: 7 }) == :undecided
+  expect coarse.locate(Point { x: 11, y: 0 }) == :outside
+}
+
+test "a fine summary merges into a coarse one only once it's thinned" {
+  fine = summary(spread_of(16), octagon)
+  var log = summary(spread_of(8), triangle)
+  expect log.merge(fine) fails DifferentDirections {}
+  log.merge(fine.thinned(log.directions))
+  expect log.inner() == points_at([(40, 0), (0, 30), (-10, 0), (-7, -7), (0, -10)])
+  expect "{log.area()}" == "1020 to 1432"
+}
+
+test "thinning in two steps is the same as in one, and the result takes more points" {
+  fine = summary(spread_of(16), octagon)
+  expect fine.thinned(spread_of(16)) == fine
+
+  var coarse = fine.thinned(spread_of(8)).thinned(spread_of(4))
+  expect coarse == fine.thinned(spread_of(4))
+  coarse.add(Point { x: 20, y: 0 })
+  expect "{coarse.area()}" == "300 to 600"
+  expect fine == summary(spread_of(16), octagon)
+}
+
+test "the directions can be a list, in any order and of any lengths" {
+  list = [Direction { x: 0, y: 5 }, Direction { x: -3, y: -3 }, Direction { x: 2, y: 0 }]
+  coarse = summary(spread_of(8), octagon).thinned(Directions.of(list))
+  expect coarse.inner() == points_at([(10, 0), (0, 10), (-7, -7)])
+  expect coarse.outer()
+    == [Corner { x: 10, y: 10 }, Corner { x: -24, y: 10 }, Corner { x: 10, y: -24 }]
+  expect "{coarse.area()}" == "120 to 578"
+}
+
+test "an empty summary stays empty, even in directions that it lacked" {
+  directions = spread_of(each(4, 12, 16))
+  expect Outline.new(spread_of(16)).thinned(directions) == Outline.new(directions)
+}
+
+test "more directions are refused, even if the summary is empty" {
+  coarse = summary(spread_of(4), octagon)
+  expect coarse.thinned(spread_of(8)) fails MoreDirections { kept: 4, wanted: 8 }
+  expect "{coarse.area()}" == "200 to 400"
+  expect Outline.new(spread_of(4)).thinned(spread_of(8)) fails MoreDirections { kept: 4, wanted: 8 }
+  expect "{MoreDirections { kept: 4, wanted: 8 }}"
+    == "can't thin an outline to 8 directions, since it only has 4"
+}
+
+test "a direction whose farthest point may be gone is refused" {
+  // These two streams have one summary in 12 directions and two in 8, so no answer suits both.
+  bulging = tips + [Point { x: 6, y: 6 }]
+  fine = summary(spread_of(12), bulging)
+  expect fine == summary(spread_of(12), tips)
+  expect summary(spread_of(8), bulging) != summary(spread_of(8), tips)
+
+  expect fine.thinned(spread_of(8)) fails UnknownReach { direction: Direction { x: 1, y: 1 } }
+  expect "{UnknownReach { direction: Direction { x: 2, y: -1 } }}"
+    == "can't thin an outline that may not have kept the farthest point in the direction (2, -1)"
+}
+
+test "directions that a summary lacked are allowed where its two polygons agree" {
+  points = far_corners[..each(1..=4)]
+  directions = each(spread_of(12), nearly_parallel())
+  expect summary(spread_of(16), points).thinned(directions) == summary(directions, points)
+}
+
+test "thinning to some of its own directions gives the stream's summary in those" (
+  choice: Choice,
+  others: List<Direction>,
+  stream: Stream,
+) {
+  fine = summary(Directions.of(choice.directions().list + others), stream.points())
+  expect fine.thinned(choice.directions()) == summary(choice.directions(), stream.points())
+}
+
+test "a spread has all of another's directions exactly when its size is a multiple" {
+  (fine, coarse) = (each(1..=24), each(1..=12))
+  expect Set.of(Directions.spread(fine).list).has_all(Set.of(Directions.spread(coarse).list))
+    == (fine % coarse == 0)
+}
+
+// Whether an outer vertex is farther in this direction than every inner one.
+fn outer_reaches_farther(log: Outline, direction: Direction) -> Bool {
+  outer = model.enlarged(log.outer())
+  inner = log.inner().map(point => reach(model.place(point).times(outer.scale), direction))
+  outer.vertices.any(vertex => inner.all(kept => reach(vertex, direction).compare(kept) > 0))
+}
+
+fn reach(place: model.Place, direction: Direction) -> Integer {
+  place.x.mul_int(direction.x).add(place.y.mul_int(direction.y))
+}
+
+test "any thinning gives the stream's summary, unless it's to more directions or unsettled ones" (
+  from: Choice,
+  to: Choice,
+  stream: Stream,
+) {
+  (fine, directions) = (summary(from.directions(), stream.points()), to.directions())
+  if directions.list.size > fine.directions.list.size {
+    expect fine.thinned(directions) fails MoreDirections { .. }
+  } else if directions.list.first_where(way => outer_reaches_farther(fine, way)) is some(first) {
+    expect fine.thinned(directions) fails UnknownReach { direction: first }
+  } else {
+    expect fine.thinned(directions) == summary(directions, stream.points())
+  }
+}
