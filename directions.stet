@@ -9,8 +9,8 @@ import ./proofs/gaps { gap_leaves_one_side, no_gap_encloses }
 import ./proofs/shortest { shortest_never_tie }
 import ./ring { after, successor }
 import ./terms {
-  Vector, ahead, comes_before, dot, is_even_gap, is_in_angle_order, is_left_of, is_one_sided,
-  is_shortest, leaves_no_gap, turn,
+  Vector, ahead, comes_before, dot, is_between, is_even_gap, is_in_angle_order, is_left_of,
+  is_one_sided, is_shortest, leaves_no_gap, turn,
 }
 
 // The list runs counterclockwise from the positive x axis, and has each direction once, in lowest
@@ -73,6 +73,20 @@ pub fn Directions.spread(per_quadrant: PerQuadrant) -> Directions {
 
 // Returns a direction's position in the list, or else that of the nearest one clockwise from it.
 pub fn position_at_or_before(directions: Directions, direction: Direction) -> Size {
+  proved require is_shortest(direction)
+
+  spec list = directions.list
+  claim result < list.size
+  claim list[result] == direction
+      or is_between(
+        ahead(list[result]),
+        ahead(direction),
+        ahead(list[successor(result, list.size)]),
+      ) by {
+    shortest_never_tie(list[result], direction)
+    sorts_into_gap(ahead(list[result]), ahead(direction), ahead(list[successor(result, list.size)]))
+  }
+
   next = directions.list.partition_point(ours => not has_smaller_angle(direction, ours))
   if next == 0 { directions.list.size - 1 } else { next - 1 }
 }

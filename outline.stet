@@ -4,7 +4,7 @@ pub module
 
 must not panic
 
-part proofs/outline
+part proofs/outline, proofs/thinning
 
 import ./convex
 import ./corner
@@ -15,7 +15,8 @@ import ./plane
 import ./proofs/areas { area_grows_with_points, area_is_held }
 import ./proofs/diameters { diameter_grows_with_points, diameter_is_held }
 import ./proofs/extremes {
-  angles_go_round, are_extremes, extremes_keep_left, leads, picked_extremes_are_convex, wins_ties,
+  angles_go_round, are_extremes, extremes_keep_left, leads, picked_extremes_are_convex,
+  takes_the_lead, wins_ties,
 }
 import ./proofs/gaps { flanks, some_pair_flanks }
 import ./proofs/nesting {
@@ -26,7 +27,7 @@ import ./proofs/scaling {
   enlarging_is_exact, enlarging_keeps_apart, enlarging_keeps_lead, is_enlarged, polygons_nest,
   whole_corners_stay,
 }
-import ./proofs/vectors { signs_multiply }
+import ./proofs/vectors { dots_cancel, signs_multiply }
 import ./proofs/widths { width_grows_with_points, width_is_held }
 import ./ratio { Ratio, is_size, is_within_one_float, square_of, value_of }
 import ./ring { after, is_picked, neighbors_differ, run_starts, successor, without_repeats }
@@ -37,9 +38,9 @@ import ./sizes {
   width_is_at_most,
 }
 import ./terms {
-  Vector, ahead, along, corners_at, enlarge, enlarged, is_behind, is_beyond, is_convex, is_farthest,
-  is_in_angle_order, is_in_lowest_terms, is_on_line, is_within, is_within_corners, lead,
-  leaves_no_gap, place, places, scale_of, turn,
+  Vector, ahead, along, corners_at, enlarge, enlarged, is_behind, is_between, is_beyond, is_convex,
+  is_farthest, is_in_angle_order, is_in_lowest_terms, is_on_line, is_past, is_shortest, is_within,
+  is_within_corners, lead, leaves_no_gap, place, places, scale_of, turn,
 }
 
 pub type Denominator = corner.Denominator
@@ -170,12 +171,26 @@ pub fn Outline.merge(edit self, other: Outline) fails DifferentDirections {
 // if they're all among this summary's, and otherwise depends on its points.
 pub fn Outline.thinned(self, directions: Directions) -> Outline
     fails MoreDirections | UnknownReach {
+  claim if succeeds { result.directions == directions }
+  claim every seen: List<Point> {
+    if succeeds and @summarizes(seen) { result.summarizes(seen) }
+  }
+
+  claim (fails MoreDirections) == (directions.list.size > @directions.list.size)
+  claim if directions.list.size <= @directions.list.size {
+    fails == any direction in directions.list { @has_slack(direction) }
+  }
+
   (kept, wanted) = (@directions.list.size, directions.list.size)
   if wanted > kept { fail MoreDirections { kept, wanted } }
   if @farthest.is_empty() { return Outline.new(directions) }
 
   var farthest = List<Point>()
-  for direction in directions.list {
+  for i, direction in directions.list {
+    invariant farthest.size == i
+    invariant every k in 0..i { @is_unbeatable(farthest[k], directions.list[k]) }
+    invariant every k in 0..i { not @has_slack(directions.list[k]) }
+
     point = @farthest_toward(direction) else fail UnknownReach { direction }
     farthest.push(point)
   }
@@ -186,14 +201,19 @@ pub fn Outline.thinned(self, directions: Directions) -> Outline
 // Returns the stream's farthest point in any direction, or none if the polygons don't settle it.
 fn Outline.farthest_toward(self, direction: Direction) -> Point? {
   require @farthest.size > 0
+  proved require is_shortest(direction)
+  claim (result is none) == @has_slack(direction)
+  claim if result is some(point) { @is_unbeatable(point, direction) }
 
   list = @directions.list
   at = position_at_or_before(@directions, direction)
+  proof own_direction_is_settled(self, at)
   if list[at] == direction { return @farthest[at] }
 
   // Between two directions, the outer polygon reaches farthest where their lines cross. If that's a
   // kept point, it's the first direction's, since a tie goes to the left.
   next = after(at, list.size)
+  proof crossing_settles_gap(self, at, direction)
   if list[next].reach(@farthest[at]) < list[next].reach(@farthest[next]) { return none }
   @farthest[at]
 }
@@ -497,4 +517,11 @@ pub spec fn Outline.cuts_off(self, query: Point) -> Bool {
 // Whether none of the lines cuts a vertex off.
 pub spec fn Outline.has_behind_every_line(self, vertex: Corner) -> Bool {
   every i, kept in @farthest { lead(ahead(@directions.list[i]), vertex, kept) <= 0 }
+}
+
+// Whether some place in the outer polygon is farther in this direction than every kept point.
+pub spec fn Outline.has_slack(self, direction: Direction) -> Bool {
+  @farthest.size > 0 and any spot: Corner {
+    @has_behind_every_line(spot) and is_past(spot, @farthest, direction)
+  }
 }
