@@ -171,6 +171,7 @@ pub fn Outline.merge(edit self, other: Outline) fails DifferentDirections {
 // if they're all among this summary's, and otherwise depends on its points.
 pub fn Outline.thinned(self, directions: Directions) -> Outline
     fails MoreDirections | UnknownReach {
+  claim terminates
   claim if succeeds { result.directions == directions }
   claim every seen: List<Point> {
     if succeeds and @summarizes(seen) { result.summarizes(seen) }

@@ -62,6 +62,53 @@ pub fn restored(outline: Outline) -> Outline {
   rebuilt
 }
 
+// Thinning gives what starting over would have, and never leaves a position outside.
+pub fn thinning_loses_nothing(points: List<Point>, fine: Directions, coarse: Directions) -> Bool {
+  claim if succeeds { result }
+
+  var log = Outline.new(fine), started_over = Outline.new(coarse)
+  log.add_all(points)
+  started_over.add_all(points)
+  thinned = log.thinned(coarse)
+  proof order_never_matters(thinned, points, started_over, points)
+  thinned == started_over and points.all(point => thinned.locate(point) != :outside)
+}
+
+// Thinning to some of a summary's own directions is never refused, however they were written.
+pub fn thinned_to_subset(outline: Outline, directions: Directions) -> Outline {
+  proved require has_ways_of(outline.directions.list, directions.list)
+  claim succeeds
+
+  spec own = outline.directions.list
+  prove every theirs in directions.list { own.has(theirs) } by {
+    prove every ours in own {
+      if is_same_way(ahead(ours), ahead(theirs)) { ours == theirs }
+    } by {
+      shortest_never_tie(ours, theirs)
+    }
+  }
+
+  proof pigeonhole(directions.list, direction => direction, own)
+  prove every i in 0..own.size { not outline.has_slack(own[i]) }
+  outline.thinned(directions)
+}
+
+pub fn thinned_to_own_directions(outline: Outline) -> Outline {
+  claim succeeds and result == outline
+
+  thinned = thinned_to_subset(outline, outline.directions)
+  prove outline.summarizes(outline.farthest)
+  proof order_never_matters(thinned, outline.farthest, outline, outline.farthest)
+  thinned
+}
+
+pub fn empty_stays_empty(fine: Directions, coarse: Directions) -> Outline {
+  require coarse.list.size <= fine.list.size
+  claim succeeds and result == Outline.new(coarse)
+
+  Outline.new(fine).thinned(coarse)
+}
+
 // Swapping two summaries doesn't change the verdict.
 pub fn proximity_is_mutual(a: Outline, b: Outline, margin: Margin) -> Bool {
   claim result
