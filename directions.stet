@@ -72,17 +72,13 @@ pub fn Directions.spread(per_quadrant: PerQuadrant) -> Directions {
 }
 
 // Returns a direction's position in the list, or else that of the nearest one clockwise from it.
+// The direction should be in lowest terms.
 pub fn position_at_or_before(directions: Directions, direction: Direction) -> Size {
-  proved require is_shortest(direction)
-
   spec list = directions.list
   claim result < list.size
-  claim list[result] == direction
-      or is_between(
-        ahead(list[result]),
-        ahead(direction),
-        ahead(list[successor(result, list.size)]),
-      ) by {
+  claim if is_shortest(direction) and list[result] != direction {
+    is_between(ahead(list[result]), ahead(direction), ahead(list[successor(result, list.size)]))
+  } by {
     shortest_never_tie(list[result], direction)
     sorts_into_gap(ahead(list[result]), ahead(direction), ahead(list[successor(result, list.size)]))
   }

@@ -199,12 +199,12 @@ pub fn Outline.thinned(self, directions: Directions) -> Outline
   Outline { directions, farthest }
 }
 
-// Returns the stream's farthest point in any direction, or none if the polygons don't settle it.
+// Returns the stream's farthest point in any direction that's in lowest terms, or none if the
+// polygons don't settle it.
 fn Outline.farthest_toward(self, direction: Direction) -> Point? {
   require @farthest.size > 0
-  proved require is_shortest(direction)
-  claim (result is none) == @has_slack(direction)
-  claim if result is some(point) { @is_unbeatable(point, direction) }
+  claim if is_shortest(direction) { (result is none) == @has_slack(direction) }
+  claim if is_shortest(direction) and result is some(point) { @is_unbeatable(point, direction) }
 
   list = @directions.list
   at = position_at_or_before(@directions, direction)
@@ -214,7 +214,7 @@ fn Outline.farthest_toward(self, direction: Direction) -> Point? {
   // Between two directions, the outer polygon reaches farthest where their lines cross. If that's a
   // kept point, it's the first direction's, since a tie goes to the left.
   next = after(at, list.size)
-  proof crossing_settles_gap(self, at, direction)
+  proof if is_shortest(direction) { crossing_settles_gap(self, at, direction) }
   if list[next].reach(@farthest[at]) < list[next].reach(@farthest[next]) { return none }
   @farthest[at]
 }

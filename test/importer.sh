@@ -42,8 +42,14 @@ fn to_point(log: Outline, query: Point, margin: Margin) -> (Bounds?, Verdict) {
   (log.distance_to_point(query), log.locate_within(query, margin))
 }
 
-fn circle(center_x: Int) -> Outline {
-  var log = Outline.new(Directions.spread(5000))
+fn archived(log: Outline, directions: Directions) -> Outline? {
+  claim terminates
+
+  log.thinned(directions) catch _ { return none }
+}
+
+fn circle(center_x: Int, directions: Directions) -> Outline {
+  var log = Outline.new(directions)
   log.add_all(List.filled_by(20_000, step => {
     angle = tau * F64(step) / 20_000.0
     Point {
@@ -69,7 +75,8 @@ fn main() {
   (width, diameter, area) = extent(points)
   Console.print("{width.low}\n{diameter.low}\n{area.low}")
 
-  (left, right) = (circle(0), circle(3 * radius))
+  (fine, coarse) = (Directions.spread(5000), Directions.spread(2500))
+  (left, right) = (circle(0, fine), circle(3 * radius, fine))
   for margin in radius - 1..=radius {
     if between(left, right, margin) is (some(bounds), proximity) {
       Console.print("{bounds}, {proximity}")
@@ -79,13 +86,21 @@ fn main() {
       Console.print("{bounds}, {verdict}")
     }
   }
+
+  Console.print("thinned: {archived(left, coarse) == circle(0, coarse)}")
+
+  // Those are too few directions to show whether thinning takes quadratic time.
+  var vast = Outline.new(Directions.spread(250_000)), half = Outline.new(Directions.spread(125_000))
+  vast.add_all(points.first_items(10))
+  half.add_all(points.first_items(10))
+  Console.print("thinned: {archived(vast, half.directions) == half}")
 }
 END
 
 stet prove
 stet build
 
-# This takes a second or two. If measuring or a distance took quadratic time, it would take minutes.
+# This takes seconds. If measuring, a distance or thinning took quadratic time, it would take minutes.
 timeout 30 tmp/main > extent.txt
 diff - extent.txt <<'END'
 7999999.750000011
@@ -95,6 +110,8 @@ diff - extent.txt <<'END'
 1000000000000 to 1000000000000, outside
 1000000000000 to 1000000000000, near
 1000000000000 to 1000000000000, inside
+thinned: true
+thinned: true
 END
 
 # A negative margin can't be written.
