@@ -51,6 +51,32 @@ fn main() {
 
 Only `:apart` shows that it kept clear. **"Near" speaks of the outlines, and doesn't mean that the robots themselves came close.** An outline fills in all the ground between its positions, and knows nothing of time. So a robot that drove round the zone at a safe distance is near it, and so are two robots that used one aisle on different days.
 
+## Thinning a summary
+A clearance check may need more directions than you want to archive. Thin the fine summary, and then it merges into a coarse one.
+
+```stet
+import geometry/outline { Directions, Outline, Point }
+
+fn main() {
+  var today = Outline.new(Directions.spread(64)), archive = Outline.new(Directions.spread(2))
+  for (x, y) in [(10, 0), (0, 10), (-10, 0), (-7, -7), (0, -10)] { today.add(Point { x, y }) }
+  archive.add_all([Point { x: 0, y: 0 }, Point { x: 40, y: 0 }, Point { x: 0, y: 30 }])
+
+  // From 256 directions to 8. `today` keeps all of its own.
+  coarse = today.thinned(archive.directions) catch refusal {
+    Log.line("{refusal}")
+    return
+  }
+
+  archive.merge(coarse)
+  Console.print("{archive.area()}")  // 1020 to 1432
+}
+```
+
+**Choose fine directions that include the coarse ones, and thinning always works.** `spread(n)` includes `spread(m)` when n is a multiple of m, so 256 directions include 16 and 8, but 12 don't include 8. To suit any archive, start with `Directions.of(fine.list + archive.directions.list)`.
+
+In a direction that the summary lacks, the farthest point may be gone. Thinning still works if the two polygons reach equally far that way. Otherwise it fails with `UnknownReach`, since a guess could leave real positions outside the new outer polygon. Adding `inner()` to a new summary is such a guess, so don't do that instead.
+
 ## Calls
 | Call | What it does |
 |-|-|
@@ -59,6 +85,7 @@ Only `:apart` shows that it kept clear. **"Near" speaks of the outlines, and doe
 | `Outline.new(directions)` | Starts an empty summary. |
 | `add(point)`, `add_all(points)` | Adds to the stream. |
 | `merge(other)` | Adds another summary's stream. It fails with `DifferentDirections`, and changes nothing, unless they have the same directions. |
+| `thinned(directions)` | Returns the summary of the same stream in those directions, and leaves this one as it was. It fails with `MoreDirections` if there are more of them than this one has, or with `UnknownReach` if the polygons don't settle the farthest point in one of them. |
 | `inner()` | Returns the inner polygon's vertices, as `Point`s. |
 | `outer()` | Returns the outer polygon's vertices, as exact fractions: `Corner { x, y, denominator }`. A corner's `approximate()` gives two floats for drawing. |
 | `width()`, `diameter()`, `area()` | Returns `Bounds { low, high }`, which are floats that were rounded outward. The width is the narrowest gap between two parallel lines, at any angle. |
@@ -78,7 +105,7 @@ Printed `Bounds` are rounded outward too, so the decimals still hold the true si
 
 To save a summary or send it elsewhere, write its `directions.list` and its `inner()`, in any format that keeps Ints exact. Adding those points to a new `Outline` with those directions gives the same summary.
 
-Memory, and the time of each call on a summary, are proportional to the number of directions. With 16, it adds or locates about ten million points a second, and answers about 50,000 questions of distance or margin. For two summaries, the time is proportional to the sum of their directions.
+Memory, and the time of each call on a summary, are proportional to the number of directions. With 16, it adds or locates about ten million points a second, and answers about 50,000 questions of distance or margin. For two summaries, the time is proportional to the sum of their directions. Thinning takes one binary search for each new direction.
 
 **Only memory limits the number of directions.** `Directions.spread` accepts up to 2³¹ − 1 for each quadrant, and measuring with a million takes over 400 MB. So if you read that number from outside, limit it yourself.
 
@@ -88,6 +115,8 @@ For any points and any directions:
 - Every vertex that `inner()` returns is a point that was added, and a farthest point in each direction is among them.
 - Both polygons are convex and go once counterclockwise, with no repeats and no three vertices in line.
 - The same points give equal summaries, whatever their order or repeats, and however they were split up and merged.
+- A thinned summary equals the one that the same points would have made in its directions, so everything here holds of it too.
+- Thinning is refused exactly when the new set is larger, or has a direction in which the outer polygon reaches farther than the inner one. So it always works for some of a summary's own directions, and all of them give an equal summary. An empty summary stays empty in any set that's no larger.
 - `locate` says `:inside` or `:outside` only when that's true of the full convex outline. It says `:inside` exactly for the points of the inner polygon, and `:outside` exactly for those beyond the outer one. So it says `:undecided` only between them.
 - The true width, diameter and area are within their bounds, by the floats' exact values, and no bound is negative or NaN.
 - Each lower bound is within one float of the inner polygon's size, and each upper bound is within one float of the outer polygon's. An area may be 2⁻²⁰⁰ farther out.
@@ -99,7 +128,7 @@ For any points and any directions:
 - A set of directions goes once round in order of angle, with no gap of a half turn. `Directions.of` refuses exactly the lists that fit in one half of the plane. Otherwise the set has just the directions that were given.
 - Two sets that point the same ways are equal, however they were made, so their summaries merge.
 - `Directions.spread(n)` has 4n directions, including the axes. For n above 1, the tangent of each gap is between 1/(n − 1) and 2/(n − 1).
-- No call panics or overflows, given enough memory, and every question of size, distance or margin ends.
+- No call panics or overflows, given enough memory, and every thinning and every question of size, distance or margin ends.
 
 The claims are written in the terms of three files, which call none of the code that they judge: terms.stet for the geometry, ratio.stet for a float's exact value, and sizes.stet for the true sizes and distances. There, the true area is that of the largest convex polygon whose vertices were all added. The true distance is the width of the widest straight strip that fits between two sets of points, or 0 if none does. The proofs rely on what Stet's `big` package claims of its arithmetic.
 
@@ -111,6 +140,8 @@ A program that adds the package proves again that it can't panic, which takes ab
 - Swapping two summaries doesn't change the bounds on their distance.
 - Printed `Bounds` are rounded outward, by no more than two floats.
 - A spread's gaps are 0.63 to 1.28 times an even share.
+- `spread(n)` includes `spread(m)` when n is a multiple of m.
+- The numbers, the direction and the words in a refusal to thin.
 - A summary that's saved as JSON comes back the same.
 - A corner's `approximate()` gives its coordinates to about 15 digits.
-- Measuring stays quick at a large size. test/importer.sh adds the package to a new program, and measures 8,000 vertices in 40,000 directions. It also asks the four questions of distance and margin about circles in 20,000 directions.
+- Measuring stays quick at a large size. test/importer.sh adds the package to a new program, and measures 8,000 vertices in 40,000 directions. It also asks the four questions of distance and margin about circles in 20,000 directions, and thins summaries in 20,000 and a million directions to half as many.
