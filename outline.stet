@@ -27,7 +27,7 @@ import ./proofs/scaling {
   enlarging_is_exact, enlarging_keeps_apart, enlarging_keeps_lead, is_enlarged, polygons_nest,
   whole_corners_stay,
 }
-import ./proofs/vectors { dots_cancel, signs_multiply }
+import ./proofs/vectors { signs_multiply }
 import ./proofs/widths { width_grows_with_points, width_is_held }
 import ./ratio { Ratio, is_size, is_within_one_float, square_of, value_of }
 import ./ring { after, is_picked, neighbors_differ, run_starts, successor, without_repeats }
@@ -190,7 +190,6 @@ pub fn Outline.thinned(self, directions: Directions) -> Outline
   for i, direction in directions.list {
     invariant farthest.size == i
     invariant every k in 0..i { @is_unbeatable(farthest[k], directions.list[k]) }
-    invariant every k in 0..i { not @has_slack(directions.list[k]) }
 
     point = @farthest_toward(direction) else fail UnknownReach { direction }
     farthest.push(point)
@@ -208,7 +207,6 @@ fn Outline.farthest_toward(self, direction: Direction) -> Point? {
 
   list = @directions.list
   at = position_at_or_before(@directions, direction)
-  proof own_direction_is_settled(self, at)
   if list[at] == direction { return @farthest[at] }
 
   // Between two directions, the outer polygon reaches farthest where their lines cross. If that's a

@@ -89,7 +89,6 @@ pub fn thinned_to_subset(outline: Outline, directions: Directions) -> Outline {
   }
 
   proof pigeonhole(directions.list, direction => direction, own)
-  prove every i in 0..own.size { not outline.has_slack(own[i]) }
   outline.thinned(directions)
 }
 

@@ -14,12 +14,6 @@ spec fn Outline.is_unbeatable(self, best: Point, direction: Direction) -> Bool {
   }
 }
 
-proof fn own_direction_is_settled(outline: Outline, i: Size) {
-  require i < outline.farthest.size
-  claim outline.is_unbeatable(outline.farthest[i], outline.directions.list[i])
-  claim not outline.has_slack(outline.directions.list[i])
-}
-
 // A direction between two neighbors is settled exactly when their lines cross at the first's point.
 proof fn crossing_settles_gap(outline: Outline, i: Size, direction: Direction) {
   spec kept = outline.farthest
@@ -32,28 +26,22 @@ proof fn crossing_settles_gap(outline: Outline, i: Size, direction: Direction) {
   claim outline.has_slack(direction) or outline.is_unbeatable(kept[i], direction)
 
   (u, v) = (list[i], list[next])
-  prove turn(ahead(u), ahead(v)) > 0
   if is_beyond(kept[next], kept[i], v) {
     vertex = corner.crossing(u, kept[i], v, kept[next])
     crossing_is_behind_every_line(outline, i, vertex)
     prove every point in kept { lead(ahead(direction), vertex, point) > 0 } by {
       crossing_sticks_out(u, direction, v, vertex, kept[i], kept[next], point)
     }
-
-    prove outline.has_behind_every_line(vertex) and is_past(vertex, kept, direction)
   } else {
     prove every point: Point {
       if outline.allows(point) { is_behind(point, kept[i], direction) }
     } by {
-      prove is_behind(point, kept[i], u) and is_behind(point, kept[next], v)
       stays_behind_between(u, direction, v, kept[i], point)
     }
 
     prove every spot: Corner {
       if outline.has_behind_every_line(spot) { not is_past(spot, kept, direction) }
     } by {
-      prove lead(ahead(u), spot, kept[i]) <= 0 and lead(ahead(v), spot, kept[next]) <= 0
-      lead_shrinks(ahead(v), spot, kept[next], kept[i])
       leads_blend(ahead(u), ahead(direction), ahead(v), spot, kept[i])
     }
   }
@@ -87,8 +75,6 @@ proof fn crossing_sticks_out(
     takes_the_lead(ahead(u), ahead(v), place(on_u), place(point))
   }
 
-  lead_shrinks(ahead(u), vertex, point, on_u)
-  lead_shrinks(ahead(v), vertex, point, on_v)
   leads_blend(ahead(u), ahead(w), ahead(v), vertex, point)
 }
 
@@ -103,7 +89,4 @@ proof fn leads_blend(u: Vector, w: Vector, v: Vector, spot: Corner, point: Point
   claim if by_u >= 0 and by_v >= 0 and by_u + by_v > 0 { lead(w, spot, point) > 0 }
 
   prove turn(u, v) * lead(w, spot, point) == turn(w, v) * by_u + turn(u, w) * by_v
-  signs_multiply(turn(u, v), lead(w, spot, point))
-  signs_multiply(turn(w, v), by_u)
-  signs_multiply(turn(u, w), by_v)
 }
