@@ -188,8 +188,10 @@ pub fn Outline.thinned(self, directions: Directions) -> Outline
 
   var farthest = List<Point>()
   for i, direction in directions.list {
+    // The polygons settle each direction so far, and no point of the stream beats the one for it.
     invariant farthest.size == i
     invariant every k in 0..i { @is_unbeatable(farthest[k], directions.list[k]) }
+    invariant every k in 0..i { not @has_slack(directions.list[k]) }
 
     point = @farthest_toward(direction) else fail UnknownReach { direction }
     farthest.push(point)
