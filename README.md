@@ -110,27 +110,50 @@ Memory, and the time of each call on a summary, are proportional to the number o
 **Only memory limits the number of directions.** `Directions.spread` accepts up to 2³¹ − 1 for each quadrant, and measuring with a million takes over 400 MB. So if you read that number from outside, limit it yourself.
 
 ## What's proved
-For any points and any directions:
-- Every point that was added lies within the outer polygon. That polygon is no larger than its lines make it: no vertex is beyond any line, and it holds exactly the `Point`s that no line cuts off.
-- Every vertex that `inner()` returns is a point that was added, and a farthest point in each direction is among them.
+These hold for any points and any directions.
+
+**The polygons**
+- Every point that was added lies within the outer polygon.
+- The outer polygon is no larger than its lines make it. No vertex is beyond any line, and it holds exactly the `Point`s that no line cuts off.
+- Every inner vertex is a point that was added, and a farthest point in each direction is among them.
 - Both polygons are convex and go once counterclockwise, with no repeats and no three vertices in line.
-- The same points give equal summaries, whatever their order or repeats, and however they were split up and merged.
-- A thinned summary equals the one that the same points would have made in its directions, so everything here holds of it too.
-- Thinning is refused exactly when the new set is larger, or has a direction in which the outer polygon reaches farther than the inner one. So it always works for some of a summary's own directions, and all of them give an equal summary. An empty summary stays empty in any set that's no larger.
-- `locate` says `:inside` or `:outside` only when that's true of the full convex outline. It says `:inside` exactly for the points of the inner polygon, and `:outside` exactly for those beyond the outer one. So it says `:undecided` only between them.
-- The true width, diameter and area are within their bounds, by the floats' exact values, and no bound is negative or NaN.
-- Each lower bound is within one float of the inner polygon's size, and each upper bound is within one float of the outer polygon's. An area may be 2⁻²⁰⁰ farther out.
-- The true distance, to a point or between two outlines, is within its bounds, by the floats' exact values. The lower bound is the outer polygons' distance rounded down to a float, and the upper is the inner polygons' rounded up. The answer is `none` exactly when a summary is empty.
-- `locate_within` and `proximity` say `:inside`, `:outside`, `:near` or `:apart` only when that's true of the full outlines at that margin, and `:undecided` only when the polygons' exact distances don't settle it. A margin of 0 gives `locate`'s verdict, and swapping two summaries doesn't change theirs.
-- No point that was added to one summary is closer to a point of another than their lower bound, or within the margin if they're `:apart`.
+
+**Merging, thinning and saving**
+- The same points in the same directions give equal summaries, whatever their order or repeats, and however they were split up and merged.
+- A thinned summary equals the one that you'd get by starting over in its directions, so everything here holds of it too.
+- Thinning is refused exactly when the new set is larger, or has a direction in which the outer polygon reaches farther than the inner one.
+- Thinning always works if the summary already has every new direction. Thinning to the same set gives an equal summary, and an empty summary stays empty.
 - A summary never stores more than one point for each direction.
 - A summary that's rebuilt from its `directions.list` and its `inner()` is the same summary.
-- A set of directions goes once round in order of angle, with no gap of a half turn. `Directions.of` refuses exactly the lists that fit in one half of the plane. Otherwise the set has just the directions that were given.
+
+**Sizes and distances**
+- The true width, diameter and area are within their bounds, and so is the true distance to a point or between two outlines. No bound is negative or NaN.
+- A size's lower bound is within one float of the inner polygon's size, and its upper bound is within one float of the outer polygon's. An area's may be 2⁻²⁰⁰ farther out.
+- A distance's lower bound is the outer polygons' distance, rounded down to a float. Its upper bound is the inner polygons' distance, rounded up. The answer is `none` exactly when a summary is empty.
+- Take any point that was added to one summary, and any that was added to another. They're at least as far apart as the lower bound of `distance_to`. If `proximity` says `:apart`, they're more than the margin apart.
+
+**Verdicts**
+- You're told `:inside`, `:outside`, `:near` or `:apart` only when that's true of the full convex outlines, at your margin if you gave one.
+- `locate` says `:inside` exactly for the points of the inner polygon, and `:outside` exactly for those beyond the outer one.
+- `locate_within` and `proximity` say `:undecided` only when the polygons' exact distances don't settle it.
+- `locate_within` agrees with `locate` at a margin of 0, and `proximity` gives the same verdict either way round.
+
+**Directions**
+- A set of directions goes once round in order of angle, and every gap is less than a half turn.
+- `Directions.of` refuses exactly the lists that fit in one half of the plane. Otherwise the set has just the directions that were given, once each and in lowest terms.
 - Two sets that point the same ways are equal, however they were made, so their summaries merge.
 - `Directions.spread(n)` has 4n directions, including the axes. For n above 1, the tangent of each gap is between 1/(n − 1) and 2/(n − 1).
-- No call panics or overflows, given enough memory, and every thinning and every question of size, distance or margin ends.
 
-The claims are written in the terms of three files, which call none of the code that they judge: terms.stet for the geometry, ratio.stet for a float's exact value, and sizes.stet for the true sizes and distances. There, the true area is that of the largest convex polygon whose vertices were all added. The true distance is the width of the widest straight strip that fits between two sets of points, or 0 if none does. The proofs rely on what Stet's `big` package claims of its arithmetic.
+**Crashes and hangs**
+- Nothing in the package panics or overflows, given enough memory. Every thinning ends, and so does every question of size, distance or margin.
+
+**What the proofs leave out**
+- Your own code can still panic as it makes an argument: a negative margin, a spread of less than 1, the direction (0, 0), or a spread or component beyond ±(2³¹ − 1). So check numbers that come from outside.
+- The bounds are proved as floats. How they're printed is only tested.
+- Thinning from 256 spread directions to 16 always works because the first set includes the second. Which spreads include which is only tested.
+- Arithmetic on large numbers comes from Stet's `big` package, whose claims are proved separately.
+
+Most of the claims' terms are defined in three files, which call none of the code that they judge: terms.stet for the geometry, ratio.stet for a float's exact value, and sizes.stet for the true sizes and distances. There, the true area is that of the largest convex polygon whose vertices were all added. The true distance is the width of the widest straight strip that fits between two sets of points, or 0 if none does.
 
 A program that adds the package proves again that it can't panic, which takes about half a minute the first time. To read a file without its proofs, run `stet doc measure.stet --code`.
 
