@@ -1,6 +1,7 @@
 // Thins summaries to fewer directions, as a user would.
 
 import big { Integer }
+import math { tau }
 import outline {
   Corner, DifferentDirections, Direction, Directions, MoreDirections, Outline, Point, UnknownReach,
 }
@@ -8,8 +9,10 @@ import ../helpers { Choice, Stream, far_corners, nearly_parallel, points_at, sum
 import ../model
 
 const triangle: List<Point> = points_at([(40, 0), (0, 30), (0, 0)])
+const box: List<Point> = points_at([(0, 0), (40, 0), (40, 30), (0, 30)])
 const tips: List<Point> = points_at([(10, 0), (0, 10), (-10, 0), (0, -10)])
 const octagon: List<Point> = tips + points_at([(7, 7), (-7, 7), (-7, -7), (7, -7)])
+const diagonal = Direction { x: 1, y: 1 }
 
 fn spread_of(count: Int) -> Directions { Directions.spread(count / 4) }
 
@@ -87,6 +90,49 @@ test "a direction whose farthest point may be gone is refused" {
   expect "{UnknownReach { direction: Direction { x: 2, y: -1 } }}"
     == "can't thin an outline that may not have kept the farthest point in the direction (2, -1)"
 }
+
+test "a box thins to 8 directions from 104, which include them, and not from 100" {
+  fine = summary(spread_of(100), box)
+  expect fine.thinned(spread_of(8)) fails UnknownReach { direction: diagonal }
+  expect fine == summary(spread_of(100), box)
+
+  coarse = summary(spread_of(104), box).thinned(spread_of(8))
+  expect coarse == summary(spread_of(8), box) and "{coarse.area()}" == "1200 to 1200"
+}
+
+test "summaries are refused alike before and after they're merged" {
+  empty = Outline.new(spread_of(12))
+  start = summary(spread_of(12), points_at([(0, 0)]))
+  finish = summary(spread_of(12), points_at([(10, 10)]))
+  var merged = copy start
+  merged.merge(finish)
+  for log in [empty, start, finish, merged] {
+    expect log.thinned(spread_of(8)) fails UnknownReach { direction: diagonal }
+    expect log.thinned(spread_of(4)) succeeds
+    expect log.thinned(spread_of(16)) fails MoreDirections { kept: 12, wanted: 16 }
+  }
+
+  expect "{merged.thinned(spread_of(4)).area()}" == "0 to 100"
+}
+
+test "a choice of directions can be tried on an empty summary" {
+  direction = Direction { x: 3, y: 1 }
+  expect Outline.new(spread_of(360)).thinned(spread_of(16)) fails UnknownReach { direction }
+  expect Outline.new(spread_of(256)).thinned(spread_of(16)) == Outline.new(spread_of(16))
+}
+
+test "an oval lap thins to directions that were joined to its own" {
+  lap = List.filled_by(1000, step => {
+    angle = tau * F64(step) / 1000.0
+    Point { x: nearest_int(50_000.0 * angle.cos()), y: nearest_int(5000.0 * angle.sin()) }
+  })
+
+  joined = Directions.of(spread_of(100).list + spread_of(8).list)
+  expect joined.list.size == 104
+  expect summary(joined, lap).thinned(spread_of(8)) == summary(spread_of(8), lap)
+}
+
+fn nearest_int(number: F64) -> Int { number.round().to_int() else panic("it's a small number") }
 
 test "directions that a summary lacked are allowed where its two polygons agree" {
   points = far_corners[..each(1..=4)]
