@@ -179,7 +179,11 @@ pub fn Outline.thinned(self, directions: Directions) -> Outline
 
   claim (fails MoreDirections) == (directions.list.size > @directions.list.size)
   claim if directions.list.size <= @directions.list.size {
-    fails == any direction in directions.list { @has_slack(direction) }
+    succeeds == every direction in directions.list { @directions.list.has(direction) }
+  }
+
+  claim if fails UnknownReach { direction } {
+    directions.list.first_where(theirs => not @directions.list.has(theirs)) == direction
   }
 
   (kept, wanted) = (@directions.list.size, directions.list.size)

@@ -74,6 +74,18 @@ pub fn thinning_loses_nothing(points: List<Point>, fine: Directions, coarse: Dir
   thinned == started_over and points.all(point => thinned.locate(point) != :outside)
 }
 
+// A trial on an empty summary tells whether a thinning will work, whatever points come later.
+pub fn trial_predicts_thinning(log: Outline, coarse: Directions) -> Bool {
+  claim result
+
+  can_thin(Outline.new(log.directions), coarse) == can_thin(log, coarse)
+}
+
+fn can_thin(log: Outline, directions: Directions) -> Bool {
+  _ = log.thinned(directions) catch _ { return false }
+  true
+}
+
 // Thinning to some of a summary's own directions is never refused, however they were written.
 pub fn thinned_to_subset(outline: Outline, directions: Directions) -> Outline {
   proved require has_ways_of(outline.directions.list, directions.list)

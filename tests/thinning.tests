@@ -1,12 +1,10 @@
 // Thins summaries to fewer directions, as a user would.
 
-import big { Integer }
 import math { tau }
 import outline {
   Corner, DifferentDirections, Direction, Directions, MoreDirections, Outline, Point, UnknownReach,
 }
 import ../helpers { Choice, Stream, far_corners, nearly_parallel, points_at, summary }
-import ../model
 
 const triangle: List<Point> = points_at([(40, 0), (0, 30), (0, 0)])
 const box: List<Point> = points_at([(0, 0), (40, 0), (40, 30), (0, 30)])
@@ -155,18 +153,7 @@ test "a spread has all of another's directions exactly when its size is a multip
     == (fine % coarse == 0)
 }
 
-// Whether an outer vertex is farther in this direction than every inner one.
-fn outer_reaches_farther(log: Outline, direction: Direction) -> Bool {
-  outer = model.enlarged(log.outer())
-  inner = log.inner().map(point => reach(model.place(point).times(outer.scale), direction))
-  outer.vertices.any(vertex => inner.all(kept => reach(vertex, direction).compare(kept) > 0))
-}
-
-fn reach(place: model.Place, direction: Direction) -> Integer {
-  place.x.mul_int(direction.x).add(place.y.mul_int(direction.y))
-}
-
-test "any thinning gives the stream's summary, unless it's to more directions or unsettled ones" (
+test "any thinning gives the stream's summary, unless it's to more directions or missing ones" (
   from: Choice,
   to: Choice,
   stream: Stream,
@@ -174,7 +161,7 @@ test "any thinning gives the stream's summary, unless it's to more directions or
   (fine, directions) = (summary(from.directions(), stream.points()), to.directions())
   if directions.list.size > fine.directions.list.size {
     expect fine.thinned(directions) fails MoreDirections { .. }
-  } else if directions.list.first_where(way => outer_reaches_farther(fine, way)) is some(first) {
+  } else if directions.list.first_where(way => not fine.directions.list.has(way)) is some(first) {
     expect fine.thinned(directions) fails UnknownReach { direction: first }
   } else {
     expect fine.thinned(directions) == summary(directions, stream.points())
