@@ -1,7 +1,7 @@
 # Notes
 
 ## Open questions about the spec
-- Is it right to refuse some thinnings to a smaller set? The ticket only names the refusal of a larger one. But a smaller set may have a direction that the summary lacks, as 8 has diagonals and 12 doesn't, and the farthest point that way may be gone. A guess would break rules 1, 3, 4 and 5, so that's refused unless the polygons settle it. Whether such a thinning works therefore depends on the points. Refusing them all would be easier to predict, but would turn away some that have an exact answer.
+None.
 
 ## Rules that must always hold
 1. Every point that I've added lies within the outer polygon.
@@ -12,15 +12,15 @@
 6. A summary keeps one point for each direction, however long the stream is.
 7. Asking for my extent, a distance or a verdict never crashes or hangs my program, for any coordinates, directions or margin.
 8. Thinning never changes the summary that I started from.
+9. Whether a thinning is refused depends on the two sets of directions alone. One that works gives the summary that I'd get by starting over.
 
 ## Other rules
 - Coordinates are whole 64-bit numbers.
 - The boundary is inside.
 - Width is the narrowest gap between two parallel lines that hold every point, at any angle.
 - A merge of different directions is refused, even if one summary is empty, or has all of the other's directions.
-- Thinning gives the summary that the same stream would have had in the new directions, or else a failure that says why.
 - Thinning to more directions than a summary has is refused, even if it's empty. They're counted after repeats are dropped, and an equal number is allowed.
-- Any other thinning is refused only if the outer polygon reaches farther than the inner one in a new direction, even by too little to hold a whole point. The failure names the first such direction. So thinning to some of a summary's own directions always works, and an empty summary stays empty.
+- Any other thinning is refused exactly when the summary lacks a new direction, even if it's empty. The failure names the first such direction, counterclockwise from the positive x axis, in lowest terms.
 - Only memory limits the number of directions.
 - Distance is the shortest straight line, at any angle. It's 0 when two things touch or cross, or one holds the other.
 - A distance's lower bound comes from the outer polygons, and its upper bound from the inner ones. Each is the nearest float on its safe side.

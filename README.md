@@ -73,9 +73,9 @@ fn main() {
 }
 ```
 
-**Choose fine directions that include the coarse ones, and thinning always works.** `spread(n)` includes `spread(m)` when n is a multiple of m, so 256 directions include 16 and 8, but 12 don't include 8. To suit any archive, start with `Directions.of(fine.list + archive.directions.list)`.
+**Thinning works exactly when the summary has every new direction.** Its points make no difference, so you can try your choice on an empty summary before the robot sets out. `spread(n)` includes `spread(m)` when n is a multiple of m, so 256 directions include 16 and 8, but 12 and 100 don't include 8. To suit any archive, start with `Directions.of(fine.list + archive.directions.list)`.
 
-In a direction that the summary lacks, the farthest point may be gone. Thinning still works if the two polygons reach equally far that way. Otherwise it fails with `UnknownReach`, since a guess could leave real positions outside the new outer polygon. Adding `inner()` to a new summary is such a guess, so don't do that instead.
+In a direction that the summary lacks, the farthest point may be gone. So thinning fails with `UnknownReach`, since a guess could leave real positions outside the new outer polygon. Adding `inner()` to a new summary is such a guess, so don't do that instead.
 
 ## Calls
 | Call | What it does |
@@ -85,7 +85,7 @@ In a direction that the summary lacks, the farthest point may be gone. Thinning 
 | `Outline.new(directions)` | Starts an empty summary. |
 | `add(point)`, `add_all(points)` | Adds to the stream. |
 | `merge(other)` | Adds another summary's stream. It fails with `DifferentDirections`, and changes nothing, unless they have the same directions. |
-| `thinned(directions)` | Returns the summary of the same stream in those directions, and leaves this one as it was. It fails with `MoreDirections` if there are more of them than this one has, or with `UnknownReach` if the polygons don't settle the farthest point in one of them. |
+| `thinned(directions)` | Returns the summary of the same stream in those directions, and leaves this one as it was. It fails with `MoreDirections` if there are more of them than this one has, or else with `UnknownReach` if this one lacks any of them. That names the first one missing, counterclockwise from the positive x axis. |
 | `inner()` | Returns the inner polygon's vertices, as `Point`s. |
 | `outer()` | Returns the outer polygon's vertices, as exact fractions: `Corner { x, y, denominator }`. A corner's `approximate()` gives two floats for drawing. |
 | `width()`, `diameter()`, `area()` | Returns `Bounds { low, high }`, which are floats that were rounded outward. The width is the narrowest gap between two parallel lines, at any angle. |
@@ -121,8 +121,9 @@ These hold for any points and any directions.
 **Merging, thinning and saving**
 - The same points in the same directions give equal summaries, whatever their order or repeats, and however they were split up and merged.
 - A thinned summary equals the one that you'd get by starting over in its directions, so everything here holds of it too.
-- Thinning is refused exactly when the new set is larger, or has a direction in which the outer polygon reaches farther than the inner one.
-- Thinning always works if the summary already has every new direction. Thinning to the same set gives an equal summary, and an empty summary stays empty.
+- Thinning works exactly when the summary has every new direction, so a trial on an empty summary tells whether it will work on any other in those directions.
+- A larger set is refused with `MoreDirections`. Any other refusal names the first direction that's missing.
+- Thinning to the same set gives an equal summary, and an empty summary that's thinned stays empty.
 - A summary never stores more than one point for each direction.
 - A summary that's rebuilt from its `directions.list` and its `inner()` is the same summary.
 
@@ -164,7 +165,7 @@ A program that adds the package proves again that it can't panic, which takes ab
 - Printed `Bounds` are rounded outward, by no more than two floats.
 - A spread's gaps are 0.63 to 1.28 times an even share.
 - `spread(n)` includes `spread(m)` when n is a multiple of m.
-- The numbers, the direction and the words in a refusal to thin.
+- The two counts in `MoreDirections`, and the words of a refusal to thin.
 - A summary that's saved as JSON comes back the same.
 - A corner's `approximate()` gives its coordinates to about 15 digits.
 - Measuring stays quick at a large size. test/importer.sh adds the package to a new program, and measures 8,000 vertices in 40,000 directions. It also asks the four questions of distance and margin about circles in 20,000 directions, and thins summaries in 20,000 and a million directions to half as many.

@@ -9,8 +9,8 @@ import ./proofs/gaps { gap_leaves_one_side, no_gap_encloses }
 import ./proofs/shortest { shortest_never_tie }
 import ./ring { after, successor }
 import ./terms {
-  Vector, ahead, comes_before, dot, is_between, is_even_gap, is_in_angle_order, is_left_of,
-  is_one_sided, is_shortest, leaves_no_gap, turn,
+  Vector, ahead, comes_before, dot, is_even_gap, is_in_angle_order, is_left_of, is_one_sided,
+  is_shortest, leaves_no_gap, turn,
 }
 
 // The list runs counterclockwise from the positive x axis, and has each direction once, in lowest
@@ -71,20 +71,16 @@ pub fn Directions.spread(per_quadrant: PerQuadrant) -> Directions {
   Directions { list }
 }
 
-// Returns a direction's position in the list, or else that of the nearest one clockwise from it.
-// The direction should be in lowest terms.
-pub fn position_at_or_before(directions: Directions, direction: Direction) -> Size {
-  spec list = directions.list
-  claim result < list.size
-  claim if is_shortest(direction) and list[result] != direction {
-    is_between(ahead(list[result]), ahead(direction), ahead(list[successor(result, list.size)]))
-  } by {
-    shortest_never_tie(list[result], direction)
-    sorts_into_gap(ahead(list[result]), ahead(direction), ahead(list[successor(result, list.size)]))
+// Returns a direction's position in the list, or none if it isn't there. The direction should be in
+// lowest terms.
+pub fn position_of(directions: Directions, direction: Direction) -> Size? {
+  claim (result is none) == not directions.list.has(direction)
+  claim if result is some(at) {
+    at < directions.list.size and directions.list[at] == direction
   }
 
-  next = directions.list.partition_point(ours => not has_smaller_angle(direction, ours))
-  if next == 0 { directions.list.size - 1 } else { next - 1 }
+  at = directions.list.partition_point(ours => has_smaller_angle(ours, direction))
+  if directions.list.get(at) == direction { at } else { none }
 }
 
 // Returns the point that's `step` steps counterclockwise round the diamond |x| + |y| = radius.

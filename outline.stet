@@ -4,19 +4,18 @@ pub module
 
 must not panic
 
-part proofs/outline, proofs/thinning
+part proofs/outline
 
 import ./convex
 import ./corner
-import ./directions { position_at_or_before }
+import ./directions { position_of }
 import ./fraction
 import ./measure
 import ./plane
 import ./proofs/areas { area_grows_with_points, area_is_held }
 import ./proofs/diameters { diameter_grows_with_points, diameter_is_held }
 import ./proofs/extremes {
-  angles_go_round, are_extremes, extremes_keep_left, leads, picked_extremes_are_convex,
-  takes_the_lead, wins_ties,
+  angles_go_round, are_extremes, extremes_keep_left, leads, picked_extremes_are_convex, wins_ties,
 }
 import ./proofs/gaps { flanks, some_pair_flanks }
 import ./proofs/nesting {
@@ -38,9 +37,9 @@ import ./sizes {
   width_is_at_most,
 }
 import ./terms {
-  Vector, ahead, along, corners_at, enlarge, enlarged, is_behind, is_between, is_beyond, is_convex,
-  is_farthest, is_in_angle_order, is_in_lowest_terms, is_on_line, is_past, is_shortest, is_within,
-  is_within_corners, lead, leaves_no_gap, place, places, scale_of, turn,
+  Vector, ahead, along, corners_at, enlarge, enlarged, is_behind, is_beyond, is_convex, is_farthest,
+  is_in_angle_order, is_in_lowest_terms, is_on_line, is_within, is_within_corners, lead,
+  leaves_no_gap, place, places, scale_of, turn,
 }
 
 pub type Denominator = corner.Denominator
@@ -84,14 +83,13 @@ MoreDirections is Shown {
   }
 }
 
-// A summary can't be thinned to a set with this direction, since its outer polygon reaches farther
-// that way than its inner one. A line through a kept point might cut off some of the stream.
+// A summary can't be thinned to a set with a direction that it lacks, since the farthest point that
+// way may be gone. This is the first such direction, counterclockwise from the positive x axis.
 pub data UnknownReach { direction: Direction }
 
 UnknownReach is Shown {
   fn text(self) -> Text {
-    (x, y) = (@direction.x, @direction.y)
-    "can't thin an outline that may not have kept the farthest point in the direction ({x}, {y})"
+    "can't thin an outline that lacks the direction ({@direction.x}, {@direction.y})"
   }
 }
 
@@ -167,8 +165,8 @@ pub fn Outline.merge(edit self, other: Outline) fails DifferentDirections {
   }
 }
 
-// Returns the summary of the same stream in a set of directions that's no larger. That always works
-// if they're all among this summary's, and otherwise depends on its points.
+// Returns the summary of the same stream in some of this summary's directions. Any other set is
+// refused whatever the points, so a choice of directions can be tried on an empty summary.
 pub fn Outline.thinned(self, directions: Directions) -> Outline
     fails MoreDirections | UnknownReach {
   claim terminates
@@ -188,39 +186,23 @@ pub fn Outline.thinned(self, directions: Directions) -> Outline
 
   (kept, wanted) = (@directions.list.size, directions.list.size)
   if wanted > kept { fail MoreDirections { kept, wanted } }
-  if @farthest.is_empty() { return Outline.new(directions) }
 
   var farthest = List<Point>()
   for i, direction in directions.list {
-    // The polygons settle each direction so far, and no point of the stream beats the one for it.
-    invariant farthest.size == i
-    invariant every k in 0..i { @is_unbeatable(farthest[k], directions.list[k]) }
-    invariant every k in 0..i { not @has_slack(directions.list[k]) }
+    // Each direction so far is one of this summary's, and has the point that was kept for it.
+    invariant farthest.size == if @farthest.size == 0 { 0 } else { i }
+    invariant every k in 0..i { @directions.list.has(directions.list[k]) }
+    invariant every k in 0..farthest.size {
+      any at, point in @farthest {
+        point == farthest[k] and @directions.list[at] == directions.list[k]
+      }
+    }
 
-    point = @farthest_toward(direction) else fail UnknownReach { direction }
-    farthest.push(point)
+    at = position_of(@directions, direction) else fail UnknownReach { direction }
+    if not @farthest.is_empty() { farthest.push(@farthest[at]) }
   }
 
   Outline { directions, farthest }
-}
-
-// Returns the stream's farthest point in any direction that's in lowest terms, or none if the
-// polygons don't settle it.
-fn Outline.farthest_toward(self, direction: Direction) -> Point? {
-  require @farthest.size > 0
-  claim if is_shortest(direction) { (result is none) == @has_slack(direction) }
-  claim if is_shortest(direction) and result is some(point) { @is_unbeatable(point, direction) }
-
-  list = @directions.list
-  at = position_at_or_before(@directions, direction)
-  if list[at] == direction { return @farthest[at] }
-
-  // Between two directions, the outer polygon reaches farthest where their lines cross. If that's a
-  // kept point, it's the first direction's, since a tie goes to the left.
-  next = after(at, list.size)
-  proof if is_shortest(direction) { crossing_settles_gap(self, at, direction) }
-  if list[next].reach(@farthest[at]) < list[next].reach(@farthest[next]) { return none }
-  @farthest[at]
 }
 
 // Returns the vertices of a convex polygon that lies within the outline of the whole stream. They
@@ -522,11 +504,4 @@ pub spec fn Outline.cuts_off(self, query: Point) -> Bool {
 // Whether none of the lines cuts a vertex off.
 pub spec fn Outline.has_behind_every_line(self, vertex: Corner) -> Bool {
   every i, kept in @farthest { lead(ahead(@directions.list[i]), vertex, kept) <= 0 }
-}
-
-// Whether some place in the outer polygon is farther in this direction than every kept point.
-pub spec fn Outline.has_slack(self, direction: Direction) -> Bool {
-  @farthest.size > 0 and any spot: Corner {
-    @has_behind_every_line(spot) and is_past(spot, @farthest, direction)
-  }
 }

@@ -114,10 +114,10 @@ pub fn thinned_to_own_directions(outline: Outline) -> Outline {
 }
 
 pub fn empty_stays_empty(fine: Directions, coarse: Directions) -> Outline {
-  require coarse.list.size <= fine.list.size
+  proved require has_ways_of(fine.list, coarse.list)
   claim succeeds and result == Outline.new(coarse)
 
-  Outline.new(fine).thinned(coarse)
+  thinned_to_subset(Outline.new(fine), coarse)
 }
 
 // Swapping two summaries doesn't change the verdict.

@@ -60,11 +60,6 @@ pub spec fn comes_before(a: Vector, b: Vector) -> Bool {
   if is_upward(a) == is_upward(b) { turn(a, b) > 0 } else { is_upward(a) }
 }
 
-// Whether each is less than a half turn counterclockwise from the one before it.
-pub spec fn is_between(from: Vector, middle: Vector, to: Vector) -> Bool {
-  turn(from, middle) > 0 and turn(middle, to) > 0
-}
-
 // Whether the angles only grow, so that the list can't repeat a direction or go round twice.
 pub spec fn is_in_angle_order(list: [Direction]) -> Bool {
   every j in 0..list.size {
@@ -139,11 +134,6 @@ pub spec fn lead(heading: Vector, corner: Corner, point: Point) -> Int {
 // Whether `corner` is on the line that runs across `direction` through `point`.
 pub spec fn is_on_line(corner: Corner, direction: Direction, point: Point) -> Bool {
   lead(ahead(direction), corner, point) == 0
-}
-
-// Whether `corner` is strictly farther in this direction than all of the points.
-pub spec fn is_past(corner: Corner, points: [Point], direction: Direction) -> Bool {
-  every point in points { lead(ahead(direction), corner, point) > 0 }
 }
 
 pub spec fn is_same_place(a: Corner, b: Corner) -> Bool {

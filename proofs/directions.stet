@@ -9,15 +9,6 @@ proof fn angles_are_ordered(a: Vector, b: Vector, c: Vector) {
   prove turn(a, c) * b.y == turn(a, b) * c.y + turn(b, c) * a.y
 }
 
-// A heading that sorts between two neighbors is between them, even if their gap wraps around.
-proof fn sorts_into_gap(u: Vector, w: Vector, v: Vector) {
-  require turn(u, v) > 0, w.x != 0 or w.y != 0
-  claim if comes_before(u, w) and comes_before(w, v) { is_between(u, w, v) }
-  claim if comes_before(v, u) and (comes_before(u, w) or comes_before(w, v)) { is_between(u, w, v) }
-
-  prove turn(u, v) * w.y == turn(u, w) * v.y + turn(w, v) * u.y
-}
-
 proof fn angles_can_be_sorted(list: [Direction]) {
   claim is_strict_weak_order(list, has_smaller_angle)
 }

@@ -177,7 +177,7 @@ proof fn leads_in_between(u: Vector, v: Vector, w: Vector, a: Vector, b: Vector)
 }
 
 // A point that takes the lead as the heading turns left wasn't level before, or it would have led.
-pub proof fn takes_the_lead(u: Vector, v: Vector, a: Vector, b: Vector) {
+proof fn takes_the_lead(u: Vector, v: Vector, a: Vector, b: Vector) {
   require turn(u, v) > 0, leads(u, a, b), dot(v, b) >= dot(v, a), a != b
   claim dot(u, a) > dot(u, b)
 

@@ -63,9 +63,10 @@ test "the directions can be a list, in any order and of any lengths" {
   expect "{coarse.area()}" == "120 to 578"
 }
 
-test "an empty summary stays empty, even in directions that it lacked" {
-  directions = spread_of(each(4, 12, 16))
+test "an empty summary stays empty, but is refused a direction that it lacks" {
+  directions = spread_of(each(4, 8, 16))
   expect Outline.new(spread_of(16)).thinned(directions) == Outline.new(directions)
+  expect Outline.new(spread_of(16)).thinned(spread_of(12)) fails UnknownReach { .. }
 }
 
 test "more directions are refused, even if the summary is empty" {
@@ -86,7 +87,7 @@ test "a direction whose farthest point may be gone is refused" {
 
   expect fine.thinned(spread_of(8)) fails UnknownReach { direction: Direction { x: 1, y: 1 } }
   expect "{UnknownReach { direction: Direction { x: 2, y: -1 } }}"
-    == "can't thin an outline that may not have kept the farthest point in the direction (2, -1)"
+    == "can't thin an outline that lacks the direction (2, -1)"
 }
 
 test "a box thins to 8 directions from 104, which include them, and not from 100" {
@@ -132,10 +133,10 @@ test "an oval lap thins to directions that were joined to its own" {
 
 fn nearest_int(number: F64) -> Int { number.round().to_int() else panic("it's a small number") }
 
-test "directions that a summary lacked are allowed where its two polygons agree" {
-  points = far_corners[..each(1..=4)]
+test "directions that a summary lacks are refused even where its two polygons agree" {
+  fine = summary(spread_of(16), far_corners[..each(1..=4)])
   directions = each(spread_of(12), nearly_parallel())
-  expect summary(spread_of(16), points).thinned(directions) == summary(directions, points)
+  expect fine.thinned(directions) fails UnknownReach { .. }
 }
 
 test "thinning to some of its own directions gives the stream's summary in those" (
