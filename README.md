@@ -32,17 +32,20 @@ Did a robot keep half a meter clear of a forbidden zone? Positions here are in m
 ```stet
 import geometry/outline { Directions, Outline, Point }
 
+fn clearance(robot: Outline, zone: Outline) -> Text {
+  match robot.proximity(zone, 500) {
+    :apart => "It kept clear."
+    :near => "Its outline came within half a meter."
+    :undecided => "These directions can't tell."
+  }
+}
+
 fn main() {
   var robot = Outline.new(Directions.spread(2)), zone = Outline.new(Directions.spread(1))
   robot.add_all([Point { x: 0, y: 0 }, Point { x: 4000, y: 0 }, Point { x: 0, y: 3000 }])
   for (x, y) in [(3000, 3000), (5000, 3000), (5000, 5000), (3000, 5000)] { zone.add(Point { x, y }) }
 
-  match robot.proximity(zone, 500) {
-    :apart => Console.print("It kept clear.")  // This one.
-    :near => Console.print("Its outline came within half a meter.")
-    :undecided => Console.print("These directions can't tell.")
-  }
-
+  Console.print(clearance(robot, zone))  // It kept clear.
   if robot.distance_to(zone) is some(bounds) {
     Console.print("{bounds}")  // 1414.2135623730946 to 1800
   }

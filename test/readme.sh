@@ -30,3 +30,28 @@ example 'Checking clearance' | prints 'It kept clear.' '1414.2135623730946 to 18
 for emptied in 'robot' 'zone' 'robot|zone'; do
   example 'Checking clearance' | grep -Ev "($emptied)\.add" | prints 'There was nothing to check.'
 done
+
+example 'Checking clearance' > src/main.stet
+cat > src/main.tests <<'END'
+// These are steps of 100 mm, so that positions are often near the margin, or exactly at it.
+type Step = Int where -10 <= it <= 10
+type Positions = List<(Step, Step)> where it.size <= 3
+
+fn logged(positions: Positions) -> Outline {
+  var log = Outline.new(Directions.spread(2))
+  for (x, y) in positions { log.add(Point { x: 100 * x, y: 100 * y }) }
+  log
+}
+
+test "it only says that a robot kept clear if positions show that" (
+  robot: Positions,
+  zone: Positions,
+) {
+  squared_gaps = robot.flat_map(a => zone.map(b => (a.0 - b.0).pow(2) + (a.1 - b.1).pow(2)))
+  said = clearance(logged(robot), logged(zone))
+  expect (said == "There was nothing to check.") == squared_gaps.is_empty()
+  if said == "It kept clear." { expect squared_gaps.min() is some(least) and least > 5 * 5 }
+}
+END
+
+stet test --thorough
