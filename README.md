@@ -33,6 +33,9 @@ Did a robot keep half a meter clear of a forbidden zone? Positions here are in m
 import geometry/outline { Directions, Outline, Point }
 
 fn clearance(robot: Outline, zone: Outline) -> Text {
+  // An empty summary is apart from everything, so a dead logger or a missing zone would pass.
+  if robot.inner().is_empty() or zone.inner().is_empty() { return "There was nothing to check." }
+
   match robot.proximity(zone, 500) {
     :apart => "It kept clear."
     :near => "Its outline came within half a meter."
@@ -171,4 +174,5 @@ A program that adds the package proves again that it can't panic, which takes ab
 - The two counts in `MoreDirections`, and the words of a refusal to thin.
 - A summary that's saved as JSON comes back the same.
 - A corner's `approximate()` gives its coordinates to about 15 digits.
+- This page's examples print what they say. The clearance example says that there was nothing to check exactly when the log or the zone is empty. test/readme.sh runs them.
 - Measuring stays quick at a large size. test/importer.sh adds the package to a new program, and measures 8,000 vertices in 40,000 directions. It also asks the four questions of distance and margin about circles in 20,000 directions, and thins summaries in 20,000 and a million directions to half as many.
