@@ -55,7 +55,9 @@ fn main() {
 }
 ```
 
-Only `:apart` shows that it kept clear. **"Near" speaks of the outlines, and doesn't mean that the robots themselves came close.** An outline fills in all the ground between its positions, and knows nothing of time. So a robot that drove round the zone at a safe distance is near it, and so are two robots that used one aisle on different days.
+Only `:apart` shows that it kept clear, and **"apart" covers only the logged positions and the ground between them.** A robot can cross the zone after one log ends and before the next begins, and each log is still apart from it. So merge a journey's logs first, or start each log with the last position of the one before.
+
+**"Near" speaks of the outlines, and doesn't mean that the robots themselves came close.** An outline fills in all the ground between its positions, and knows nothing of time. So a robot that drove round the zone at a safe distance is near it, and so are two robots that used one aisle on different days.
 
 ## Thinning a summary
 A clearance check may need more directions than you want to archive. Thin the fine summary, and then it merges into a coarse one.

@@ -7,6 +7,10 @@ import ../model { Ratio }
 
 fn in_axes(pairs: [(Int, Int)]) -> Outline { summary(Directions.spread(1), points_at(pairs)) }
 
+fn in_spread(count: Int, pairs: [(Int, Int)]) -> Outline {
+  summary(Directions.spread(count / 4), points_at(pairs))
+}
+
 // Its outer polygon also has the corner (10, 30).
 fn triangle() -> Outline {
   summary(Directions.spread(2), points_at([(0, 0), (40, 0), (0, 30)]))
@@ -126,6 +130,35 @@ test "outlines meet if one holds the other" {
   held = in_axes([(5, 5), (6, 6)])
   expect_distance(held, triangle(), 0.0, 0.0)
   expect proximities(held, triangle(), [0]) == [:near]
+}
+
+test "a crossing between two logs only shows once they're merged, or share a position" {
+  zone = in_spread(8, [(1000, 1000), (-1000, 1000), (-1000, -1000), (1000, -1000)])
+  var first = in_spread(8, [(-5000, 0), (-2000, 0)]), second = in_spread(8, [(2000, 0), (5000, 0)])
+  expect first.proximity(zone, 500) == :apart and second.proximity(zone, 500) == :apart
+
+  first.merge(second)
+  expect first.proximity(zone, 500) == :near
+  second.add(Point { x: -2000, y: 0 })
+  expect second.proximity(zone, 500) == :near
+}
+
+test "a step that comes near a zone is never cleared by merged or overlapping logs" (
+  choice: Choice,
+  journey: Stream,
+  spot: Spot,
+) {
+  (directions, positions) = (choice.directions(), journey.points())
+  zone = summary(directions, [spot.point()])
+  for cut in 1..positions.size {
+    step = model.outline_of(positions[cut - 1..=cut])
+    if model.squared_separation(step, model.outline_of([spot.point()])).is_at_most(squared(1.0)) {
+      var merged = summary(directions, positions[..cut])
+      merged.merge(summary(directions, positions[cut..]))
+      expect merged.proximity(zone, 1) != :apart
+      expect summary(directions, positions[cut - 1..]).proximity(zone, 1) != :apart
+    }
+  }
 }
 
 test "two summaries can be farther apart than any margin" {
