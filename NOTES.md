@@ -13,6 +13,7 @@ None.
 7. Asking for my extent, a distance or a verdict never crashes or hangs my program, for any coordinates, directions or margin.
 8. Thinning never changes the summary that I started from.
 9. Whether a thinning is refused depends on the two sets of directions alone. One that works gives the summary that I'd get by starting over.
+10. If new directions include all the old ones, a verdict on the same points that was settled stays the same.
 
 ## Other rules
 - Coordinates are whole 64-bit numbers.

@@ -59,6 +59,11 @@ Only `:apart` shows that it kept clear, and **"apart" covers only the logged pos
 
 **"Near" speaks of the outlines, and doesn't mean that the robots themselves came close.** An outline fills in all the ground between its positions, and knows nothing of time. So a robot that drove round the zone at a safe distance is near it, and so are two robots that used one aisle on different days.
 
+## Choosing directions
+**If new directions include all the old ones, a verdict on the same points that was settled stays the same.** So when you're told `:undecided` too often, add to the directions that you have. `spread(n)` includes `spread(m)` when n is a multiple of m, and `Directions.of(a.list + b.list)` includes both `a` and `b`.
+
+Just having more of them can settle less. Two diagonal lanes can be `:apart` in 8 directions and `:undecided` in 100, which lack the diagonals. In 104, which include the 8, they're `:apart` again.
+
 ## Thinning a summary
 A clearance check may need more directions than you want to archive. Thin the fine summary, and then it merges into a coarse one.
 
@@ -81,7 +86,7 @@ fn main() {
 }
 ```
 
-**Thinning works exactly when the summary has every new direction.** Its points make no difference, so you can try your choice on an empty summary before the robot sets out. `spread(n)` includes `spread(m)` when n is a multiple of m, so 256 directions include 16 and 8, but 12 and 100 don't include 8. To suit any archive, start with `Directions.of(fine.list + archive.directions.list)`.
+**Thinning works exactly when the summary has every new direction.** Its points make no difference, so you can try your choice on an empty summary before the robot sets out. A spread of 256 directions includes those of 16 and 8, but one of 12 or 100 doesn't include the 8. To suit any archive, start with `Directions.of(fine.list + archive.directions.list)`.
 
 In a direction that the summary lacks, the farthest point may be gone. So thinning fails with `UnknownReach`, since a guess could leave real positions outside the new outer polygon. Adding `inner()` to a new summary is such a guess, so don't do that instead.
 
@@ -146,6 +151,7 @@ These hold for any points and any directions.
 - `locate` says `:inside` exactly for the points of the inner polygon, and `:outside` exactly for those beyond the outer one.
 - `locate_within` and `proximity` say `:undecided` only when the polygons' exact distances don't settle it.
 - `locate_within` agrees with `locate` at a margin of 0, and `proximity` gives the same verdict either way round.
+- A verdict of `locate`, `locate_within` or `proximity` that isn't `:undecided` stays the same for the same points and margin, in directions that include all the old ones. For `proximity`, either summary may gain directions, or both.
 
 **Directions**
 - A set of directions goes once round in order of angle, and every gap is less than a half turn.

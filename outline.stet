@@ -37,9 +37,9 @@ import ./sizes {
   width_is_at_most,
 }
 import ./terms {
-  Vector, ahead, along, corners_at, enlarge, enlarged, is_behind, is_beyond, is_convex, is_farthest,
-  is_in_angle_order, is_in_lowest_terms, is_on_line, is_within, is_within_corners, lead,
-  leaves_no_gap, place, places, scale_of, turn,
+  Vector, ahead, along, corners_at, dot, enlarge, enlarged, is_behind, is_beyond, is_convex,
+  is_enclosed, is_farthest, is_in_angle_order, is_in_lowest_terms, is_on_line, is_within,
+  is_within_corners, lead, leaves_no_gap, numerators, place, places, scale_of, turn,
 }
 
 pub type Denominator = corner.Denominator
@@ -235,6 +235,11 @@ pub fn Outline.outer(self) -> List<Corner> {
   claim every vertex in result { @has_behind_every_line(vertex) }
   claim every point: Point {
     is_within_corners(point, result) == (@farthest.size > 0 and not @cuts_off(point))
+  }
+
+  // It holds whatever is behind all the lines, even between whole points.
+  claim every spot: Corner {
+    if @farthest.size > 0 and @has_behind_every_line(spot) { is_enclosed(spot, result) }
   }
 
   claim is_convex(enlarged(result))

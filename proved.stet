@@ -2,12 +2,14 @@
 
 import ./outline { Bounds, Direction, Directions, Margin, Outline, Point, Proximity }
 import ./proofs/distances { distance_is_mutual }
+import ./proofs/extremes { only_one_is_farthest }
 import ./proofs/gaps { no_gap_encloses }
-import ./proofs/nesting { pair_bounds_distance }
-import ./proofs/shortest { shortest_never_tie }
+import ./proofs/nesting { covers_are_no_farther, more_points_cover, pair_bounds_distance }
+import ./proofs/refining { lines_are_kept, polygons_close_in }
+import ./proofs/shortest { same_ways_are_members, shortest_never_tie }
 import ./ratio { Ratio, square_of }
 import ./sizes { squared_span }
-import ./terms { ahead, comes_before, corners_at, has_ways_of, is_behind, is_same_way, place }
+import ./terms { ahead, comes_before, corners_at, has_ways_of, is_same_way, place }
 
 // However each was built, summaries of the same set of points are equal. With the claims on `add`,
 // `add_all` and `merge`, this says that order, repeats and grouping never matter.
@@ -92,14 +94,7 @@ pub fn thinned_to_subset(outline: Outline, directions: Directions) -> Outline {
   claim succeeds
 
   spec own = outline.directions.list
-  prove every theirs in directions.list { own.has(theirs) } by {
-    prove every ours in own {
-      if is_same_way(ahead(ours), ahead(theirs)) { ours == theirs }
-    } by {
-      shortest_never_tie(ours, theirs)
-    }
-  }
-
+  proof same_ways_are_members(own, directions.list)
   proof pigeonhole(directions.list, direction => direction, own)
   outline.thinned(directions)
 }
@@ -129,6 +124,74 @@ pub fn proximity_is_mutual(a: Outline, b: Outline, margin: Margin) -> Bool {
   proof distance_is_mutual(a.outer(), b.outer(), limit)
   proof distance_is_mutual(corners_at(a.inner()), corners_at(b.inner()), limit)
   one_way == other_way
+}
+
+// A point's verdict, once it's settled, stays the same in directions that include the old ones.
+pub fn settled_verdict_stays(
+  coarse: Outline,
+  fine: Outline,
+  seen: List<Point>,
+  query: Point,
+  margin: Margin,
+) -> Bool {
+  proved require refines(fine, coarse, seen)
+  claim result
+
+  (before, after) = (coarse.locate_within(query, margin), fine.locate_within(query, margin))
+  spec target = corners_at([query])
+  proof polygons_close_in(coarse, fine, seen)
+  proof more_points_cover([query], [query])
+  proof covers_are_no_farther(coarse.outer(), target, fine.outer(), target)
+  proof covers_are_no_farther(corners_at(fine.inner()), target, corners_at(coarse.inner()), target)
+  before == :undecided or after == before
+}
+
+// So does one that's given with no margin.
+pub fn settled_location_stays(
+  coarse: Outline,
+  fine: Outline,
+  seen: List<Point>,
+  query: Point,
+) -> Bool {
+  proved require refines(fine, coarse, seen)
+  claim result
+
+  (before, after) = (coarse.locate(query), fine.locate(query))
+  proof lines_are_kept(coarse, fine, seen)
+  before == :undecided or after == before
+}
+
+// So does the verdict on two summaries, whether one of them gains directions or both do.
+pub fn settled_proximity_stays(
+  a: Outline,
+  fine_a: Outline,
+  in_a: List<Point>,
+  b: Outline,
+  fine_b: Outline,
+  in_b: List<Point>,
+  margin: Margin,
+) -> Bool {
+  proved require refines(fine_a, a, in_a) and refines(fine_b, b, in_b)
+  claim result
+
+  (before, after) = (a.proximity(b, margin), fine_a.proximity(fine_b, margin))
+  proof polygons_close_in(a, fine_a, in_a)
+  proof polygons_close_in(b, fine_b, in_b)
+  proof covers_are_no_farther(a.outer(), b.outer(), fine_a.outer(), fine_b.outer())
+  proof covers_are_no_farther(
+    corners_at(fine_a.inner()),
+    corners_at(fine_b.inner()),
+    corners_at(a.inner()),
+    corners_at(b.inner()),
+  )
+  before == :undecided or after == before
+}
+
+// Whether both summarize this stream, and `fine` has all of `coarse`'s directions.
+pub spec fn refines(fine: Outline, coarse: Outline, seen: [Point]) -> Bool {
+  fine.summarizes(seen)
+    and coarse.summarizes(seen)
+    and has_ways_of(fine.directions.list, coarse.directions.list)
 }
 
 // No two positions were ever closer than we're told. This is in terms of the plain distance between
@@ -163,9 +226,4 @@ pub fn clearance(
   }
 
   (a.distance_to(b), a.proximity(b, margin))
-}
-
-proof fn only_one_is_farthest(a: Point, b: Point, direction: Direction) {
-  require is_behind(a, b, direction), is_behind(b, a, direction)
-  claim a == b
 }

@@ -156,6 +156,14 @@ pub spec fn is_within_corners(query: Point, corners: [Corner]) -> Bool {
   }
 }
 
+// The same as `is_within_corners`, for a query that's a fraction too.
+pub spec fn is_enclosed(query: Corner, corners: [Corner]) -> Bool {
+  opaque
+  every heading: Vector {
+    any corner in corners { dot(heading, numerators(query, corner)) >= 0 }
+  }
+}
+
 // Twice the area of a triangle, which is negative if its corners run clockwise.
 pub spec fn signed_area(a: Vector, b: Vector, c: Vector) -> Int { turn(b.minus(a), c.minus(a)) }
 

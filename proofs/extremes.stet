@@ -1,10 +1,10 @@
 // Why the farthest points in a set of directions make a convex polygon. Both of an outline's
 // polygons are of this kind.
 
-import ../plane { Direction }
+import ../plane { Direction, Point }
 import ../ring { is_picked, neighbors_differ }
 import ../terms {
-  Vector, ahead, comes_before, dot, is_convex, is_in_angle_order, signed_area, turn,
+  Vector, ahead, comes_before, dot, is_behind, is_convex, is_in_angle_order, signed_area, turn,
 }
 
 // Whether `a` is farther than `b` along a heading, or level with it and not to its right.
@@ -197,4 +197,9 @@ pub proof fn wins_ties(u: Vector, v: Vector, a: Vector, b: Vector) {
   claim leads(u, a, b)
 
   if not leads(u, a, b) { takes_the_lead(u, v, b, a) }
+}
+
+pub proof fn only_one_is_farthest(a: Point, b: Point, direction: Direction) {
+  require is_behind(a, b, direction), is_behind(b, a, direction)
+  claim a == b
 }

@@ -1,37 +1,50 @@
 part of outline
 
-// A point that's behind every line is within the polygon of their crossings. Any heading is between
-// two neighboring directions, and their crossing is at least as far along it as the point.
-proof fn lines_enclose(list: [Direction], kept: [Point], corners: [Corner], point: Point) {
-  require leaves_no_gap(list), kept.size == list.size, corners.size == list.size
-  require every i in 0..list.size { not is_beyond(point, kept[i], list[i]) }
-  require every i in 0..list.size {
-    is_on_line(corners[i], list[i], kept[i])
-      and is_on_line(corners[i], list[successor(i, list.size)], kept[successor(i, list.size)])
-  }
+// A spot that's behind every line is within the polygon of their crossings. Any heading is between
+// two neighboring directions, and their crossing is at least as far along it as the spot.
+proof fn lines_enclose(outline: Outline, corners: [Corner], spot: Corner) {
+  require outline.farthest.size > 0, are_crossings(corners, outline)
+  require outline.has_behind_every_line(spot)
+  claim is_enclosed(spot, corners)
 
-  claim is_within_corners(point, corners)
-
+  (kept, list) = (outline.farthest, outline.directions.list)
   prove every heading: Vector {
-    any vertex in corners { lead(heading, vertex, point) >= 0 }
+    any vertex in corners { dot(heading, numerators(spot, vertex)) >= 0 }
   } by {
     some_pair_flanks(list, heading)
     prove every i in 0..list.size {
-      if flanks(list, i, heading) { lead(heading, corners[i], point) >= 0 }
+      if flanks(list, i, heading) { dot(heading, numerators(spot, corners[i])) >= 0 }
     } by {
       next = successor(i, list.size)
-      leads_between(ahead(list[i]), ahead(list[next]), heading, corners[i], point)
+      line_is_ahead(list[i], kept[i], corners[i], spot)
+      line_is_ahead(list[next], kept[next], corners[i], spot)
+      leads_between(ahead(list[i]), ahead(list[next]), heading, numerators(spot, corners[i]))
     }
   }
 }
 
-proof fn leads_between(a: Vector, b: Vector, heading: Vector, vertex: Corner, point: Point) {
-  require turn(a, b) > 0, turn(a, heading) >= 0, turn(b, heading) <= 0
-  require lead(a, vertex, point) >= 0, lead(b, vertex, point) >= 0
-  claim lead(heading, vertex, point) >= 0
+proof fn line_is_ahead(direction: Direction, kept: Point, vertex: Corner, spot: Corner) {
+  require is_on_line(vertex, direction, kept), lead(ahead(direction), spot, kept) <= 0
+  claim dot(ahead(direction), numerators(spot, vertex)) >= 0
 
-  prove turn(a, b) * lead(heading, vertex, point)
-    == turn(a, heading) * lead(b, vertex, point) - turn(b, heading) * lead(a, vertex, point)
+  heading = ahead(direction)
+  prove dot(heading, numerators(spot, vertex))
+    == spot.denominator * lead(heading, vertex, kept)
+      - vertex.denominator * lead(heading, spot, kept)
+}
+
+proof fn leads_between(a: Vector, b: Vector, heading: Vector, step: Vector) {
+  require turn(a, b) > 0, turn(a, heading) >= 0, turn(b, heading) <= 0
+  require dot(a, step) >= 0, dot(b, step) >= 0
+  claim dot(heading, step) >= 0
+
+  prove turn(a, b) * dot(heading, step)
+    == turn(a, heading) * dot(b, step) - turn(b, heading) * dot(a, step)
+}
+
+proof fn enclosed_point_is_within(point: Point, vertices: [Corner]) {
+  require is_enclosed(Corner { x: point.x, y: point.y }, vertices)
+  claim is_within_corners(point, vertices)
 }
 
 proof fn kept_are_extremes(outline: Outline) {
@@ -158,6 +171,20 @@ proof fn crossings_match_lines(outline: Outline, corners: [Corner], vertices: [C
       == (outline.farthest.size > 0 and not outline.cuts_off(point))
   }
 
+  claim every spot: Corner {
+    if outline.farthest.size > 0 and outline.has_behind_every_line(spot) {
+      is_enclosed(spot, vertices)
+    }
+  }
+
+  prove every spot: Corner {
+    if outline.farthest.size > 0 and outline.has_behind_every_line(spot) {
+      is_enclosed(spot, vertices)
+    }
+  } by {
+    lines_enclose(outline, corners, spot)
+  }
+
   prove every i in 0..corners.size { outline.has_behind_every_line(corners[i]) } by {
     crossing_is_behind_every_line(outline, i, corners[i])
   }
@@ -169,7 +196,8 @@ proof fn crossings_match_lines(outline: Outline, corners: [Corner], vertices: [C
     if outline.cuts_off(point) {
       line_separates(outline, vertices, point)
     } else if outline.farthest.size > 0 {
-      lines_enclose(outline.directions.list, outline.farthest, corners, point)
+      lines_enclose(outline, corners, Corner { x: point.x, y: point.y })
+      enclosed_point_is_within(point, corners)
     }
   }
 }

@@ -2,7 +2,7 @@
 
 import ../corner { Corner, lowest_terms_are_unique, multiple_divides }
 import ../plane { Direction }
-import ../terms { ahead, comes_before, is_shortest, is_upward, turn }
+import ../terms { ahead, comes_before, has_ways_of, is_same_way, is_shortest, is_upward, turn }
 import ./vectors { signs_multiply }
 
 pub proof fn dividing_leaves_shortest(long: Direction, short: Direction) {
@@ -25,6 +25,19 @@ pub proof fn shortest_never_tie(a: Direction, b: Direction) {
     signs_multiply(a.x, b.y)
     signs_multiply(a.y, b.x)
     lowest_terms_are_unique(on_unit_diamond(a), on_unit_diamond(b))
+  }
+}
+
+pub proof fn same_ways_are_members(list: [Direction], others: [Direction]) {
+  require every ours in list { is_shortest(ours) }
+  require every theirs in others { is_shortest(theirs) }
+  require has_ways_of(list, others)
+  claim every theirs in others { list.has(theirs) } by {
+    prove every ours in list {
+      if is_same_way(ahead(ours), ahead(theirs)) { ours == theirs }
+    } by {
+      shortest_never_tie(ours, theirs)
+    }
   }
 }
 

@@ -120,6 +120,13 @@ test "directions across two lanes settle what the axes can't" {
   expect proximities(a, b, [4, 5]) == [:apart, :near]
 }
 
+test "more directions can settle less, unless they include the old ones" {
+  (lane, other) = ([(0, 0), (100_000, 100_000)], [(0, 1000), (100_000, 101_000)])
+  answers =
+    [8, 100, 104].map(count => in_spread(count, lane).proximity(in_spread(count, other), 500))
+  expect answers == [:apart, :undecided, :apart]
+}
+
 test "outlines meet even if they cross at no whole point" {
   (rising, falling) = (in_axes([(0, 0), (1, 1)]), in_axes([(0, 1), (1, 0)]))
   expect_distance(rising, falling, 0.0, 0.0)
