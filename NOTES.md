@@ -14,6 +14,7 @@ None.
 8. Thinning never changes the summary that I started from.
 9. Whether a thinning is refused depends on the two sets of directions alone. One that works gives the summary that I'd get by starting over.
 10. If new directions include all the old ones, a verdict on the same points that was settled stays the same.
+11. Making a direction in the checked way, by `Direction.of`, never stops my program.
 
 ## Other rules
 - Coordinates are whole 64-bit numbers.

@@ -90,11 +90,41 @@ fn main() {
 
 In a direction that the summary lacks, the farthest point may be gone. So thinning fails with `UnknownReach`, since a guess could leave real positions outside the new outer polygon. Adding `inner()` to a new summary is such a guess, so don't do that instead.
 
+## Numbers from outside
+A margin, a spread's size or a direction that's out of range panics in the caller. So when the numbers come from a settings file or a user, make each with its `of`, which takes any Ints and returns `none` if it refuses them.
+
+```stet
+import geometry/outline { Direction, Directions, Margin, PerQuadrant }
+
+type BadSetting = margin | spread | direction
+
+fn set_up(millimeters: Int, count: Int, x: Int, y: Int) -> (Margin, Directions) {
+  margin = Margin.of(millimeters) else fail BadSetting.margin
+  per_quadrant = PerQuadrant.of(count) else fail BadSetting.spread
+  extra = Direction.of(x, y) else fail BadSetting.direction
+  (margin, Directions.of(Directions.spread(per_quadrant).list + [extra]))
+}
+
+fn main() {
+  (margin, directions) = set_up(500, 2, 0, 0) catch refusal {
+    Console.print("Check the settings: {refusal}")  // Check the settings: direction
+    return
+  }
+
+  Console.print("Keeping {margin} mm clear, in {directions.list.size} directions")
+}
+```
+
+`PerQuadrant.of` doesn't know how much memory you have, so it accepts a spread that's too large to fit. Add a limit of your own if the number might be huge.
+
 ## Calls
 | Call | What it does |
 |-|-|
 | `Directions.spread(n)` | Returns 4n directions, spread roughly evenly: each gap is 0.63 to 1.28 times an even share. More directions usually give tighter bounds. |
 | `Directions.of(list)` | Makes a set from your own, such as `Direction { x: 2, y: -1 }`. It fails with `Unbounded` if they leave a gap of a half turn or more. |
+| `Direction.of(x, y)` | Returns that direction, or `none` if both numbers are 0 or either is beyond ±(2³¹ − 1). |
+| `PerQuadrant.of(n)` | Returns n as a size for `spread`, or `none` unless it's from 1 to 2³¹ − 1. |
+| `Margin.of(n)` | Returns n as a margin, or `none` if it's negative. |
 | `Outline.new(directions)` | Starts an empty summary. |
 | `add(point)`, `add_all(points)` | Adds to the stream. |
 | `merge(other)` | Adds another summary's stream. It fails with `DifferentDirections`, and changes nothing, unless they have the same directions. |
@@ -110,7 +140,7 @@ In a direction that the summary lacks, the farthest point may be gone. So thinni
 
 A distance is the shortest straight line, at any angle, and is 0 when two things touch or cross, or one holds the other. An empty summary has no distance from anything, so its bounds are `none`. At any margin, every point is outside it and every summary is apart from it.
 
-A `Margin` is an Int that isn't negative, in the coordinates' unit. A negative literal doesn't compile. For a number from outside, use `Margin.of(n)`, which is `none` if it's negative. As with any ranged type, passing a negative Int unchecked panics in the caller.
+A `Margin` is an Int that isn't negative, in the coordinates' unit. A negative literal doesn't compile.
 
 A point's coordinates are any Ints, so pick a unit such as millimeters. A direction's components are within ±(2³¹ − 1), which keeps every corner exact. Vertices run counterclockwise, with y pointing up, and never repeat: a segment has two, a point has one, and an empty summary has none.
 
@@ -154,6 +184,7 @@ These hold for any points and any directions.
 - A verdict of `locate`, `locate_within` or `proximity` that isn't `:undecided` stays the same for the same points and margin, in directions that include all the old ones. For `proximity`, either summary may gain directions, or both.
 
 **Directions**
+- `Direction.of` refuses exactly (0, 0) and the pairs with a number beyond ±(2³¹ − 1). Any other pair comes back as it was given.
 - A set of directions goes once round in order of angle, and every gap is less than a half turn.
 - `Directions.of` refuses exactly the lists that fit in one half of the plane. Otherwise the set has just the directions that were given, once each and in lowest terms.
 - Two sets that point the same ways are equal, however they were made, so their summaries merge.
@@ -163,7 +194,7 @@ These hold for any points and any directions.
 - Nothing in the package panics or overflows, given enough memory. Every thinning ends, and so does every question of size, distance or margin.
 
 **What the proofs leave out**
-- Your own code can still panic as it makes an argument: a negative margin, a spread of less than 1, the direction (0, 0), or a spread or component beyond ±(2³¹ − 1). So check numbers that come from outside.
+- Your own code can still panic as it makes an argument: a negative margin, a spread of less than 1, the direction (0, 0), or a spread or component beyond ±(2³¹ − 1). So use `Margin.of`, `PerQuadrant.of` and `Direction.of` for numbers from outside.
 - The bounds are proved as floats. How they're printed is only tested.
 - Thinning from 256 spread directions to 16 always works because the first set includes the second. Which spreads include which is only tested.
 - Arithmetic on large numbers comes from Stet's `big` package, whose claims are proved separately.

@@ -14,6 +14,16 @@ pub type Component = Int where -0x7fff_ffff <= it <= 0x7fff_ffff
 
 pub data Direction { x: Component, y: Component } where x != 0 or y != 0
 
+// Makes a direction from any two numbers. Returns none if both are 0, or either isn't a Component.
+pub fn Direction.of(x: Int, y: Int) -> Direction? {
+  spec limit = 1 << 31
+  claim (result is not none) == ((x != 0 or y != 0) and -limit < x < limit and -limit < y < limit)
+  claim if result is some(direction) { direction.x == x and direction.y == y }
+
+  if x == 0 and y == 0 { return none }
+  Direction { x: try Component.of(x), y: try Component.of(y) }
+}
+
 // Returns the shortest direction that points the same way.
 pub fn Direction.reduced(self) -> Direction {
   claim is_same_way(ahead(result), ahead(self))

@@ -26,6 +26,11 @@ prints() {
 example 'outline' | prints '3 and 4 vertices' '600 to 750' '50 to 50' inside undecided outside
 example 'Thinning a summary' | prints '1020 to 1432'
 
+# Its `set_up` can't panic, whatever numbers it's given.
+example 'Numbers from outside' | prints 'Check the settings: direction'
+example 'Numbers from outside' | awk '1; /^fn set_up/ { print "  claim never panics" }' > src/main.stet
+stet prove set_up
+
 example 'Checking clearance' | prints 'It kept clear.' '1414.2135623730946 to 1800'
 for emptied in 'robot' 'zone' 'robot|zone'; do
   example 'Checking clearance' | grep -Ev "($emptied)\.add" | prints 'There was nothing to check.'
