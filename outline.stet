@@ -187,22 +187,12 @@ pub fn Outline.thinned(self, directions: Directions) -> Outline
   (kept, wanted) = (@directions.list.size, directions.list.size)
   if wanted > kept { fail MoreDirections { kept, wanted } }
 
-  var farthest = List<Point>()
-  for i, direction in directions.list {
-    // Each direction so far is one of this summary's, and has the point that was kept for it.
-    invariant farthest.size == if @farthest.size == 0 { 0 } else { i }
-    invariant every k in 0..i { @directions.list.has(directions.list[k]) }
-    invariant every k in 0..farthest.size {
-      any at, point in @farthest {
-        point == farthest[k] and @directions.list[at] == directions.list[k]
-      }
-    }
+  positions = directions.list.map(direction => {
+    position_of(@directions, direction) else fail UnknownReach { direction }
+  })
 
-    at = position_of(@directions, direction) else fail UnknownReach { direction }
-    if not @farthest.is_empty() { farthest.push(@farthest[at]) }
-  }
-
-  Outline { directions, farthest }
+  if @farthest.is_empty() { return Outline.new(directions) }
+  Outline { directions, farthest: positions.map(at => @farthest[at]) }
 }
 
 // Returns the vertices of a convex polygon that lies within the outline of the whole stream. They
