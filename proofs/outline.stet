@@ -16,6 +16,8 @@ proof fn lines_enclose(outline: Outline, corners: [Corner], spot: Corner) {
       if flanks(list, i, heading) { dot(heading, numerators(spot, corners[i])) >= 0 }
     } by {
       next = successor(i, list.size)
+
+      // The crossing is on both of its lines, and the spot is behind each.
       line_is_ahead(list[i], kept[i], corners[i], spot)
       line_is_ahead(list[next], kept[next], corners[i], spot)
       leads_between(ahead(list[i]), ahead(list[next]), heading, numerators(spot, corners[i]))

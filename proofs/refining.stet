@@ -16,7 +16,6 @@ pub proof fn polygons_close_in(coarse: Outline, fine: Outline, seen: [Point]) {
   lines_are_kept(coarse, fine, seen)
   prove coarse.summarizes(coarse.farthest)
   more_points_cover(fine.inner(), coarse.inner())
-  prove every vertex in fine.outer() { coarse.has_behind_every_line(vertex) }
   prove every vertex in fine.outer() { is_enclosed(vertex, coarse.outer()) }
 }
 
