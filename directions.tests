@@ -1,6 +1,4 @@
-fn toward(pairs: [(Component, Component)]) -> List<Direction> {
-  pairs.map(((x, y)) => Direction { x, y })
-}
+import ./helpers { toward }
 
 test "a set is reduced, sorted by angle and has no repeats" {
   directions = Directions.of(toward([(0, -7), (-4, 6), (3, 3), (1, 1), (-1, 0), (0, -1)]))

@@ -2,14 +2,23 @@
 
 import ./directions { Directions }
 import ./outline { Outline }
-import ./plane { Direction, Point }
+import ./plane { Component, Direction, Point }
 
 pub fn points_at(pairs: [(Int, Int)]) -> List<Point> { pairs.map(((x, y)) => Point { x, y }) }
+
+pub fn toward(pairs: [(Component, Component)]) -> List<Direction> {
+  pairs.map(((x, y)) => Direction { x, y })
+}
 
 pub fn summary(directions: Directions, points: [Point]) -> Outline {
   var outline = Outline.new(directions)
   for point in points { outline.add(point) }
   outline
+}
+
+// The four axes, written out of order, at several lengths and with one of them twice.
+pub fn untidy_axes() -> Directions {
+  Directions.of(toward([(0, -9), (5, 0), (-2, 0), (0, 3), (1, 0)]))
 }
 
 // Two of these are as close to opposite as directions can be.
@@ -22,6 +31,8 @@ pub fn nearly_parallel() -> Directions {
   ])
 }
 
+pub const triangle: List<Point> = points_at([(40, 0), (0, 30), (0, 0)])
+pub const box: List<Point> = points_at([(0, 0), (40, 0), (40, 30), (0, 30)])
 pub const diamond: List<Point> = points_at([(4, 0), (0, 4), (-4, 0), (0, -4)])
 
 pub const far_corners: List<Point> = points_at([

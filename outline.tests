@@ -1,4 +1,7 @@
-import ./helpers { Choice, Spot, Stream, diamond, far_corners, nearly_parallel, points_at, summary }
+import ./helpers {
+  Choice, Spot, Stream, box, diamond, far_corners, nearly_parallel, points_at, summary, toward,
+  triangle, untidy_axes,
+}
 import ./model
 
 test "it keeps the farthest point in each direction" {
@@ -55,6 +58,24 @@ test "a merge with other directions fails, and changes nothing" {
   expect "{DifferentDirections {}}" == "can't merge outlines that have different directions"
 }
 
+test "a merge with other directions fails even if either summary is empty, or both are" {
+  (empty_in_4, empty_in_8) = (Outline.new(Directions.spread(1)), Outline.new(Directions.spread(2)))
+  log = summary(Directions.spread(2), triangle)
+  for (before, other) in [(empty_in_4, log), (log, empty_in_4), (empty_in_8, empty_in_4)] {
+    var outline = copy before
+    expect outline.merge(other) fails DifferentDirections {}
+    expect outline == before
+  }
+}
+
+test "summaries merge however their directions were written" {
+  var outline = summary(untidy_axes(), points_at([(0, 0), (40, 0)]))
+  outline.merge(summary(Directions.spread(1), points_at([(0, 30)])))
+  expect "{outline.area()}" == "600 to 1200"
+  expect "{outline.width()}" == "24 to 30"
+  expect "{outline.diameter()}" == "50 to 50"
+}
+
 fn verdicts(points: [Point], queries: [(Int, Int)]) -> List<Verdict> {
   outline = summary(Directions.spread(1), points)
   points_at(queries).map(query => outline.locate(query))
@@ -64,6 +85,32 @@ test "a point between the two polygons is undecided" {
   expect verdicts(diamond, [(0, 0), (2, 2), (4, 0)]) == [:inside, :inside, :inside]
   expect verdicts(diamond, [(2, 3), (4, 4)]) == [:undecided, :undecided]
   expect verdicts(diamond, [(5, 0), (0, -5)]) == [:outside, :outside]
+}
+
+test "a point that was added but lost its tie can be undecided" {
+  outline = summary(Directions.of(toward([(1, 0), (0, 1), (-1, -1)])), box)
+  expect outline.inner() == points_at([(40, 30), (0, 30), (0, 0)])
+  expect outline.outer() == whole_corners([(40, 30), (-30, 30), (40, -40)])
+  expect "{outline.area()}" == "600 to 2450"
+
+  lost = Point { x: 40, y: 0 }
+  expect outline.locate(lost) == :undecided
+  expect outline.distance_to_point(lost) == Bounds { low: 0.0, high: 24.0 }
+  expect outline.locate_within(lost, 23) == :undecided
+  expect outline.locate_within(lost, 24) == :inside
+}
+
+test "added directions settle more points, and change no verdict that was settled" {
+  queries = points_at([(10, 10), (41, 0), (30, 30), (10, 28)])
+  coarse = summary(Directions.spread(1), triangle)
+  expect queries.map(query => coarse.locate(query)) == [:inside, :outside, :undecided, :undecided]
+
+  fine = summary(Directions.spread(2), triangle)
+  expect queries.map(query => fine.locate(query)) == [:inside, :outside, :outside, :undecided]
+
+  exact = summary(Directions.of(fine.directions.list + toward([(3, 4)])), triangle)
+  expect queries.map(query => exact.locate(query)) == [:inside, :outside, :outside, :outside]
+  expect "{exact.area()}" == "600 to 600"
 }
 
 test "an empty outline, a point and a segment have verdicts too" {

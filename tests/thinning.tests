@@ -4,10 +4,11 @@ import math { tau }
 import outline {
   Corner, DifferentDirections, Direction, Directions, MoreDirections, Outline, Point, UnknownReach,
 }
-import ../helpers { Choice, Stream, far_corners, nearly_parallel, points_at, summary }
+import ../helpers {
+  Choice, Stream, box, far_corners, nearly_parallel, points_at, summary, toward, triangle,
+  untidy_axes,
+}
 
-const triangle: List<Point> = points_at([(40, 0), (0, 30), (0, 0)])
-const box: List<Point> = points_at([(0, 0), (40, 0), (40, 30), (0, 30)])
 const tips: List<Point> = points_at([(10, 0), (0, 10), (-10, 0), (0, -10)])
 const octagon: List<Point> = tips + points_at([(7, 7), (-7, 7), (-7, -7), (7, -7)])
 const diagonal = Direction { x: 1, y: 1 }
@@ -78,6 +79,14 @@ test "more directions are refused, even if the summary is empty" {
     == "can't thin an outline to 8 directions, since it only has 4"
 }
 
+test "directions are counted once their repeats are dropped" {
+  log = summary(spread_of(4), triangle)
+  expect "{log.thinned(untidy_axes()).area()}" == "600 to 1200"
+
+  diagonals = Directions.of(toward([(5, -5), (-3, 3), (2, 2), (-1, -1), (7, 7)]))
+  expect log.thinned(diagonals) fails UnknownReach { direction: diagonal }
+}
+
 test "a direction whose farthest point may be gone is refused" {
   // These two streams have one summary in 12 directions and two in 8, so no answer suits both.
   bulging = tips + [Point { x: 6, y: 6 }]
@@ -88,6 +97,13 @@ test "a direction whose farthest point may be gone is refused" {
   expect fine.thinned(spread_of(8)) fails UnknownReach { direction: Direction { x: 1, y: 1 } }
   expect "{UnknownReach { direction: Direction { x: 2, y: -1 } }}"
     == "can't thin an outline that lacks the direction (2, -1)"
+}
+
+test "a refusal names the first missing direction counterclockwise, in lowest terms" {
+  directions = Directions.of(toward([(2, -4), (1, 0), (0, 1), (-6, -3)]))
+  direction = Direction { x: -2, y: -1 }
+  expect summary(spread_of(8), triangle).thinned(directions) fails UnknownReach { direction }
+  expect "{UnknownReach { direction }}" == "can't thin an outline that lacks the direction (-2, -1)"
 }
 
 test "a box thins to 8 directions from 104, which include them, and not from 100" {
