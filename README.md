@@ -161,14 +161,16 @@ These hold for any points and any directions.
 - Every inner vertex is a point that was added, and a farthest point in each direction is among them.
 - Both polygons are convex and go once counterclockwise, with no repeats and no three vertices in line.
 
-**Merging, thinning and saving**
+**Merging and saving**
 - The same points in the same directions give equal summaries, whatever their order or repeats, and however they were split up and merged.
+- A summary never stores more than one point for each direction.
+- A summary that's rebuilt from its `directions.list` and its `inner()` is the same summary.
+
+**Thinning**
 - A thinned summary equals the one that you'd get by starting over in its directions, so everything here holds of it too.
 - Thinning works exactly when the summary has every new direction, so a trial on an empty summary tells whether it will work on any other in those directions.
 - A larger set is refused with `MoreDirections`. Any other refusal names the first direction that's missing.
 - Thinning to the same set gives an equal summary, and an empty summary that's thinned stays empty.
-- A summary never stores more than one point for each direction.
-- A summary that's rebuilt from its `directions.list` and its `inner()` is the same summary.
 
 **Sizes and distances**
 - The true width, diameter and area are within their bounds, and so is the true distance to a point or between two outlines. No bound is negative or NaN.

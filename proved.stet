@@ -1,15 +1,19 @@
-// Laws about several summaries. This file is only here for its proofs.
+// The promises in README.md's "What's proved" that aren't claims on a single call or type. They're
+// under the same headings here, in the same order. This file is only here for its proofs.
+
+part proofs/refining
 
 import ./outline { Bounds, Direction, Directions, Margin, Outline, Point, Proximity }
 import ./proofs/distances { distance_is_mutual }
 import ./proofs/extremes { only_one_is_farthest }
 import ./proofs/gaps { no_gap_encloses }
-import ./proofs/nesting { covers_are_no_farther, more_points_cover, pair_bounds_distance }
-import ./proofs/refining { lines_are_kept, polygons_close_in }
-import ./proofs/shortest { same_ways_are_members, shortest_never_tie }
+import ./proofs/nesting { covers, covers_are_no_farther, more_points_cover, pair_bounds_distance }
+import ./proofs/shortest { same_ways_are_members }
 import ./ratio { Ratio, square_of }
 import ./sizes { squared_span }
-import ./terms { ahead, comes_before, corners_at, has_ways_of, is_same_way, place }
+import ./terms { ahead, comes_before, corners_at, has_ways_of, is_enclosed, place }
+
+// ---- Merging and saving ----
 
 // However each was built, summaries of the same set of points are equal. With the claims on `add`,
 // `add_all` and `merge`, this says that order, repeats and grouping never matter.
@@ -24,30 +28,6 @@ pub proof fn order_never_matters(a: Outline, in_a: [Point], b: Outline, in_b: [P
   }
 }
 
-// However each was made, sets that point the same ways are equal, so their summaries can merge.
-pub proof fn same_ways_make_equal_sets(a: Directions, b: Directions) {
-  require has_ways_of(a.list, b.list), has_ways_of(b.list, a.list)
-  claim a == b
-
-  prove every ours in a.list {
-    every theirs in b.list {
-      if is_same_way(ahead(ours), ahead(theirs)) or is_same_way(ahead(theirs), ahead(ours)) {
-        ours == theirs
-      }
-    }
-  } by {
-    shortest_never_tie(ours, theirs)
-  }
-
-  same_members_sorted(a.list, b.list, (first, second) => comes_before(ahead(first), ahead(second)))
-}
-
-// A summary is also the summary of the points that it kept, so those are all that need be saved.
-pub proof fn kept_points_are_enough(outline: Outline, seen: [Point]) {
-  require outline.summarizes(seen)
-  claim outline.summarizes(outline.farthest)
-}
-
 // A summary comes back from its list of directions and its inner polygon.
 pub fn restored(outline: Outline) -> Outline {
   claim succeeds and result == outline
@@ -59,10 +39,14 @@ pub fn restored(outline: Outline) -> Outline {
   vertices = outline.inner()
   var rebuilt = Outline.new(directions)
   rebuilt.add_all(vertices)
+
+  // A summary is also the summary of the points that it kept, so those are all that need be saved.
   prove outline.summarizes(outline.farthest)
   proof order_never_matters(rebuilt, vertices, outline, outline.farthest)
   rebuilt
 }
+
+// ---- Thinning ----
 
 // Thinning gives what starting over would have, and never leaves a position outside.
 pub fn thinning_loses_nothing(points: List<Point>, fine: Directions, coarse: Directions) -> Bool {
@@ -99,6 +83,7 @@ pub fn thinned_to_subset(outline: Outline, directions: Directions) -> Outline {
   outline.thinned(directions)
 }
 
+// Thinning to the same set gives an equal summary.
 pub fn thinned_to_own_directions(outline: Outline) -> Outline {
   claim succeeds and result == outline
 
@@ -108,6 +93,7 @@ pub fn thinned_to_own_directions(outline: Outline) -> Outline {
   thinned
 }
 
+// An empty summary that's thinned stays empty.
 pub fn empty_stays_empty(fine: Directions, coarse: Directions) -> Outline {
   proved require has_ways_of(fine.list, coarse.list)
   claim succeeds and result == Outline.new(coarse)
@@ -115,88 +101,11 @@ pub fn empty_stays_empty(fine: Directions, coarse: Directions) -> Outline {
   thinned_to_subset(Outline.new(fine), coarse)
 }
 
-// Swapping two summaries doesn't change the verdict.
-pub fn proximity_is_mutual(a: Outline, b: Outline, margin: Margin) -> Bool {
-  claim result
-
-  (one_way, other_way) = (a.proximity(b, margin), b.proximity(a, margin))
-  spec limit = Ratio { top: margin }.squared()
-  proof distance_is_mutual(a.outer(), b.outer(), limit)
-  proof distance_is_mutual(corners_at(a.inner()), corners_at(b.inner()), limit)
-  one_way == other_way
-}
-
-// A point's verdict, once it's settled, stays the same in directions that include the old ones.
-pub fn settled_verdict_stays(
-  coarse: Outline,
-  fine: Outline,
-  seen: List<Point>,
-  query: Point,
-  margin: Margin,
-) -> Bool {
-  proved require refines(fine, coarse, seen)
-  claim result
-
-  (before, after) = (coarse.locate_within(query, margin), fine.locate_within(query, margin))
-  spec target = corners_at([query])
-  proof polygons_close_in(coarse, fine, seen)
-  proof more_points_cover([query], [query])
-  proof covers_are_no_farther(coarse.outer(), target, fine.outer(), target)
-  proof covers_are_no_farther(corners_at(fine.inner()), target, corners_at(coarse.inner()), target)
-  before == :undecided or after == before
-}
-
-// So does one that's given with no margin.
-pub fn settled_location_stays(
-  coarse: Outline,
-  fine: Outline,
-  seen: List<Point>,
-  query: Point,
-) -> Bool {
-  proved require refines(fine, coarse, seen)
-  claim result
-
-  (before, after) = (coarse.locate(query), fine.locate(query))
-  proof lines_are_kept(coarse, fine, seen)
-  before == :undecided or after == before
-}
-
-// So does the verdict on two summaries, whether one of them gains directions or both do.
-pub fn settled_proximity_stays(
-  a: Outline,
-  fine_a: Outline,
-  in_a: List<Point>,
-  b: Outline,
-  fine_b: Outline,
-  in_b: List<Point>,
-  margin: Margin,
-) -> Bool {
-  proved require refines(fine_a, a, in_a) and refines(fine_b, b, in_b)
-  claim result
-
-  (before, after) = (a.proximity(b, margin), fine_a.proximity(fine_b, margin))
-  proof polygons_close_in(a, fine_a, in_a)
-  proof polygons_close_in(b, fine_b, in_b)
-  proof covers_are_no_farther(a.outer(), b.outer(), fine_a.outer(), fine_b.outer())
-  proof covers_are_no_farther(
-    corners_at(fine_a.inner()),
-    corners_at(fine_b.inner()),
-    corners_at(a.inner()),
-    corners_at(b.inner()),
-  )
-  before == :undecided or after == before
-}
-
-// Whether both summarize this stream, and `fine` has all of `coarse`'s directions.
-pub spec fn refines(fine: Outline, coarse: Outline, seen: [Point]) -> Bool {
-  fine.summarizes(seen)
-    and coarse.summarizes(seen)
-    and has_ways_of(fine.directions.list, coarse.directions.list)
-}
+// ---- Sizes and distances ----
 
 // No two positions were ever closer than we're told. This is in terms of the plain distance between
 // two points, so it doesn't rest on how sizes.stet defines the distance between outlines.
-pub fn clearance(
+pub fn positions_are_no_closer_than_reported(
   a: Outline,
   in_a: List<Point>,
   b: Outline,
@@ -226,4 +135,97 @@ pub fn clearance(
   }
 
   (a.distance_to(b), a.proximity(b, margin))
+}
+
+// ---- Verdicts ----
+
+// Swapping two summaries doesn't change the verdict.
+pub fn proximity_is_mutual(a: Outline, b: Outline, margin: Margin) -> Bool {
+  claim result
+
+  (one_way, other_way) = (a.proximity(b, margin), b.proximity(a, margin))
+  spec limit = Ratio { top: margin }.squared()
+  proof distance_is_mutual(a.outer(), b.outer(), limit)
+  proof distance_is_mutual(corners_at(a.inner()), corners_at(b.inner()), limit)
+  one_way == other_way
+}
+
+// Whether both summarize this stream, and `fine` has all of `coarse`'s directions.
+pub spec fn refines(fine: Outline, coarse: Outline, seen: [Point]) -> Bool {
+  fine.summarizes(seen)
+    and coarse.summarizes(seen)
+    and has_ways_of(fine.directions.list, coarse.directions.list)
+}
+
+// A verdict of `locate`, once it's settled, stays the same in directions that include the old ones.
+pub fn settled_locate_stays(
+  coarse: Outline,
+  fine: Outline,
+  seen: List<Point>,
+  query: Point,
+) -> Bool {
+  proved require refines(fine, coarse, seen)
+  claim result
+
+  (before, after) = (coarse.locate(query), fine.locate(query))
+  proof lines_are_kept(coarse, fine, seen)
+  before == :undecided or after == before
+}
+
+// So does a verdict of `locate_within`, at any margin.
+pub fn settled_locate_within_stays(
+  coarse: Outline,
+  fine: Outline,
+  seen: List<Point>,
+  query: Point,
+  margin: Margin,
+) -> Bool {
+  proved require refines(fine, coarse, seen)
+  claim result
+
+  (before, after) = (coarse.locate_within(query, margin), fine.locate_within(query, margin))
+  spec target = corners_at([query])
+  proof polygons_close_in(coarse, fine, seen)
+  proof more_points_cover([query], [query])
+  proof covers_are_no_farther(coarse.outer(), target, fine.outer(), target)
+  proof covers_are_no_farther(corners_at(fine.inner()), target, corners_at(coarse.inner()), target)
+  before == :undecided or after == before
+}
+
+// So does a verdict of `proximity`, whether one summary gains directions or both do.
+pub fn settled_proximity_stays(
+  a: Outline,
+  fine_a: Outline,
+  in_a: List<Point>,
+  b: Outline,
+  fine_b: Outline,
+  in_b: List<Point>,
+  margin: Margin,
+) -> Bool {
+  proved require refines(fine_a, a, in_a) and refines(fine_b, b, in_b)
+  claim result
+
+  (before, after) = (a.proximity(b, margin), fine_a.proximity(fine_b, margin))
+  proof polygons_close_in(a, fine_a, in_a)
+  proof polygons_close_in(b, fine_b, in_b)
+  proof covers_are_no_farther(a.outer(), b.outer(), fine_a.outer(), fine_b.outer())
+  proof covers_are_no_farther(
+    corners_at(fine_a.inner()),
+    corners_at(fine_b.inner()),
+    corners_at(a.inner()),
+    corners_at(b.inner()),
+  )
+  before == :undecided or after == before
+}
+
+// ---- Directions ----
+
+// However each was made, sets that point the same ways are equal, so their summaries can merge.
+pub proof fn same_ways_make_equal_sets(a: Directions, b: Directions) {
+  require has_ways_of(a.list, b.list), has_ways_of(b.list, a.list)
+  claim a == b
+
+  same_ways_are_members(a.list, b.list)
+  same_ways_are_members(b.list, a.list)
+  same_members_sorted(a.list, b.list, (first, second) => comes_before(ahead(first), ahead(second)))
 }

@@ -1,15 +1,9 @@
 // Why adding directions can only grow the inner polygon and shrink the outer one.
 
-import ../outline { Outline }
-import ../plane { Point }
-import ../terms { corners_at, has_ways_of, is_enclosed }
-import ./extremes { only_one_is_farthest }
-import ./nesting { covers, more_points_cover }
-import ./shortest { same_ways_are_members }
+part of proved
 
-pub proof fn polygons_close_in(coarse: Outline, fine: Outline, seen: [Point]) {
-  require coarse.summarizes(seen), fine.summarizes(seen)
-  require has_ways_of(fine.directions.list, coarse.directions.list)
+proof fn polygons_close_in(coarse: Outline, fine: Outline, seen: [Point]) {
+  require refines(fine, coarse, seen)
   claim covers(corners_at(fine.inner()), corners_at(coarse.inner()))
   claim covers(coarse.outer(), fine.outer())
 
@@ -20,9 +14,8 @@ pub proof fn polygons_close_in(coarse: Outline, fine: Outline, seen: [Point]) {
 }
 
 // In a direction that they share, two summaries of one stream keep the same point.
-pub proof fn lines_are_kept(coarse: Outline, fine: Outline, seen: [Point]) {
-  require coarse.summarizes(seen), fine.summarizes(seen)
-  require has_ways_of(fine.directions.list, coarse.directions.list)
+proof fn lines_are_kept(coarse: Outline, fine: Outline, seen: [Point]) {
+  require refines(fine, coarse, seen)
   claim every i, kept in coarse.farthest {
     any k, same in fine.farthest {
       same == kept and fine.directions.list[k] == coarse.directions.list[i]
