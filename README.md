@@ -131,7 +131,7 @@ fn main() {
 | `thinned(directions)` | Returns the summary of the same stream in those directions, and leaves this one as it was. It fails with `MoreDirections` if there are more of them than this one has, or else with `UnknownReach` if this one lacks any of them. That names the first one missing, counterclockwise from the positive x axis. |
 | `inner()` | Returns the inner polygon's vertices, as `Point`s. |
 | `outer()` | Returns the outer polygon's vertices, as exact fractions: `Corner { x, y, denominator }`. A corner's `approximate()` gives two floats for drawing. |
-| `width()`, `diameter()`, `area()` | Returns `Bounds { low, high }`, which are floats that were rounded outward. The width is the narrowest gap between two parallel lines, at any angle. |
+| `width()`, `diameter()`, `area()` | Returns `Bounds { low, high }`, which are floats that were rounded outward. The width is the least breadth between two parallel lines that hold every point, at any angle. |
 | `locate(point)` | Returns `:inside`, `:outside` or `:undecided`. The boundary counts as inside. |
 | `distance_to_point(point)` | Returns `Bounds?`, from the point's distance to the outer polygon up to its distance to the inner one. |
 | `locate_within(point, margin)` | Returns `:inside` if the point is at most `margin` from the inner polygon, `:outside` if it's more than that from the outer one, and otherwise `:undecided`. A margin of 0 is the same as `locate`. |

@@ -1,4 +1,5 @@
-// The fixed set of directions in which an outline keeps points.
+// The fixed set of directions in which an outline keeps points. A *gap* is the angle from one
+// direction to the next.
 
 must not panic
 

@@ -1,5 +1,8 @@
 // The size of a convex polygon, whose vertices run counterclockwise with no repeats and no three in
 // line. Nothing is rounded to the nearest, so the true size is always within its bounds.
+//
+// A *span* is the line between two vertices, and the diameter is the longest span. The *breadth* at
+// a side is how far the polygon reaches from that side's line, and the width is the least breadth.
 
 must not panic
 
@@ -19,8 +22,8 @@ import ./proofs/sides {
 }
 import ./proofs/vectors { length_is_positive }
 import ./proofs/widths {
-  gap, gap_holds_polygon, gaps_are_at_least, least_gap_can_shrink, no_gap_is_narrower,
-  segment_has_no_width, width_bounds_widen,
+  breadth, breadth_holds_polygon, breadths_are_at_least, least_breadth_can_shrink,
+  no_breadth_is_narrower, segment_has_no_width, width_bounds_widen,
 }
 import ./ratio { Ratio, is_size, is_within_one_float, square_of, value_of }
 import ./ring { after }
@@ -93,13 +96,13 @@ pub fn diameter(vertices: [Corner]) -> Bounds {
   var longest = Fraction.zero()
   spec var exact = Ratio { top: 0 }
   for i in 0..vertices.size {
-    // `longest` is the distance between two vertices, and no pair that's been tried is longer.
+    // `longest` is the span between two vertices, and no pair that's been tried is longer.
     invariant enlarges_to(longest, vertices, exact) and exact.top >= 0 and exact.bottom == 1
     invariant diameter_is_at_least(polygon, exact)
     invariant every k in 0..i { ends_are_near(polygon, k, far[k], exact.top) }
 
     for end in [i, after(i, vertices.size)] {
-      squared = squared_distance(vertices, end, far[i])
+      squared = squared_span_between(vertices, end, far[i])
       spec span = squared_span(polygon[end], polygon[far[i]])
       proof compare_enlarged(squared.value(), span, longest.value(), exact, scale_of(vertices))
       if squared.compare(longest) > 0 {
@@ -127,23 +130,23 @@ pub fn width(vertices: [Corner]) -> Bounds {
   if vertices.size >= 3 {
     far = opposites(vertices)
     for i in 0..vertices.size {
-      // `narrowest` is the least of the gaps so far, and the polygon fits in it.
+      // `narrowest` is the least of the breadths so far, and the polygon fits in it.
       invariant enlarges_to(narrowest, vertices, exact)
-        and gaps_are_at_least(polygon, far, i, exact)
+        and breadths_are_at_least(polygon, far, i, exact)
       invariant i == 0 or width_is_at_most(polygon, exact)
 
-      squared = squared_gap(vertices, i, far[i])
-      spec here = gap(polygon, i, far[i])
+      squared = squared_breadth(vertices, i, far[i])
+      spec here = breadth(polygon, i, far[i])
       proof compare_enlarged(narrowest.value(), exact, squared.value(), here, scale_of(vertices))
       if i == 0 or squared.compare(narrowest) < 0 {
-        proof gap_holds_polygon(polygon, i, far[i])
-        proof if i > 0 { least_gap_can_shrink(polygon, far, i, exact, here) }
+        proof breadth_holds_polygon(polygon, i, far[i])
+        proof if i > 0 { least_breadth_can_shrink(polygon, far, i, exact, here) }
         narrowest = squared
         spec exact = here
       }
     }
 
-    proof no_gap_is_narrower(polygon, far, exact)
+    proof no_breadth_is_narrower(polygon, far, exact)
   }
 
   bounds = narrowest.root_bounds()
@@ -152,8 +155,8 @@ pub fn width(vertices: [Corner]) -> Bounds {
   bounds
 }
 
-// For each side, returns the position of the vertex that's farthest from its line. The narrowest
-// gap between parallel lines is between one such pair, and so is the longest distance.
+// For each side, returns the position of the vertex that's farthest from its line. The least
+// breadth is between one such pair, and so is the longest span.
 //
 // This is the method of rotating calipers. The opposite vertex only moves forward as the sides go
 // round, so it takes linear time.
@@ -206,20 +209,20 @@ fn climb(vertices: [Corner], i: Size, start: Size) -> Size {
 
 // The square of the distance from side `i`'s line to vertex `far`. A triangle's height is twice its
 // area over its base.
-fn squared_gap(vertices: [Corner], i: Size, far: Size) -> Fraction {
+fn squared_breadth(vertices: [Corner], i: Size, far: Size) -> Fraction {
   require vertices.size >= 3, i < vertices.size, far < vertices.size
   proved require is_convex(enlarged(vertices))
-  claim enlarges_to(result, vertices, gap(enlarged(vertices), i, far))
+  claim enlarges_to(result, vertices, breadth(enlarged(vertices), i, far))
 
   to = after(i, vertices.size)
   triangle = doubled_area(vertices, i, far)
-  base = squared_distance(vertices, i, to)
+  base = squared_span_between(vertices, i, to)
   proof side_has_length(vertices, i, to, base)
-  proof gap_enlarges(vertices, i, far, triangle, base)
+  proof breadth_enlarges(vertices, i, far, triangle, base)
   triangle.squared().divided_by(base)
 }
 
-fn squared_distance(vertices: [Corner], a: Size, b: Size) -> Fraction {
+fn squared_span_between(vertices: [Corner], a: Size, b: Size) -> Fraction {
   spec polygon = enlarged(vertices)
   require a < vertices.size, b < vertices.size
   claim enlarges_to(result, vertices, squared_span(polygon[a], polygon[b]))

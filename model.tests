@@ -37,9 +37,7 @@ pub fn turn(a: Place, b: Place, c: Place) -> Integer {
   b.x.sub(a.x).mul(c.y.sub(a.y)).sub(b.y.sub(a.y).mul(c.x.sub(a.x)))
 }
 
-pub fn squared_distance(a: Place, b: Place) -> Integer {
-  b.x.sub(a.x).pow(2).add(b.y.sub(a.y).pow(2))
-}
+pub fn squared_span(a: Place, b: Place) -> Integer { b.x.sub(a.x).pow(2).add(b.y.sub(a.y).pow(2)) }
 
 // The vertices of the convex outline, counterclockwise, found by gift wrapping.
 pub fn hull(all: [Place]) -> List<Place> {
@@ -55,7 +53,7 @@ pub fn hull(all: [Place]) -> List<Place> {
     var next = current
     for other in all {
       side = turn(current, next, other).sign()
-      is_farther = squared_distance(current, other).compare(squared_distance(current, next)) > 0
+      is_farther = squared_span(current, other).compare(squared_span(current, next)) > 0
       if side < 0 or (side == 0 and is_farther) { next = other }
     }
 
@@ -128,7 +126,7 @@ pub fn area(polygon: Enlarged) -> Ratio {
 }
 
 pub fn squared_diameter(polygon: Enlarged) -> Ratio {
-  top = largest(polygon.vertices.flat_map(a => polygon.vertices.map(b => squared_distance(a, b))))
+  top = largest(polygon.vertices.flat_map(a => polygon.vertices.map(b => squared_span(a, b))))
   Ratio { top, bottom: polygon.scale.pow(2) }
 }
 
@@ -138,12 +136,12 @@ pub fn squared_width(polygon: Enlarged) -> Ratio {
   if polygon.vertices.size < 2 { return narrowest }
   for i, a in polygon.vertices {
     b = polygon.vertices[(i + 1) % polygon.vertices.size]
-    gap = Ratio {
+    breadth = Ratio {
       top: largest(polygon.vertices.map(c => turn(a, b, c))).pow(2),
-      bottom: squared_distance(a, b).mul(polygon.scale.pow(2)),
+      bottom: squared_span(a, b).mul(polygon.scale.pow(2)),
     }
 
-    if i == 0 or gap.is_at_most(narrowest) { narrowest = gap }
+    if i == 0 or breadth.is_at_most(narrowest) { narrowest = breadth }
   }
 
   narrowest
@@ -151,7 +149,7 @@ pub fn squared_width(polygon: Enlarged) -> Ratio {
 
 // The square of the shortest line from one polygon to the other. Those lines, drawn from the
 // origin, end in the convex outline of the lines between vertices.
-pub fn squared_separation(a: Enlarged, b: Enlarged) -> Ratio {
+pub fn squared_distance(a: Enlarged, b: Enlarged) -> Ratio {
   ends = hull(a.vertices.flat_map(from => {
     b.vertices.map(to => to.times(a.scale).minus(from.times(b.scale)))
   }))
@@ -169,8 +167,8 @@ pub fn squared_separation(a: Enlarged, b: Enlarged) -> Ratio {
 
 // An end is the nearest point unless the triangle's angle there is acute.
 fn squared_distance_to_side(query: Place, a: Place, b: Place) -> Ratio {
-  (to_a, to_b) = (squared_distance(query, a), squared_distance(query, b))
-  side = squared_distance(a, b)
+  (to_a, to_b) = (squared_span(query, a), squared_span(query, b))
+  side = squared_span(a, b)
   if to_a.add(side).compare(to_b) <= 0 { return Ratio { top: to_a, bottom: Integer.from_int(1) } }
   if to_b.add(side).compare(to_a) <= 0 { return Ratio { top: to_b, bottom: Integer.from_int(1) } }
   Ratio { top: turn(a, b, query).pow(2), bottom: side }

@@ -247,7 +247,7 @@ pub fn Outline.outer(self) -> List<Corner> {
   vertices
 }
 
-// Bounds the narrowest gap, at any angle, between two parallel lines that hold the whole stream.
+// Bounds the whole stream's least breadth, between two parallel lines at any angle that hold it.
 pub fn Outline.width(self) -> Bounds {
   claim terminates
   claim is_size(result.low) and is_size(result.high)

@@ -1,9 +1,9 @@
 // The exact distance between two convex polygons, whose vertices run counterclockwise with no
 // repeats and no three in line. Either may be a segment or a point.
 //
-// Along any heading there's a *gap* from the front of our polygon to the back of theirs, which is 0
-// unless theirs is wholly ahead. The distance is the widest gap. So polygons that touch, cross or
-// hold one another need no case of their own, since they have no gap at any angle.
+// Across any heading there's a *strip* from the front of our polygon to the back of theirs, whose
+// width is 0 unless theirs is wholly ahead. The widest strip gives the distance. So polygons that
+// touch, cross or hold one another need no case of their own, since no strip fits between them.
 
 must not panic
 
@@ -13,9 +13,9 @@ import ./fraction { Bounds, Fraction }
 import ./offsets { Heading, Offset, offset }
 import ./proofs/calipers {
   Grip, arc_is_covered, are_convex, axis, exit, first_stop, grips, is_slight_turn, nearest_in_arc,
-  next_stop_grips, quarters_are_covered, quarters_join, stop_adds_gap, stops_left,
+  next_stop_grips, quarters_are_covered, quarters_join, stop_adds_strip, stops_left,
 }
-import ./proofs/distances { distance_is_unique, no_heading_has_no_gap, quotient }
+import ./proofs/distances { distance_is_unique, no_heading_has_no_strip, quotient }
 import ./proofs/scaling { enlarging_keeps_order }
 import ./proofs/sides { is_top }
 import ./ratio { Ratio, square_of }
@@ -97,7 +97,7 @@ fn squared_distance(ours: [Corner], theirs: [Corner]) -> Fraction {
   claim terminates
   claim distance_is_at_least(ours, theirs, result.value())
   claim distance_is_at_most(ours, theirs, result.value()) by {
-    no_heading_has_no_gap(ours, theirs, result.value())
+    no_heading_has_no_strip(ours, theirs, result.value())
   }
 
   start = Heading.along_x()
@@ -110,14 +110,14 @@ fn squared_distance(ours: [Corner], theirs: [Corner]) -> Fraction {
 
   // They go a quarter turn at a time, since `is_before` can't put a whole turn in order.
   for quarter in 0..4 {
-    // `widest` is a gap between the polygons, and none in the quarters so far is wider.
+    // `widest` is a strip between the polygons, and none in the quarters so far is wider.
     invariant distance_is_at_least(ours, theirs, widest.value())
       and quarters_are_covered(ours, theirs, quarter, widest.value())
     invariant calipers.grip(ours, theirs) and calipers.heading.value() == axis(quarter)
 
-    gap = calipers.turn_quarter(ours, theirs)
-    proof quarters_join(ours, theirs, quarter, widest.value(), gap.value())
-    widest = widest.max(gap)
+    strip = calipers.turn_quarter(ours, theirs)
+    proof quarters_join(ours, theirs, quarter, widest.value(), strip.value())
+    widest = widest.max(strip)
   }
 
   widest
@@ -141,7 +141,7 @@ fn front(vertices: [Corner], heading: Heading) -> Size {
   best
 }
 
-// Makes a quarter turn to the left, and returns the square of the widest gap on the way.
+// Makes a quarter turn to the left, and returns the square of the widest strip on the way.
 fn Calipers.turn_quarter(edit self, ours: [Corner], theirs: [Corner]) -> Fraction {
   require @ours < ours.size, @theirs < theirs.size
   proved require are_convex(ours, theirs) and @grip(ours, theirs)
@@ -154,7 +154,7 @@ fn Calipers.turn_quarter(edit self, ours: [Corner], theirs: [Corner]) -> Fractio
   var widest = Fraction.zero()
   most_stops = ours.size + theirs.size + 1  // One for each side, and one at the end.
   for stops in 0..most_stops {
-    // `widest` is a gap between the polygons, and none that the calipers have passed is wider.
+    // `widest` is a strip between the polygons, and none that the calipers have passed is wider.
     invariant distance_is_at_least(ours, theirs, widest.value())
       and arc_is_covered(ours, theirs, start, @heading.value(), widest.value())
 
@@ -166,8 +166,8 @@ fn Calipers.turn_quarter(edit self, ours: [Corner], theirs: [Corner]) -> Fractio
     if not @heading.is_before(end) { break }
     next = @next_stop(ours, theirs, end)
     proof next_stop_grips(ours, theirs, @value(), end.value())
-    proof stop_adds_gap(ours, theirs, start, @value(), next.heading.value(), widest.value())
-    widest = widest.max(widest_gap(ours[@ours], theirs[@theirs], @heading, next.heading))
+    proof stop_adds_strip(ours, theirs, start, @value(), next.heading.value(), widest.value())
+    widest = widest.max(widest_strip(ours[@ours], theirs[@theirs], @heading, next.heading))
     self = next
   }
 
@@ -199,9 +199,9 @@ fn out_across(vertices: [Corner], i: Size) -> Heading {
   offset(vertices[after(i, vertices.size)], vertices[i]).heading().left()
 }
 
-// The square of the widest gap from one vertex to another, along the headings from `first` to
+// The square of the widest strip from one vertex to another, along the headings from `first` to
 // `last`. It's along the one that's nearest to pointing straight there.
-fn widest_gap(from: Corner, to: Corner, first: Heading, last: Heading) -> Fraction {
+fn widest_strip(from: Corner, to: Corner, first: Heading, last: Heading) -> Fraction {
   claim result.value()
     == squared_lead(nearest_in_arc(numerators(from, to), first.value(), last.value()), from, to)
 

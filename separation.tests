@@ -10,7 +10,7 @@ fn expect_squared(a: [Corner], b: [Corner], top: Int, bottom: Int = 1) {
 }
 
 fn expect_model_distance(a: [Corner], b: [Corner]) {
-  exact = model.squared_separation(model.enlarged(a), model.enlarged(b))
+  exact = model.squared_distance(model.enlarged(a), model.enlarged(b))
   expect_both_ways(a, b, Fraction(exact.top, exact.bottom))
 }
 

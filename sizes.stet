@@ -25,7 +25,7 @@ pub spec fn diameter_is_at_most(points: [Vector], squared: Ratio) -> Bool {
   }
 }
 
-// The gap between the two lines that run across a heading, through `a` and through `b`.
+// How far apart `a` and `b` are along a heading.
 pub spec fn squared_spread(heading: Vector, a: Vector, b: Vector) -> Ratio {
   spread = dot(heading, b) - dot(heading, a)
   Ratio { top: spread * spread, bottom: squared_length(heading) }
@@ -104,10 +104,10 @@ pub spec fn squared_lead(heading: Vector, from: Corner, to: Corner) -> Ratio {
 // widest strip runs across the shortest line between their convex outlines, and is as wide as that
 // line is long.
 pub spec fn distance_is_at_least(ours: [Corner], theirs: [Corner], squared: Ratio) -> Bool {
-  any heading: Vector { gap_is_at_least(ours, theirs, heading, squared) }
+  any heading: Vector { strip_is_at_least(ours, theirs, heading, squared) }
 }
 
-pub spec fn gap_is_at_least(
+pub spec fn strip_is_at_least(
   ours: [Corner],
   theirs: [Corner],
   heading: Vector,
@@ -120,10 +120,10 @@ pub spec fn gap_is_at_least(
 
 // Whether no wider strip fits between them, at any angle. It's false if either set is empty.
 pub spec fn distance_is_at_most(ours: [Corner], theirs: [Corner], squared: Ratio) -> Bool {
-  every heading: Vector { gap_is_at_most(ours, theirs, heading, squared) }
+  every heading: Vector { strip_is_at_most(ours, theirs, heading, squared) }
 }
 
-pub spec fn gap_is_at_most(
+pub spec fn strip_is_at_most(
   ours: [Corner],
   theirs: [Corner],
   heading: Vector,

@@ -1,12 +1,12 @@
-// Why calipers that turn once round find the widest gap between two polygons.
+// Why calipers that turn once round find the widest strip between two polygons.
 //
-// They grip the same two vertices from one stop to the next, so every gap on that arc is the lead
+// They grip the same two vertices from one stop to the next, so every strip on that arc is the lead
 // of one vertex over the other. The arcs join up to cover every heading.
 
 import ../corner { Corner }
 import ../ratio { Ratio }
 import ../ring { successor }
-import ../sizes { distance_is_at_least, gap_is_at_most, squared_lead }
+import ../sizes { distance_is_at_least, squared_lead, strip_is_at_most }
 import ../terms { Vector, dot, enlarged, is_convex, numerators, squared_length, turn }
 import ./distances { lead_grows, limit_can_grow, turning_away_shrinks_lead }
 import ./scaling { enlarging_keeps_order }
@@ -263,7 +263,7 @@ proof fn stops_are_ordered(from: Vector, a: Vector, b: Vector, end: Vector) {
   turns_cancel(from, b, a, end)
 }
 
-// Whether no gap on an arc is wider than a limit.
+// Whether no strip on an arc is wider than a limit.
 pub spec fn arc_is_covered(
   ours: [Corner],
   theirs: [Corner],
@@ -272,7 +272,7 @@ pub spec fn arc_is_covered(
   limit: Ratio,
 ) -> Bool {
   every heading: Vector {
-    not is_in_arc(heading, first, last) or gap_is_at_most(ours, theirs, heading, limit)
+    not is_in_arc(heading, first, last) or strip_is_at_most(ours, theirs, heading, limit)
   }
 }
 
@@ -299,15 +299,15 @@ proof fn nearest_has_widest_lead(
   }
 }
 
-proof fn grip_measures_gap(ours: [Corner], theirs: [Corner], grip: Grip) {
+proof fn grip_measures_strip(ours: [Corner], theirs: [Corner], grip: Grip) {
   require grips(ours, theirs, grip)
 
-  spec gap = squared_lead(grip.heading, ours[grip.ours], theirs[grip.theirs])
-  claim distance_is_at_least(ours, theirs, gap)
+  spec strip = squared_lead(grip.heading, ours[grip.ours], theirs[grip.theirs])
+  claim distance_is_at_least(ours, theirs, strip)
 
   prove every i in 0..ours.size {
     every j in 0..theirs.size {
-      gap.is_at_most(squared_lead(grip.heading, ours[i], theirs[j]))
+      strip.is_at_most(squared_lead(grip.heading, ours[i], theirs[j]))
     }
   } by {
     enlarging_keeps_order(ours, grip.heading, i, grip.ours)
@@ -316,7 +316,7 @@ proof fn grip_measures_gap(ours: [Corner], theirs: [Corner], grip: Grip) {
   }
 }
 
-pub proof fn stop_adds_gap(
+pub proof fn stop_adds_strip(
   ours: [Corner],
   theirs: [Corner],
   start: Vector,
@@ -331,12 +331,12 @@ pub proof fn stop_adds_gap(
   spec from = ours[grip.ours]
   spec to = theirs[grip.theirs]
   spec nearest = nearest_in_arc(numerators(from, to), grip.heading, stop)
-  spec gap = squared_lead(nearest, from, to)
+  spec strip = squared_lead(nearest, from, to)
 
   require before.bottom > 0
 
-  spec widest = before.max(gap)
-  claim distance_is_at_least(ours, theirs, gap)
+  spec widest = before.max(strip)
+  claim distance_is_at_least(ours, theirs, strip)
     and arc_is_covered(ours, theirs, start, stop, widest)
 
   if nearest != grip.heading and nearest != stop {
@@ -353,9 +353,9 @@ pub proof fn stop_adds_gap(
     )
   }
 
-  grip_measures_gap(ours, theirs, Grip { ..grip, heading: nearest })
+  grip_measures_strip(ours, theirs, Grip { ..grip, heading: nearest })
   prove every heading: Vector {
-    if is_in_arc(heading, start, stop) { gap_is_at_most(ours, theirs, heading, widest) }
+    if is_in_arc(heading, start, stop) { strip_is_at_most(ours, theirs, heading, widest) }
   } by {
     if is_in_arc(heading, start, grip.heading) {
       limit_can_grow(ours, theirs, heading, before, widest)
@@ -390,7 +390,7 @@ pub spec fn quarters_are_covered(
   limit: Ratio,
 ) -> Bool {
   every heading: Vector {
-    quadrant(heading) >= count or gap_is_at_most(ours, theirs, heading, limit)
+    quadrant(heading) >= count or strip_is_at_most(ours, theirs, heading, limit)
   }
 }
 
@@ -399,12 +399,12 @@ pub proof fn quarters_join(
   theirs: [Corner],
   count: Int,
   before: Ratio,
-  gap: Ratio,
+  strip: Ratio,
 ) {
   require 0 <= count < 4, quarters_are_covered(ours, theirs, count, before)
-  require arc_is_covered(ours, theirs, axis(count), axis(count + 1), gap)
-  require before.bottom > 0, gap.bottom > 0
+  require arc_is_covered(ours, theirs, axis(count), axis(count + 1), strip)
+  require before.bottom > 0, strip.bottom > 0
 
-  spec widest = before.max(gap)
+  spec widest = before.max(strip)
   claim quarters_are_covered(ours, theirs, count + 1, widest)
 }

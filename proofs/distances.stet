@@ -1,13 +1,13 @@
-// Facts about the gaps between two sets of points.
+// Facts about the strips between two sets of points.
 
 import ../corner { Corner }
 import ../ratio { Ratio }
-import ../sizes { distance_is_at_least, distance_is_at_most, gap_is_at_most, squared_lead }
+import ../sizes { distance_is_at_least, distance_is_at_most, squared_lead, strip_is_at_most }
 import ../terms { Vector, dot, numerators, squared_length, turn }
 
-pub proof fn no_heading_has_no_gap(ours: [Corner], theirs: [Corner], limit: Ratio) {
+pub proof fn no_heading_has_no_strip(ours: [Corner], theirs: [Corner], limit: Ratio) {
   require ours.size > 0, theirs.size > 0, limit.top >= 0
-  claim gap_is_at_most(ours, theirs, Vector { x: 0, y: 0 }, limit)
+  claim strip_is_at_most(ours, theirs, Vector { x: 0, y: 0 }, limit)
 }
 
 pub proof fn limit_can_grow(
@@ -18,8 +18,8 @@ pub proof fn limit_can_grow(
   more: Ratio,
 ) {
   require limit.bottom > 0, more.bottom >= 0, limit.is_at_most(more)
-  require gap_is_at_most(ours, theirs, heading, limit)
-  claim gap_is_at_most(ours, theirs, heading, more)
+  require strip_is_at_most(ours, theirs, heading, limit)
+  claim strip_is_at_most(ours, theirs, heading, more)
 }
 
 // A distance that's known exactly settles whether it's at least, or at most, any other.
@@ -51,16 +51,16 @@ pub spec fn quotient(ahead: Int, length: Int, under: Int) -> Ratio {
 pub proof fn distance_is_mutual(ours: [Corner], theirs: [Corner], limit: Ratio) {
   claim distance_is_at_most(ours, theirs, limit) == distance_is_at_most(theirs, ours, limit)
 
-  if distance_is_at_most(ours, theirs, limit) { gaps_reverse(ours, theirs, limit) }
+  if distance_is_at_most(ours, theirs, limit) { strips_reverse(ours, theirs, limit) }
 }
 
-proof fn gaps_reverse(ours: [Corner], theirs: [Corner], limit: Ratio) {
+proof fn strips_reverse(ours: [Corner], theirs: [Corner], limit: Ratio) {
   require distance_is_at_most(ours, theirs, limit)
   claim distance_is_at_most(theirs, ours, limit)
 
-  prove every heading: Vector { gap_is_at_most(theirs, ours, heading, limit) } by {
+  prove every heading: Vector { strip_is_at_most(theirs, ours, heading, limit) } by {
     back = heading.times(-1)
-    prove gap_is_at_most(ours, theirs, back, limit)
+    prove strip_is_at_most(ours, theirs, back, limit)
     prove every a in ours {
       every b in theirs { squared_lead(back, a, b) == squared_lead(heading, b, a) }
     }

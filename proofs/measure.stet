@@ -121,7 +121,13 @@ proof fn rounding_keeps_width(vertices: [Corner], squared: Fraction, exact: Rati
   width_bounds_widen(polygon, low.scaled(scale), exact, high.scaled(scale))
 }
 
-proof fn gap_enlarges(vertices: [Corner], i: Size, far: Size, triangle: Fraction, base: Fraction) {
+proof fn breadth_enlarges(
+  vertices: [Corner],
+  i: Size,
+  far: Size,
+  triangle: Fraction,
+  base: Fraction,
+) {
   spec polygon = enlarged(vertices)
 
   require i < vertices.size, far < vertices.size
@@ -132,8 +138,8 @@ proof fn gap_enlarges(vertices: [Corner], i: Size, far: Size, triangle: Fraction
     .squared()
     .over(base.value())
     .scaled(scale_of(vertices))
-    .is_same_as(gap(polygon, i, far))
-  claim gap(polygon, i, far).bottom == squared_length(sides.side(polygon, i))
+    .is_same_as(breadth(polygon, i, far))
+  claim breadth(polygon, i, far).bottom == squared_length(sides.side(polygon, i))
 
   quotient_enlarges(
     triangle.value(),

@@ -4,8 +4,8 @@ import ../corner { Corner }
 import ../plane { Point }
 import ../ratio { Ratio }
 import ../sizes {
-  distance_is_at_least, distance_is_at_most, gap_is_at_least, gap_is_at_most, squared_lead,
-  squared_span,
+  distance_is_at_least, distance_is_at_most, squared_lead, squared_span, strip_is_at_least,
+  strip_is_at_most,
 }
 import ../terms {
   Vector, corners_at, dot, is_within, is_within_corners, lead, numerators, place, squared_length,
@@ -51,17 +51,18 @@ pub proof fn covers_are_no_farther(a: [Corner], b: [Corner], in_a: [Corner], in_
   prove every limit: Ratio {
     every heading: Vector {
       if limit.bottom >= 0 {
-        (gap_is_at_least(in_a, in_b, heading, limit) or not gap_is_at_least(a, b, heading, limit))
-          and (gap_is_at_most(a, b, heading, limit)
-            or not gap_is_at_most(in_a, in_b, heading, limit))
+        (strip_is_at_least(in_a, in_b, heading, limit)
+            or not strip_is_at_least(a, b, heading, limit))
+          and (strip_is_at_most(a, b, heading, limit)
+            or not strip_is_at_most(in_a, in_b, heading, limit))
       }
     }
   } by {
-    covers_narrow_gap(a, b, in_a, in_b, heading, limit)
+    covers_narrow_strip(a, b, in_a, in_b, heading, limit)
   }
 }
 
-proof fn covers_narrow_gap(
+proof fn covers_narrow_strip(
   a: [Corner],
   b: [Corner],
   in_a: [Corner],
@@ -70,13 +71,13 @@ proof fn covers_narrow_gap(
   limit: Ratio,
 ) {
   require covers(a, in_a), covers(b, in_b), limit.bottom >= 0
-  claim if gap_is_at_least(a, b, heading, limit) { gap_is_at_least(in_a, in_b, heading, limit) }
-  claim if gap_is_at_most(in_a, in_b, heading, limit) { gap_is_at_most(a, b, heading, limit) }
+  claim if strip_is_at_least(a, b, heading, limit) { strip_is_at_least(in_a, in_b, heading, limit) }
+  claim if strip_is_at_most(in_a, in_b, heading, limit) { strip_is_at_most(a, b, heading, limit) }
 
   back = heading.times(-1)
   prove every from in in_a {
     every to in in_b {
-      gap_is_at_most(a, b, heading, squared_lead(heading, from, to))
+      strip_is_at_most(a, b, heading, squared_lead(heading, from, to))
     }
   } by {
     if a.first_where(vertex => dot(heading, numerators(from, vertex)) >= 0) is some(front)
@@ -92,7 +93,7 @@ pub proof fn within_is_no_distance(query: Point, vertices: [Corner]) {
     == is_within_corners(query, vertices)
 
   prove every heading: Vector {
-    gap_is_at_most(vertices, target, heading, Ratio { top: 0 })
+    strip_is_at_most(vertices, target, heading, Ratio { top: 0 })
       == any vertex in vertices { lead(heading, vertex, query) >= 0 }
   } by {
     prove every vertex in vertices {
@@ -128,7 +129,7 @@ pub proof fn pair_bounds_distance(
   }
 
   prove every heading: Vector {
-    gap_is_at_most(corners_at(ours), corners_at(theirs), heading, span)
+    strip_is_at_most(corners_at(ours), corners_at(theirs), heading, span)
   } by {
     lead_is_at_most_span(heading, a, b)
   }

@@ -14,7 +14,7 @@ import ./spans { has_all, holds_enlarged, stays_below_top, top }
 import ./vectors { area_is_depth, dots_cancel, length_is_positive, outward, signs_multiply }
 
 // The square of the distance from side `i`'s line to vertex `k`.
-pub spec fn gap(polygon: [Vector], i: Int, k: Int) -> Ratio {
+pub spec fn breadth(polygon: [Vector], i: Int, k: Int) -> Ratio {
   opaque
 
   require 0 <= i < polygon.size, 0 <= k < polygon.size
@@ -26,49 +26,54 @@ pub spec fn gap(polygon: [Vector], i: Int, k: Int) -> Ratio {
 }
 
 // Whether each of the first `count` sides is at least this far from its opposite vertex.
-pub spec fn gaps_are_at_least(polygon: [Vector], far: [Size], count: Int, least: Ratio) -> Bool {
+pub spec fn breadths_are_at_least(
+  polygon: [Vector],
+  far: [Size],
+  count: Int,
+  least: Ratio,
+) -> Bool {
   count <= far.size and least.bottom > 0 and every i in 0..count {
     is_opposite(polygon, i, far[i])
-      and gap(polygon, i, far[i]).bottom > 0
-      and least.is_at_most(gap(polygon, i, far[i]))
+      and breadth(polygon, i, far[i]).bottom > 0
+      and least.is_at_most(breadth(polygon, i, far[i]))
   }
 }
 
-pub proof fn least_gap_can_shrink(
+pub proof fn least_breadth_can_shrink(
   polygon: [Vector],
   far: [Size],
   count: Int,
   least: Ratio,
   less: Ratio,
 ) {
-  require gaps_are_at_least(polygon, far, count, least), less.bottom > 0, less.is_at_most(least)
-  claim gaps_are_at_least(polygon, far, count, less)
+  require breadths_are_at_least(polygon, far, count, least), less.bottom > 0, less.is_at_most(least)
+  claim breadths_are_at_least(polygon, far, count, less)
 }
 
-pub proof fn gap_holds_polygon(polygon: [Vector], i: Int, far: Int) {
+pub proof fn breadth_holds_polygon(polygon: [Vector], i: Int, far: Int) {
   require has_area(polygon), is_opposite(polygon, i, far)
-  claim width_is_at_most(polygon, gap(polygon, i, far))
+  claim width_is_at_most(polygon, breadth(polygon, i, far))
 
   (from, to) = (polygon[i], polygon[next(polygon, i)])
   heading = outward(from, to)
   length_is_positive(heading)
   prove every a in 0..polygon.size {
     every b in 0..polygon.size {
-      squared_spread(heading, polygon[a], polygon[b]).is_at_most(gap(polygon, i, far))
+      squared_spread(heading, polygon[a], polygon[b]).is_at_most(breadth(polygon, i, far))
     }
   } by {
-    gap_holds_pair(polygon, i, far, a, b)
+    breadth_holds_pair(polygon, i, far, a, b)
   }
 }
 
-proof fn gap_holds_pair(polygon: [Vector], i: Int, far: Int, a: Int, b: Int) {
+proof fn breadth_holds_pair(polygon: [Vector], i: Int, far: Int, a: Int, b: Int) {
   require has_area(polygon),
     is_opposite(polygon, i, far),
     0 <= a < polygon.size,
     0 <= b < polygon.size
 
   spec heading = outward(polygon[i], polygon[next(polygon, i)])
-  claim squared_spread(heading, polygon[a], polygon[b]).is_at_most(gap(polygon, i, far))
+  claim squared_spread(heading, polygon[a], polygon[b]).is_at_most(breadth(polygon, i, far))
 
   (from, to, most) = (polygon[i], polygon[next(polygon, i)], height(polygon, i, far))
   is_left_of_side(polygon, i, a)
@@ -99,8 +104,8 @@ pub proof fn segment_has_no_width(polygon: [Vector]) {
 }
 
 // Calipers that only touch two vertices close as they turn, until one of them lies along a side.
-pub proof fn no_gap_is_narrower(polygon: [Vector], far: [Size], least: Ratio) {
-  require has_area(polygon), gaps_are_at_least(polygon, far, polygon.size, least)
+pub proof fn no_breadth_is_narrower(polygon: [Vector], far: [Size], least: Ratio) {
+  require has_area(polygon), breadths_are_at_least(polygon, far, polygon.size, least)
   claim width_is_at_least(polygon, least)
 
   prove every heading: Vector {
@@ -111,9 +116,9 @@ pub proof fn no_gap_is_narrower(polygon: [Vector], far: [Size], least: Ratio) {
     falls_after_last_top(polygon, heading)
     prove dot(back, polygon[next(polygon, a)]) <= dot(back, polygon[b])
     if meets_side_first(polygon, heading, a, b) {
-      closing_reaches_a_gap(polygon, far, least, heading, a, b)
+      closing_reaches_a_breadth(polygon, far, least, heading, a, b)
     } else {
-      closing_reaches_a_gap(polygon, far, least, back, b, a)
+      closing_reaches_a_breadth(polygon, far, least, back, b, a)
     }
   }
 }
@@ -142,7 +147,7 @@ spec fn meets_side_first(polygon: [Vector], heading: Vector, a: Int, b: Int) -> 
   }
 }
 
-proof fn closing_reaches_a_gap(
+proof fn closing_reaches_a_breadth(
   polygon: [Vector],
   far: [Size],
   least: Ratio,
@@ -150,7 +155,7 @@ proof fn closing_reaches_a_gap(
   a: Int,
   b: Int,
 ) {
-  require has_area(polygon), gaps_are_at_least(polygon, far, polygon.size, least)
+  require has_area(polygon), breadths_are_at_least(polygon, far, polygon.size, least)
   require is_grip(polygon, heading, a, b), meets_side_first(polygon, heading, a, b)
   claim least.is_at_most(squared_spread(heading, polygon[b], polygon[a]))
 
@@ -158,7 +163,7 @@ proof fn closing_reaches_a_gap(
   closing_keeps_grip(polygon, heading, a, b, i)
   peak_is_highest(polygon, i, b, far[i])
   peak_is_highest(polygon, i, far[i], b)
-  prove gap(polygon, i, b) == gap(polygon, i, far[i])
+  prove breadth(polygon, i, b) == breadth(polygon, i, far[i])
 }
 
 proof fn closing_keeps_grip(polygon: [Vector], heading: Vector, a: Int, b: Int, i: Int) {
@@ -168,7 +173,7 @@ proof fn closing_keeps_grip(polygon: [Vector], heading: Vector, a: Int, b: Int, 
   require i == if closes_leftward(polygon, heading, a, b) { a } else { previous(polygon, a) }
   claim turn(side(polygon, i), side(polygon, previous(polygon, b))) >= 0
   claim turn(side(polygon, i), side(polygon, b)) <= 0
-  claim gap(polygon, i, b).is_at_most(squared_spread(heading, polygon[b], polygon[a]))
+  claim breadth(polygon, i, b).is_at_most(squared_spread(heading, polygon[b], polygon[a]))
 
   (back, base) = (heading.times(-1), side(polygon, i))
   (rise, fall) = (polygon[a].minus(polygon[b]), polygon[b].minus(polygon[a]))

@@ -52,10 +52,10 @@ test "it only says that a robot kept clear if positions show that" (
   robot: Positions,
   zone: Positions,
 ) {
-  squared_gaps = robot.flat_map(a => zone.map(b => (a.0 - b.0).pow(2) + (a.1 - b.1).pow(2)))
+  squared_spans = robot.flat_map(a => zone.map(b => (a.0 - b.0).pow(2) + (a.1 - b.1).pow(2)))
   said = clearance(logged(robot), logged(zone))
-  expect (said == "There was nothing to check.") == squared_gaps.is_empty()
-  if said == "It kept clear." { expect squared_gaps.min() is some(least) and least > 5 * 5 }
+  expect (said == "There was nothing to check.") == squared_spans.is_empty()
+  if said == "It kept clear." { expect squared_spans.min() is some(least) and least > 5 * 5 }
 }
 END
 

@@ -159,7 +159,7 @@ test "a step that comes near a zone is never cleared by merged or overlapping lo
   zone = summary(directions, [spot.point()])
   for cut in 1..positions.size {
     step = model.outline_of(positions[cut - 1..=cut])
-    if model.squared_separation(step, model.outline_of([spot.point()])).is_at_most(squared(1.0)) {
+    if model.squared_distance(step, model.outline_of([spot.point()])).is_at_most(squared(1.0)) {
       var merged = summary(directions, positions[..cut])
       merged.merge(summary(directions, positions[cut..]))
       expect merged.proximity(zone, 1) != :apart
@@ -222,9 +222,9 @@ data Distances { outer: Ratio, full: Ratio, inner: Ratio }
 
 fn model_distances(a: Outline, in_a: [Point], b: Outline, in_b: [Point]) -> Distances {
   Distances {
-    outer: model.squared_separation(model.enlarged(a.outer()), model.enlarged(b.outer())),
-    full: model.squared_separation(model.outline_of(in_a), model.outline_of(in_b)),
-    inner: model.squared_separation(model.outline_of(a.inner()), model.outline_of(b.inner())),
+    outer: model.squared_distance(model.enlarged(a.outer()), model.enlarged(b.outer())),
+    full: model.squared_distance(model.outline_of(in_a), model.outline_of(in_b)),
+    inner: model.squared_distance(model.outline_of(a.inner()), model.outline_of(b.inner())),
   }
 }
 
