@@ -1,14 +1,22 @@
 // Inputs that several modules' tests share.
 
+import ./corner { Corner }
 import ./directions { Directions }
 import ./outline { Outline }
 import ./plane { Component, Direction, Point }
 
 pub fn points_at(pairs: [(Int, Int)]) -> List<Point> { pairs.map(((x, y)) => Point { x, y }) }
 
+pub fn polygon(pairs: [(Int, Int)]) -> List<Corner> { pairs.map(((x, y)) => Corner { x, y }) }
+
 pub fn toward(pairs: [(Component, Component)]) -> List<Direction> {
   pairs.map(((x, y)) => Direction { x, y })
 }
+
+pub fn nearest_int(number: F64) -> Int { number.round().to_int() else panic("it's a small number") }
+
+// A spread of this many directions in all.
+pub fn spread_of(count: Int) -> Directions { Directions.spread(count / 4) }
 
 pub fn summary(directions: Directions, points: [Point]) -> Outline {
   var outline = Outline.new(directions)

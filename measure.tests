@@ -1,5 +1,7 @@
 import ./directions { Directions }
-import ./helpers { Choice, Stream, diamond, far_corners, nearly_parallel, points_at, summary }
+import ./helpers {
+  Choice, Stream, diamond, far_corners, nearest_int, nearly_parallel, points_at, summary,
+}
 import ./model { Enlarged }
 import ./plane { Point }
 
@@ -51,10 +53,7 @@ test "bounds hold for polygons with many sides" {
     angle = F64(i * 6).to_radians()
     x = radius * angle.cos()
     y = radius * angle.sin() * squash + x * (1.0 - squash)
-    Point {
-      x: x.round().to_int() else panic("it's small"),
-      y: y.round().to_int() else panic("it's small"),
-    }
+    Point { x: nearest_int(x), y: nearest_int(y) }
   })
 
   expect_model_sizes(Directions.spread(each(2, 3, 8)), points)
@@ -113,11 +112,9 @@ fn expect_model_sizes(directions: Directions, points: [Point]) {
   }
 
   nest.expect_bounds(outline.area(), model.area, model.ratio_of)
-  nest.expect_bounds(outline.width(), model.squared_width, squared)
-  nest.expect_bounds(outline.diameter(), model.squared_diameter, squared)
+  nest.expect_bounds(outline.width(), model.squared_width, model.square_of)
+  nest.expect_bounds(outline.diameter(), model.squared_diameter, model.square_of)
 }
-
-fn squared(length: F64) -> model.Ratio { model.ratio_of(length).squared() }
 
 fn Nest.expect_bounds(
   self,

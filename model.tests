@@ -94,6 +94,8 @@ pub fn ratio_of(number: F64) -> Ratio {
   }
 }
 
+pub fn square_of(length: F64) -> Ratio { ratio_of(length).squared() }
+
 // Reads a decimal's exact value, as a person would. It may have an exponent, as 1.5e-7 does.
 fn ratio_of_text(text: Str) -> Ratio {
   (number, suffix) = text.cut('e')

@@ -1,6 +1,6 @@
 import ./helpers {
-  Choice, Spot, Stream, box, diamond, far_corners, nearly_parallel, points_at, summary, toward,
-  triangle, untidy_axes,
+  Choice, Spot, Stream, box, diamond, far_corners, nearly_parallel, points_at, polygon, summary,
+  toward, triangle, untidy_axes,
 }
 import ./model
 
@@ -90,7 +90,7 @@ test "a point between the two polygons is undecided" {
 test "a point that was added but lost its tie can be undecided" {
   outline = summary(Directions.of(toward([(1, 0), (0, 1), (-1, -1)])), box)
   expect outline.inner() == points_at([(40, 30), (0, 30), (0, 0)])
-  expect outline.outer() == whole_corners([(40, 30), (-30, 30), (40, -40)])
+  expect outline.outer() == polygon([(40, 30), (-30, 30), (40, -40)])
   expect "{outline.area()}" == "600 to 2450"
 
   lost = Point { x: 40, y: 0 }
@@ -161,11 +161,9 @@ test "the inner vertices are corners of the full outline, in order" (
   expect model.is_same_ring(inner, full.filter(corner => inner.has(corner)))
 }
 
-fn whole_corners(pairs: [(Int, Int)]) -> List<Corner> { pairs.map(((x, y)) => Corner { x, y }) }
-
 test "with four directions, the outer polygon is the bounding box" {
   expect summary(Directions.spread(1), diamond).outer()
-    == whole_corners([(4, 4), (-4, 4), (-4, -4), (4, -4)])
+    == polygon([(4, 4), (-4, 4), (-4, -4), (4, -4)])
 }
 
 test "an outer vertex is an exact fraction in lowest terms" {
@@ -181,8 +179,8 @@ test "an outer vertex is an exact fraction in lowest terms" {
 
 test "the outer polygon can be a segment, a point or nothing" {
   points = points_at([(3, 3), (0, 0)])
-  expect summary(Directions.spread(2), points).outer() == whole_corners([(3, 3), (0, 0)])
-  expect summary(Directions.spread(5), points[..1]).outer() == whole_corners([(3, 3)])
+  expect summary(Directions.spread(2), points).outer() == polygon([(3, 3), (0, 0)])
+  expect summary(Directions.spread(5), points[..1]).outer() == polygon([(3, 3)])
   expect summary(Directions.spread(2), []).outer().is_empty()
 }
 

@@ -1,8 +1,8 @@
 import ./directions { Directions }
-import ./helpers { Choice, Small, Stream, far_corners, nearly_parallel, points_at, summary }
+import ./helpers {
+  Choice, Small, Stream, far_corners, nearly_parallel, points_at, polygon, summary,
+}
 import ./model
-
-fn polygon(pairs: [(Int, Int)]) -> List<Corner> { pairs.map(((x, y)) => Corner { x, y }) }
 
 fn expect_squared(a: [Corner], b: [Corner], top: Int, bottom: Int = 1) {
   expect_both_ways(a, b, Fraction(Integer.from_int(top), Integer.from_int(bottom)))

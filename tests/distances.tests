@@ -2,19 +2,13 @@
 
 import big { Integer }
 import outline { Bounds, Direction, Directions, Margin, Outline, Point, Proximity, Verdict }
-import ../helpers { Choice, Spot, Stream, far_corners, nearly_parallel, points_at, summary }
-import ../model { Ratio }
-
-fn in_axes(pairs: [(Int, Int)]) -> Outline { summary(Directions.spread(1), points_at(pairs)) }
-
-fn in_spread(count: Int, pairs: [(Int, Int)]) -> Outline {
-  summary(Directions.spread(count / 4), points_at(pairs))
+import ../helpers {
+  Choice, Spot, Stream, far_corners, nearly_parallel, points_at, spread_of, summary, triangle,
 }
+import ../model { Ratio, square_of }
 
 // Its outer polygon also has the corner (10, 30).
-fn triangle() -> Outline {
-  summary(Directions.spread(2), points_at([(0, 0), (40, 0), (0, 30)]))
-}
+fn triangle_log() -> Outline { summary(spread_of(8), triangle) }
 
 const origin = Point { x: 0, y: 0 }
 
@@ -27,31 +21,32 @@ fn verdicts(log: Outline, query: Point, margins: [Margin]) -> List<Verdict> {
 
 test "a point's distance is exact where the two polygons agree" {
   (held, behind) = (Point { x: 10, y: 10 }, Point { x: -3, y: -4 })
-  expect triangle().distance_to_point(held) == Bounds { low: 0.0, high: 0.0 }
-  expect triangle().locate_within(held, 0) == :inside
-  expect triangle().distance_to_point(behind) == Bounds { low: 5.0, high: 5.0 }
-  expect verdicts(triangle(), behind, [4, 5]) == [:outside, :inside]
+  expect triangle_log().distance_to_point(held) == Bounds { low: 0.0, high: 0.0 }
+  expect triangle_log().locate_within(held, 0) == :inside
+  expect triangle_log().distance_to_point(behind) == Bounds { low: 5.0, high: 5.0 }
+  expect verdicts(triangle_log(), behind, [4, 5]) == [:outside, :inside]
 }
 
 test "a point is undecided at the margins between its two distances" {
   (corner, beyond) = (Point { x: 10, y: 30 }, Point { x: 30, y: 30 })
-  expect triangle().distance_to_point(corner) == Bounds { low: 0.0, high: 6.0 }
-  expect verdicts(triangle(), corner, [0, 5, 6]) == [:undecided, :undecided, :inside]
-  expect triangle().distance_to_point(beyond) == Bounds { low: below_root_200, high: 18.0 }
-  expect verdicts(triangle(), beyond, [14, 15, 17, 18])
+  expect triangle_log().distance_to_point(corner) == Bounds { low: 0.0, high: 6.0 }
+  expect verdicts(triangle_log(), corner, [0, 5, 6]) == [:undecided, :undecided, :inside]
+  expect triangle_log().distance_to_point(beyond) == Bounds { low: below_root_200, high: 18.0 }
+  expect verdicts(triangle_log(), beyond, [14, 15, 17, 18])
     == [:outside, :undecided, :undecided, :inside]
 }
 
 test "a point's verdict goes by its exact distance, and not by the floats" {
-  (log, far) = (in_axes([(0, 0)]), 1 << 60)
+  (log, far) = (summary(spread_of(4), [origin]), 1 << 60)
   query = Point { x: far, y: 1 }
   expect log.distance_to_point(query) == Bounds { low: F64(far), high: F64(far + 256) }
   expect verdicts(log, query, [far, far + 1]) == [:outside, :inside]
 }
 
 test "an empty summary has no distance from a point, which is outside at any margin" {
-  expect in_axes([]).distance_to_point(origin) is none
-  expect verdicts(in_axes([]), origin, [0, Int.max_value()]) == [:outside, :outside]
+  empty = Outline.new(spread_of(4))
+  expect empty.distance_to_point(origin) is none
+  expect verdicts(empty, origin, [0, Int.max_value()]) == [:outside, :outside]
 }
 
 test "a margin is any Int that isn't negative" (number: Int) {
@@ -102,46 +97,53 @@ fn proximities(a: Outline, b: Outline, margins: [Margin]) -> List<Proximity> {
 }
 
 test "two summaries may have different directions" {
-  square = in_axes([(30, 30), (50, 30), (50, 50), (30, 50)])
-  expect_distance(square, triangle(), below_root_200, 18.0)
-  expect proximities(square, triangle(), [14, 15, 17, 18])
+  square = summary(spread_of(4), points_at([(30, 30), (50, 30), (50, 50), (30, 50)]))
+  expect_distance(square, triangle_log(), below_root_200, 18.0)
+  expect proximities(square, triangle_log(), [14, 15, 17, 18])
     == [:apart, :undecided, :undecided, :near]
 }
 
 test "directions across two lanes settle what the axes can't" {
-  (lane, other) = ([(0, 0), (40, 30)], [(-3, 4), (37, 34)])
-  expect_distance(in_axes(lane), in_axes(other), 0.0, 5.0)
-  expect proximities(in_axes(lane), in_axes(other), [0, 4, 5]) == [:undecided, :undecided, :near]
+  (lane, other) = (points_at([(0, 0), (40, 30)]), points_at([(-3, 4), (37, 34)]))
+  (coarse_a, coarse_b) = (summary(spread_of(4), lane), summary(spread_of(4), other))
+  expect_distance(coarse_a, coarse_b, 0.0, 5.0)
+  expect proximities(coarse_a, coarse_b, [0, 4, 5]) == [:undecided, :undecided, :near]
 
   across = [Direction { x: 3, y: -4 }, Direction { x: -3, y: 4 }]
   directions = Directions.of(Directions.spread(1).list + across)
-  (a, b) = (summary(directions, points_at(lane)), summary(directions, points_at(other)))
+  (a, b) = (summary(directions, lane), summary(directions, other))
   expect_distance(a, b, 5.0, 5.0)
   expect proximities(a, b, [4, 5]) == [:apart, :near]
 }
 
 test "more directions can settle less, unless they include the old ones" {
-  (lane, other) = ([(0, 0), (100_000, 100_000)], [(0, 1000), (100_000, 101_000)])
-  answers =
-    [8, 100, 104].map(count => in_spread(count, lane).proximity(in_spread(count, other), 500))
+  lane = points_at([(0, 0), (100_000, 100_000)])
+  other = points_at([(0, 1000), (100_000, 101_000)])
+  answers = [8, 100, 104].map(count => {
+    summary(spread_of(count), lane).proximity(summary(spread_of(count), other), 500)
+  })
+
   expect answers == [:apart, :undecided, :apart]
 }
 
 test "outlines meet even if they cross at no whole point" {
-  (rising, falling) = (in_axes([(0, 0), (1, 1)]), in_axes([(0, 1), (1, 0)]))
+  rising = summary(spread_of(4), points_at([(0, 0), (1, 1)]))
+  falling = summary(spread_of(4), points_at([(0, 1), (1, 0)]))
   expect_distance(rising, falling, 0.0, 0.0)
   expect proximities(rising, falling, [0]) == [:near]
 }
 
 test "outlines meet if one holds the other" {
-  held = in_axes([(5, 5), (6, 6)])
-  expect_distance(held, triangle(), 0.0, 0.0)
-  expect proximities(held, triangle(), [0]) == [:near]
+  held = summary(spread_of(4), points_at([(5, 5), (6, 6)]))
+  expect_distance(held, triangle_log(), 0.0, 0.0)
+  expect proximities(held, triangle_log(), [0]) == [:near]
 }
 
 test "a crossing between two logs only shows once they're merged, or share a position" {
-  zone = in_spread(8, [(1000, 1000), (-1000, 1000), (-1000, -1000), (1000, -1000)])
-  var first = in_spread(8, [(-5000, 0), (-2000, 0)]), second = in_spread(8, [(2000, 0), (5000, 0)])
+  zone =
+    summary(spread_of(8), points_at([(1000, 1000), (-1000, 1000), (-1000, -1000), (1000, -1000)]))
+  var first = summary(spread_of(8), points_at([(-5000, 0), (-2000, 0)]))
+  var second = summary(spread_of(8), points_at([(2000, 0), (5000, 0)]))
   expect first.proximity(zone, 500) == :apart and second.proximity(zone, 500) == :apart
 
   first.merge(second)
@@ -159,7 +161,7 @@ test "a step that comes near a zone is never cleared by merged or overlapping lo
   zone = summary(directions, [spot.point()])
   for cut in 1..positions.size {
     step = model.outline_of(positions[cut - 1..=cut])
-    if model.squared_distance(step, model.outline_of([spot.point()])).is_at_most(squared(1.0)) {
+    if model.squared_distance(step, model.outline_of([spot.point()])).is_at_most(square_of(1.0)) {
       var merged = summary(directions, positions[..cut])
       merged.merge(summary(directions, positions[cut..]))
       expect merged.proximity(zone, 1) != :apart
@@ -169,13 +171,15 @@ test "a step that comes near a zone is never cleared by merged or overlapping lo
 }
 
 test "two summaries can be farther apart than any margin" {
-  (left, right) = (in_axes([(Int.min_value(), 0)]), in_axes([(Int.max_value(), 0)]))
+  left = summary(spread_of(4), points_at([(Int.min_value(), 0)]))
+  right = summary(spread_of(4), points_at([(Int.max_value(), 0)]))
   expect_distance(left, right, F64(1).ldexp(64) - 2048.0, F64(1).ldexp(64))
   expect proximities(left, right, [Int.max_value()]) == [:apart]
 }
 
 test "an empty summary has no distance from another, which is apart at any margin" {
-  (empty, other) = (in_axes([]), each(triangle(), in_axes([])))
+  empty = Outline.new(spread_of(4))
+  other = each(triangle_log(), empty)
   expect empty.distance_to(other) is none and other.distance_to(empty) is none
   expect proximities(empty, other, [0, Int.max_value()]) == [:apart, :apart]
 }
@@ -228,15 +232,13 @@ fn model_distances(a: Outline, in_a: [Point], b: Outline, in_b: [Point]) -> Dist
   }
 }
 
-fn squared(length: F64) -> Ratio { model.ratio_of(length).squared() }
-
 fn Distances.expect_bounds(self, bounds: Bounds) {
-  expect squared(bounds.low).is_at_most(@outer) and @outer.is_at_most(@full)
-  expect @full.is_at_most(@inner) and @inner.is_at_most(squared(bounds.high))
+  expect square_of(bounds.low).is_at_most(@outer) and @outer.is_at_most(@full)
+  expect @full.is_at_most(@inner) and @inner.is_at_most(square_of(bounds.high))
 
   // The next float inward wouldn't be safe.
-  expect not squared(bounds.low.nextafter(F64.infinity())).is_at_most(@outer)
-  expect bounds.high == 0.0 or not @inner.is_at_most(squared(bounds.high.nextafter(0.0)))
+  expect not square_of(bounds.low.nextafter(F64.infinity())).is_at_most(@outer)
+  expect bounds.high == 0.0 or not @inner.is_at_most(square_of(bounds.high.nextafter(0.0)))
 
   (low, high) = model.range_of_text("{bounds}")
   expect low.squared().is_at_most(@outer) and @inner.is_at_most(high.squared())

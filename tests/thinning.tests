@@ -5,15 +5,13 @@ import outline {
   Corner, DifferentDirections, Direction, Directions, MoreDirections, Outline, Point, UnknownReach,
 }
 import ../helpers {
-  Choice, Stream, box, far_corners, nearly_parallel, points_at, summary, toward, triangle,
-  untidy_axes,
+  Choice, Stream, box, far_corners, nearest_int, nearly_parallel, points_at, spread_of, summary,
+  toward, triangle, untidy_axes,
 }
 
 const tips: List<Point> = points_at([(10, 0), (0, 10), (-10, 0), (0, -10)])
 const octagon: List<Point> = tips + points_at([(7, 7), (-7, 7), (-7, -7), (7, -7)])
 const diagonal = Direction { x: 1, y: 1 }
-
-fn spread_of(count: Int) -> Directions { Directions.spread(count / 4) }
 
 test "a thinned summary has looser bounds, and the original keeps its own" {
   fine = summary(spread_of(8), triangle)
@@ -146,8 +144,6 @@ test "an oval lap thins to directions that were joined to its own" {
   expect joined.list.size == 104
   expect summary(joined, lap).thinned(spread_of(8)) == summary(spread_of(8), lap)
 }
-
-fn nearest_int(number: F64) -> Int { number.round().to_int() else panic("it's a small number") }
 
 test "directions that a summary lacks are refused even where its two polygons agree" {
   fine = summary(spread_of(16), far_corners[..each(1..=4)])
