@@ -54,3 +54,9 @@ test "a spread equals the set of its own directions" {
   directions = Directions.spread(each(1..40))
   expect Directions.of(directions.list.reversed()) == directions
 }
+
+test "a spread has all of another's directions exactly when its size is a multiple" {
+  (fine, coarse) = (each(1..=24), each(1..=12))
+  expect Set.of(Directions.spread(fine).list).has_all(Set.of(Directions.spread(coarse).list))
+    == (fine % coarse == 0)
+}

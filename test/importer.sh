@@ -2,16 +2,8 @@
 # Adds the package to a logger that mustn't panic or hang, and proves and runs that logger. The
 # proofs are searched for again there, since proofs/found/ doesn't go with the package.
 set -eu
+. test/setup.sh
 
-package=$PWD
-folder=$(mktemp -d)
-trap 'rm -rf "$folder"' EXIT
-cd "$folder"
-stet new logger tool empty > /dev/null
-cd logger
-rm -f src/main.tests
-
-stet add "$package" geometry/outline > added.txt
 if grep -E 'panic|unproved|may not terminate' added.txt; then exit 1; fi
 
 cat > src/main.stet <<'END'

@@ -1,15 +1,7 @@
 #!/bin/sh
 # Runs README.md's examples as they're shown, in a program that has added the package.
 set -eu
-
-package=$PWD
-folder=$(mktemp -d)
-trap 'rm -rf "$folder"' EXIT
-cd "$folder"
-stet new reader tool empty > /dev/null
-cd reader
-rm -f src/main.tests
-stet add "$package" geometry/outline > /dev/null
+. test/setup.sh
 
 # Prints the first example under a heading.
 example() {

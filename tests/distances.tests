@@ -49,10 +49,6 @@ test "an empty summary has no distance from a point, which is outside at any mar
   expect verdicts(empty, origin, [0, Int.max_value()]) == [:outside, :outside]
 }
 
-test "a margin is any Int that isn't negative" (number: Int) {
-  expect (Margin.of(number) is none) == (number < 0)
-}
-
 test "a margin of 0 gives locate's verdict" (choice: Choice, stream: Stream, spot: Spot) {
   log = summary(choice.directions(), stream.points())
   for query in stream.points().first_items(8) + [spot.point()] {

@@ -1,6 +1,6 @@
 // Makes arguments from numbers that nothing has checked, as a program that reads settings would.
 
-import outline { Direction, PerQuadrant }
+import outline { Direction, Margin, PerQuadrant }
 
 const most = (1 << 31) - 1
 
@@ -20,4 +20,8 @@ test "any other two numbers give that direction, as it was written" {
 test "a spread's size is refused unless it's from 1 to the largest component" {
   number = each(Int.min_value(), -1, 0, 1, most, most + 1, Int.max_value())
   expect (PerQuadrant.of(number) is not none) == (1 <= number <= most)
+}
+
+test "a margin is any Int that isn't negative" (number: Int) {
+  expect (Margin.of(number) is none) == (number < 0)
 }

@@ -160,12 +160,6 @@ test "thinning to some of its own directions gives the stream's summary in those
   expect fine.thinned(choice.directions()) == summary(choice.directions(), stream.points())
 }
 
-test "a spread has all of another's directions exactly when its size is a multiple" {
-  (fine, coarse) = (each(1..=24), each(1..=12))
-  expect Set.of(Directions.spread(fine).list).has_all(Set.of(Directions.spread(coarse).list))
-    == (fine % coarse == 0)
-}
-
 test "any thinning gives the stream's summary, unless it's to more directions or missing ones" (
   from: Choice,
   to: Choice,
