@@ -26,7 +26,7 @@ import ./proofs/widths {
   no_breadth_is_narrower, segment_has_no_width, width_bounds_widen,
 }
 import ./ratio { Ratio, is_size, is_within_one_float, square_of, value_of }
-import ./ring { after }
+import ./ring { after, predecessor, successor }
 import ./sizes {
   area_of, area_of_corners, diameter_is_at_least, diameter_is_at_most, fan_area, squared_span,
   width_is_at_least, width_is_at_most,
@@ -187,7 +187,8 @@ fn climb(vertices: [Corner], i: Size, start: Size) -> Size {
   proved require is_convex(polygon) and (vertices.size < 3 or is_climbing(polygon, i, start))
   claim result < vertices.size
   claim vertices.size < 3
-    or (is_opposite(polygon, i, result) and is_climbing(polygon, sides.next(polygon, i), result))
+    or (is_opposite(polygon, i, result)
+      and is_climbing(polygon, successor(i, polygon.size), result))
 
   var far = start, largest = doubled_area(vertices, i, far)
   while far != i {
@@ -203,7 +204,7 @@ fn climb(vertices: [Corner], i: Size, start: Size) -> Size {
     (far, largest) = (next, triangle)
   }
 
-  proof if vertices.size >= 3 { sides.sides_turn_left(polygon, sides.previous(polygon, i)) }
+  proof if vertices.size >= 3 { sides.sides_turn_left(polygon, predecessor(i, polygon.size)) }
   far
 }
 

@@ -12,6 +12,10 @@ pub spec fn successor(at: Int, size: Int) -> Int {
   if at + 1 < size { at + 1 } else { 0 }
 }
 
+pub spec fn predecessor(at: Int, size: Int) -> Int {
+  if at > 0 { at - 1 } else { size - 1 }
+}
+
 // Keeps one item from each run of equal ones, including a run that wraps around.
 pub fn without_repeats<T: Equal + Copy + Owned>(items: [T]) -> List<T> {
   claim every item in result { items.has(item) }

@@ -18,8 +18,6 @@ pub spec fn corners_at(points: [Point]) -> [Corner] {
 
 pub spec fn ahead(direction: Direction) -> Vector { Vector { x: direction.x, y: direction.y } }
 
-spec fn leftward(direction: Direction) -> Vector { Vector { x: -direction.y, y: direction.x } }
-
 // It's positive if `to` is less than a half turn counterclockwise from `from`.
 pub spec fn turn(from: Vector, to: Vector) -> Int { from.x * to.y - from.y * to.x }
 
@@ -103,7 +101,7 @@ pub spec fn is_beyond(point: Point, other: Point, direction: Direction) -> Bool 
 pub spec fn is_behind(point: Point, kept: Point, direction: Direction) -> Bool {
   is_beyond(kept, point, direction)
     or (not is_beyond(point, kept, direction)
-      and along(leftward(direction), point) <= along(leftward(direction), kept))
+      and along(ahead(direction).left(), point) <= along(ahead(direction).left(), kept))
 }
 
 // Whether `kept` is one of the points, and has them all behind it.

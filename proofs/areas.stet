@@ -6,10 +6,11 @@
 
 import ../plane { Point }
 import ../ratio { Ratio }
+import ../ring { successor }
 import ../sizes { area_is_at_least, area_is_at_most, area_of, fan_area, is_polygon_of }
 import ../terms { Vector, dot, is_convex, is_spanned, places, signed_area, turn }
 import ./sides {
-  falls_after_last_top, fan_grows_by_height, has_area, is_left_of_side, is_top, last_top, next,
+  falls_after_last_top, fan_grows_by_height, has_area, is_left_of_side, is_top, last_top,
   one_is_not_level,
 }
 import ./spans { holds_enlarged, stays_below_top, top }
@@ -117,7 +118,7 @@ proof fn segment_holds_no_triangle(segment: [Vector], a: Vector, b: Vector, c: V
 spec fn normal(polygon: [Vector], i: Int) -> Vector {
   require 0 <= i < polygon.size
 
-  outward(polygon[i], polygon[next(polygon, i)])
+  outward(polygon[i], polygon[successor(i, polygon.size)])
 }
 
 spec fn contact(held: [Vector], outer: [Vector], i: Int) -> Int {
@@ -141,7 +142,7 @@ spec fn swept(held: [Vector], outer: [Vector], steps: Int) -> Int {
   if steps == 0 { return 0 }
   last = steps - 1
   swept(held, outer, last)
-    + arc_area(held, contact(held, outer, last), contact(held, outer, next(outer, last)))
+    + arc_area(held, contact(held, outer, last), contact(held, outer, successor(last, outer.size)))
 }
 
 // The contacts aren't all the same, so they have to go all the way round to return to the first.
@@ -150,7 +151,7 @@ proof fn contacts_sweep_all(held: [Vector], outer: [Vector]) {
   claim swept(held, outer, outer.size) >= area_of(held).top
 
   first = contact(held, outer, 0)
-  (start, second) = (held[first], held[next(held, first)])
+  (start, second) = (held[first], held[successor(first, held.size)])
   falls_after_last_top(outer, normal(held, first))
   other = last_top(outer, normal(held, first))
   prove dot(normal(outer, other), second) > dot(normal(outer, other), start)
@@ -161,7 +162,7 @@ proof fn contacts_rise_or_wrap(held: [Vector], outer: [Vector], other: Int, step
   require held.size > 0, area_of(held).top >= 0, 0 <= other < outer.size, 0 <= steps <= outer.size
 
   spec first = contact(held, outer, 0)
-  spec last = contact(held, outer, next(outer, steps - 1))
+  spec last = contact(held, outer, successor(steps - 1, outer.size))
   spec wrapped = swept(held, outer, steps) - (fan_area(held, last) - fan_area(held, first))
   claim wrapped >= area_of(held).top
     or (wrapped == 0
@@ -200,7 +201,7 @@ proof fn triangle_splits(origin: Vector, a: Vector, b: Vector, c: Vector) {
 proof fn step_fits(held: [Vector], outer: [Vector], i: Int) {
   require has_area(held), has_area(outer), holds(outer, held), 0 <= i < outer.size
 
-  spec j = next(outer, i)
+  spec j = successor(i, outer.size)
   spec from = contact(held, outer, i)
   spec to = contact(held, outer, j)
   claim arc_area(held, from, to) + spoke(held, outer, i) - spoke(held, outer, j)
@@ -217,16 +218,16 @@ proof fn is_behind_side(polygon: [Vector], i: Int, point: Vector) {
   require is_convex(polygon), is_spanned(point, polygon), 0 <= i < polygon.size
   claim dot(normal(polygon, i), point)
     <= dot(normal(polygon, i), polygon[i])
-    == dot(normal(polygon, i), polygon[next(polygon, i)])
+    == dot(normal(polygon, i), polygon[successor(i, polygon.size)])
 
   side_is_top(polygon, i)
 }
 
 proof fn side_is_top(polygon: [Vector], i: Int) {
   require is_convex(polygon), 0 <= i < polygon.size
-  claim is_top(polygon, normal(polygon, i), next(polygon, i))
+  claim is_top(polygon, normal(polygon, i), successor(i, polygon.size))
 
-  end = polygon[next(polygon, i)]
+  end = polygon[successor(i, polygon.size)]
   prove every k in 0..polygon.size {
     dot(normal(polygon, i), polygon[k]) <= dot(normal(polygon, i), end)
   } by {
@@ -250,7 +251,7 @@ proof fn arc_fits_corner(
     <= signed_area(polygon[0], corner, polygon[to]) - signed_area(polygon[0], corner, polygon[from])
 
   if from != to {
-    second = next(polygon, from)
+    second = successor(from, polygon.size)
     is_left_of_side(polygon, from, to)
     if second != to {
       side_still_rises(u, v, polygon[from], polygon[second], polygon[to])

@@ -10,7 +10,7 @@ import ../sizes { distance_is_at_least, squared_lead, strip_is_at_most }
 import ../terms { Vector, dot, enlarged, is_convex, numerators, squared_length, turn }
 import ./distances { lead_grows, limit_can_grow, turning_away_shrinks_lead }
 import ./scaling { enlarging_keeps_order }
-import ./sides { is_left_of_side, is_top, next }
+import ./sides { is_left_of_side, is_top }
 import ./vectors { dots_cancel, length_is_positive, turns_cancel }
 
 // A heading, and the position of a vertex in each polygon.
@@ -51,13 +51,13 @@ proof fn slight_turn_splits(first: Vector, middle: Vector, last: Vector) {
 // A vertex stays in front as the heading turns left, until the next one passes it.
 proof fn stays_in_front(polygon: [Vector], i: Int, from: Vector, to: Vector) {
   require is_convex(polygon), is_top(polygon, from, i), is_slight_turn(from, to)
-  require dot(to, polygon[next(polygon, i)]) <= dot(to, polygon[i])
+  require dot(to, polygon[successor(i, polygon.size)]) <= dot(to, polygon[i])
   claim is_top(polygon, to, i)
 
   prove every k in 0..polygon.size { dot(to, polygon[k]) <= dot(to, polygon[i]) } by {
-    if k != i and k != next(polygon, i) {
+    if k != i and k != successor(i, polygon.size) {
       is_left_of_side(polygon, i, k)
-      third_stays_behind(from, to, polygon[i], polygon[next(polygon, i)], polygon[k])
+      third_stays_behind(from, to, polygon[i], polygon[successor(i, polygon.size)], polygon[k])
     }
   }
 }
@@ -168,11 +168,12 @@ proof fn passes_at_exit(corners: [Corner], i: Int, heading: Vector) {
   require 0 <= i < corners.size
 
   spec polygon = enlarged(corners)
-  spec rise = dot(heading, polygon[next(polygon, i)]) - dot(heading, polygon[i])
+  spec next = successor(i, corners.size)
+  spec rise = dot(heading, polygon[next]) - dot(heading, polygon[i])
   claim (rise > 0) == (turn(exit(corners, i), heading) > 0)
   claim (rise < 0) == (turn(exit(corners, i), heading) < 0)
 
-  enlarging_keeps_order(corners, heading, successor(i, corners.size), i)
+  enlarging_keeps_order(corners, heading, next, i)
 }
 
 proof fn exit_leaves_fewer(corners: [Corner], i: Int, end: Vector) {

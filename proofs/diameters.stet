@@ -1,12 +1,13 @@
 // Why the calipers find a polygon's diameter, and why that bounds the diameter of what it holds.
 
 import ../ratio { Ratio }
+import ../ring { predecessor, successor }
 import ../sizes { diameter_is_at_least, diameter_is_at_most, squared_span }
 import ../terms { Vector, dot, is_convex, turn }
 import ./ratios { order_is_transitive, scaling_keeps_ratios_in_order }
 import ./sides {
-  falls_after_last_top, has_area, is_opposite, is_top, last_top, next, peak_is_highest, previous,
-  side, sides_flank_top,
+  falls_after_last_top, has_area, is_opposite, is_top, last_top, peak_is_highest, side,
+  sides_flank_top,
 }
 import ./spans { has_all, holds_enlarged, stays_below_top, top }
 import ./vectors { dots_cancel }
@@ -16,7 +17,7 @@ pub spec fn ends_are_near(polygon: [Vector], i: Int, far: Int, squared: Int) -> 
   0 <= i < polygon.size
     and 0 <= far < polygon.size
     and squared_span(polygon[i], polygon[far]).top <= squared
-    and squared_span(polygon[next(polygon, i)], polygon[far]).top <= squared
+    and squared_span(polygon[successor(i, polygon.size)], polygon[far]).top <= squared
 }
 
 pub proof fn opposites_give_diameter(polygon: [Vector], far: [Size], longest: Int) {
@@ -71,9 +72,9 @@ proof fn first_side_has_opposite(polygon: [Vector], heading: Vector, back: Vecto
 
   sides_flank_top(polygon, heading, a, b)
   sides_flank_top(polygon, back, b, a)
-  prove dot(back, polygon[next(polygon, a)]) <= dot(back, polygon[b])
+  prove dot(back, polygon[successor(a, polygon.size)]) <= dot(back, polygon[b])
   step = polygon[b].minus(polygon[a])
-  falling_turns_add_up(side(polygon, a), step, side(polygon, previous(polygon, b)), heading)
+  falling_turns_add_up(side(polygon, a), step, side(polygon, predecessor(b, polygon.size)), heading)
 }
 
 proof fn falling_turns_add_up(a: Vector, b: Vector, c: Vector, heading: Vector) {

@@ -60,7 +60,7 @@ proof fn heights_decide_climb(
   there: Fraction,
 ) {
   spec polygon = enlarged(vertices)
-  spec next = sides.next(polygon, far)
+  spec next = successor(far, polygon.size)
 
   require is_convex(polygon), i < vertices.size, far < vertices.size
   require enlarges_to(here, vertices, Ratio { top: height(polygon, i, far) })
@@ -68,7 +68,7 @@ proof fn heights_decide_climb(
 
   claim if vertices.size >= 3 and is_climbing(polygon, i, far) {
     if there.value().is_at_most(here.value()) {
-      is_opposite(polygon, i, far) and is_climbing(polygon, sides.next(polygon, i), far)
+      is_opposite(polygon, i, far) and is_climbing(polygon, successor(i, polygon.size), far)
     } else {
       is_climbing(polygon, i, next)
     }

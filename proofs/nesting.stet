@@ -8,21 +8,14 @@ import ../sizes {
   strip_is_at_most,
 }
 import ../terms {
-  Vector, corners_at, dot, is_within, is_within_corners, lead, numerators, place, squared_length,
-  turn,
+  Vector, corners_at, dot, is_enclosed, is_within, is_within_corners, lead, numerators, place,
+  squared_length, turn,
 }
 import ./distances { lead_grows, quotient }
 
-// Whether one of the vertices is as far along a heading as `held` is.
-spec fn reaches(vertices: [Corner], heading: Vector, held: Corner) -> Bool {
-  any vertex in vertices { dot(heading, numerators(held, vertex)) >= 0 }
-}
-
 // Whether all of `held` is in the convex outline of the vertices.
 pub spec fn covers(vertices: [Corner], held: [Corner]) -> Bool {
-  every i in 0..held.size {
-    every heading: Vector { reaches(vertices, heading, held[i]) }
-  }
+  every spot in held { is_enclosed(spot, vertices) }
 }
 
 pub proof fn outer_covers(outer: [Corner], points: [Point]) {

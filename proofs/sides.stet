@@ -1,5 +1,6 @@
 // Facts about the sides of a convex polygon.
 
+import ../ring { predecessor, successor }
 import ../sizes { fan_area }
 import ../terms { Vector, dot, is_convex, signed_area, turn }
 import ./spans { top }
@@ -7,37 +8,30 @@ import ./vectors { outward, turns_cancel }
 
 pub spec fn has_area(polygon: [Vector]) -> Bool { polygon.size >= 3 and is_convex(polygon) }
 
-pub spec fn next(polygon: [Vector], i: Int) -> Int {
-  if i + 1 < polygon.size { i + 1 } else { 0 }
-}
-
-pub spec fn previous(polygon: [Vector], i: Int) -> Int {
-  if i > 0 { i - 1 } else { polygon.size - 1 }
-}
-
 // The side that starts at vertex `i`.
 pub spec fn side(polygon: [Vector], i: Int) -> Vector {
   require 0 <= i < polygon.size
 
-  polygon[next(polygon, i)].minus(polygon[i])
+  polygon[successor(i, polygon.size)].minus(polygon[i])
 }
 
 // How far vertex `k` is to the left of side `i`, times that side's length.
 pub spec fn height(polygon: [Vector], i: Int, k: Int) -> Int {
   require 0 <= i < polygon.size, 0 <= k < polygon.size
 
-  signed_area(polygon[i], polygon[next(polygon, i)], polygon[k])
+  signed_area(polygon[i], polygon[successor(i, polygon.size)], polygon[k])
 }
 
 pub proof fn is_left_of_side(polygon: [Vector], i: Int, k: Int) {
   require is_convex(polygon), 0 <= i < polygon.size, 0 <= k < polygon.size
-  claim if k == i or k == next(polygon, i) {
+  claim if k == i or k == successor(i, polygon.size) {
     height(polygon, i, k) == 0
   } else {
     height(polygon, i, k) > 0
   }
 
-  claim height(polygon, i, k) == turn(side(polygon, i), polygon[k].minus(polygon[next(polygon, i)]))
+  claim height(polygon, i, k)
+    == turn(side(polygon, i), polygon[k].minus(polygon[successor(i, polygon.size)]))
 }
 
 pub proof fn fan_grows_by_height(polygon: [Vector], i: Int) {
@@ -47,34 +41,34 @@ pub proof fn fan_grows_by_height(polygon: [Vector], i: Int) {
 
 pub proof fn sides_turn_left(polygon: [Vector], i: Int) {
   require has_area(polygon), 0 <= i < polygon.size
-  claim turn(side(polygon, i), side(polygon, next(polygon, i))) > 0
+  claim turn(side(polygon, i), side(polygon, successor(i, polygon.size))) > 0
 }
 
 // Whether the height above side `i` rises as far as vertex `far`, and no farther.
 pub spec fn is_opposite(polygon: [Vector], i: Int, far: Int) -> Bool {
   0 <= i < polygon.size
     and 0 <= far < polygon.size
-    and turn(side(polygon, i), side(polygon, previous(polygon, far))) > 0
+    and turn(side(polygon, i), side(polygon, predecessor(far, polygon.size))) > 0
     and turn(side(polygon, i), side(polygon, far)) <= 0
 }
 
 // A vertex that's as high as both of its neighbors is the highest of all.
 pub proof fn peak_is_highest(polygon: [Vector], i: Int, peak: Int, k: Int) {
   require has_area(polygon), 0 <= i < polygon.size, 0 <= peak < polygon.size, 0 <= k < polygon.size
-  require turn(side(polygon, i), side(polygon, previous(polygon, peak))) >= 0
+  require turn(side(polygon, i), side(polygon, predecessor(peak, polygon.size))) >= 0
   require turn(side(polygon, i), side(polygon, peak)) <= 0
   claim height(polygon, i, k) <= height(polygon, i, peak)
-  claim if is_opposite(polygon, i, peak) and k != peak and k != next(polygon, peak) {
+  claim if is_opposite(polygon, i, peak) and k != peak and k != successor(peak, polygon.size) {
     height(polygon, i, k) < height(polygon, i, peak)
   }
 
   step = polygon[k].minus(polygon[peak])
-  sides_turn_left(polygon, previous(polygon, peak))
-  is_left_of_side(polygon, previous(polygon, peak), k)
+  sides_turn_left(polygon, predecessor(peak, polygon.size))
+  is_left_of_side(polygon, predecessor(peak, polygon.size), k)
   is_left_of_side(polygon, peak, k)
   falls_from_peak(
     side(polygon, i),
-    side(polygon, previous(polygon, peak)),
+    side(polygon, predecessor(peak, polygon.size)),
     side(polygon, peak),
     step,
   )
@@ -93,29 +87,29 @@ proof fn falls_from_peak(base: Vector, up: Vector, down: Vector, step: Vector) {
 pub spec fn is_climbing(polygon: [Vector], i: Int, far: Int) -> Bool {
   0 <= i < polygon.size
     and 0 <= far < polygon.size
-    and (far == next(polygon, i)
-      or turn(side(polygon, i), side(polygon, previous(polygon, far))) > 0)
+    and (far == successor(i, polygon.size)
+      or turn(side(polygon, i), side(polygon, predecessor(far, polygon.size))) > 0)
 }
 
 // The search either moves on, or has found the opposite vertex, where the next search can start.
 pub proof fn climb_goes_on(polygon: [Vector], i: Int, far: Int) {
   require has_area(polygon), is_climbing(polygon, i, far)
-  claim if height(polygon, i, next(polygon, far)) > height(polygon, i, far) {
-    is_climbing(polygon, i, next(polygon, far))
+  claim if height(polygon, i, successor(far, polygon.size)) > height(polygon, i, far) {
+    is_climbing(polygon, i, successor(far, polygon.size))
   } else {
-    is_opposite(polygon, i, far) and is_climbing(polygon, next(polygon, i), far)
+    is_opposite(polygon, i, far) and is_climbing(polygon, successor(i, polygon.size), far)
   }
 
-  j = next(polygon, i)
+  j = successor(i, polygon.size)
   sides_turn_left(polygon, i)
-  if is_opposite(polygon, i, far) and far != next(polygon, j) {
+  if is_opposite(polygon, i, far) and far != successor(j, polygon.size) {
     is_left_of_side(polygon, i, far)
     is_left_of_side(polygon, j, far)
-    is_left_of_side(polygon, previous(polygon, far), j)
+    is_left_of_side(polygon, predecessor(far, polygon.size), j)
     still_rises(
       side(polygon, i),
       side(polygon, j),
-      side(polygon, previous(polygon, far)),
+      side(polygon, predecessor(far, polygon.size)),
       polygon[j],
       polygon[far],
     )
@@ -146,10 +140,10 @@ pub spec fn last_top(polygon: [Vector], heading: Vector) -> Int {
   claim is_top(polygon, heading, result)
 
   first = top(polygon, heading)
-  if dot(heading, polygon[next(polygon, first)]) < dot(heading, polygon[first]) {
+  if dot(heading, polygon[successor(first, polygon.size)]) < dot(heading, polygon[first]) {
     first
   } else {
-    next(polygon, first)
+    successor(first, polygon.size)
   }
 }
 
@@ -158,7 +152,7 @@ pub proof fn falls_after_last_top(polygon: [Vector], heading: Vector) {
   claim dot(heading, side(polygon, last_top(polygon, heading))) < 0
 
   first = top(polygon, heading)
-  second = next(polygon, first)
+  second = successor(first, polygon.size)
   sides_turn_left(polygon, first)
   one_is_not_level(side(polygon, first), side(polygon, second), heading)
 }
@@ -175,16 +169,16 @@ pub proof fn one_is_not_level(a: Vector, b: Vector, heading: Vector) {
 pub proof fn sides_flank_top(polygon: [Vector], heading: Vector, at: Int, k: Int) {
   require has_area(polygon), is_top(polygon, heading, at), 0 <= k < polygon.size
 
-  spec up = side(polygon, previous(polygon, at))
+  spec up = side(polygon, predecessor(at, polygon.size))
   spec down = side(polygon, at)
   spec step = polygon[k].minus(polygon[at])
   claim turn(up, down) > 0 and dot(heading, up) >= 0 and dot(heading, down) <= 0
   claim turn(up, step) >= 0 and turn(down, step) >= 0
-  claim k == at or k == next(polygon, at) or turn(down, step) > 0
-  claim k == at or k == previous(polygon, at) or turn(up, step) > 0
+  claim k == at or k == successor(at, polygon.size) or turn(down, step) > 0
+  claim k == at or k == predecessor(at, polygon.size) or turn(up, step) > 0
 
-  sides_turn_left(polygon, previous(polygon, at))
-  is_left_of_side(polygon, previous(polygon, at), k)
+  sides_turn_left(polygon, predecessor(at, polygon.size))
+  is_left_of_side(polygon, predecessor(at, polygon.size), k)
   is_left_of_side(polygon, at, k)
 }
 

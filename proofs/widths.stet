@@ -1,14 +1,15 @@
 // Why the calipers find a polygon's width, and why that bounds the width of what it holds.
 
 import ../ratio { Ratio }
+import ../ring { predecessor, successor }
 import ../sizes {
   spreads_at_least, spreads_at_most, squared_spread, width_is_at_least, width_is_at_most,
 }
 import ../terms { Vector, dot, is_convex, squared_length, turn }
 import ./ratios { order_is_transitive, scaling_keeps_ratios_in_order }
 import ./sides {
-  falls_after_last_top, has_area, height, is_left_of_side, is_opposite, is_top, last_top, next,
-  peak_is_highest, previous, side, sides_flank_top,
+  falls_after_last_top, has_area, height, is_left_of_side, is_opposite, is_top, last_top,
+  peak_is_highest, side, sides_flank_top,
 }
 import ./spans { has_all, holds_enlarged, stays_below_top, top }
 import ./vectors { area_is_depth, dots_cancel, length_is_positive, outward, signs_multiply }
@@ -54,7 +55,7 @@ pub proof fn breadth_holds_polygon(polygon: [Vector], i: Int, far: Int) {
   require has_area(polygon), is_opposite(polygon, i, far)
   claim width_is_at_most(polygon, breadth(polygon, i, far))
 
-  (from, to) = (polygon[i], polygon[next(polygon, i)])
+  (from, to) = (polygon[i], polygon[successor(i, polygon.size)])
   heading = outward(from, to)
   length_is_positive(heading)
   prove every a in 0..polygon.size {
@@ -72,10 +73,10 @@ proof fn breadth_holds_pair(polygon: [Vector], i: Int, far: Int, a: Int, b: Int)
     0 <= a < polygon.size,
     0 <= b < polygon.size
 
-  spec heading = outward(polygon[i], polygon[next(polygon, i)])
+  spec heading = outward(polygon[i], polygon[successor(i, polygon.size)])
   claim squared_spread(heading, polygon[a], polygon[b]).is_at_most(breadth(polygon, i, far))
 
-  (from, to, most) = (polygon[i], polygon[next(polygon, i)], height(polygon, i, far))
+  (from, to, most) = (polygon[i], polygon[successor(i, polygon.size)], height(polygon, i, far))
   is_left_of_side(polygon, i, a)
   is_left_of_side(polygon, i, b)
   peak_is_highest(polygon, i, far, a)
@@ -114,7 +115,7 @@ pub proof fn no_breadth_is_narrower(polygon: [Vector], far: [Size], least: Ratio
     back = heading.times(-1)
     (a, b) = (last_top(polygon, heading), last_top(polygon, back))
     falls_after_last_top(polygon, heading)
-    prove dot(back, polygon[next(polygon, a)]) <= dot(back, polygon[b])
+    prove dot(back, polygon[successor(a, polygon.size)]) <= dot(back, polygon[b])
     if meets_side_first(polygon, heading, a, b) {
       closing_reaches_a_breadth(polygon, far, least, heading, a, b)
     } else {
@@ -143,7 +144,8 @@ spec fn meets_side_first(polygon: [Vector], heading: Vector, a: Int, b: Int) -> 
   if closes_leftward(polygon, heading, a, b) {
     turn(side(polygon, a), side(polygon, b)) <= 0
   } else {
-    turn(side(polygon, previous(polygon, a)), side(polygon, previous(polygon, b))) >= 0
+    turn(side(polygon, predecessor(a, polygon.size)), side(polygon, predecessor(b, polygon.size)))
+      >= 0
   }
 }
 
@@ -159,7 +161,7 @@ proof fn closing_reaches_a_breadth(
   require is_grip(polygon, heading, a, b), meets_side_first(polygon, heading, a, b)
   claim least.is_at_most(squared_spread(heading, polygon[b], polygon[a]))
 
-  i = if closes_leftward(polygon, heading, a, b) { a } else { previous(polygon, a) }
+  i = if closes_leftward(polygon, heading, a, b) { a } else { predecessor(a, polygon.size) }
   closing_keeps_grip(polygon, heading, a, b, i)
   peak_is_highest(polygon, i, b, far[i])
   peak_is_highest(polygon, i, far[i], b)
@@ -170,8 +172,9 @@ proof fn closing_keeps_grip(polygon: [Vector], heading: Vector, a: Int, b: Int, 
   require has_area(polygon),
     is_grip(polygon, heading, a, b),
     meets_side_first(polygon, heading, a, b)
-  require i == if closes_leftward(polygon, heading, a, b) { a } else { previous(polygon, a) }
-  claim turn(side(polygon, i), side(polygon, previous(polygon, b))) >= 0
+  require i
+    == if closes_leftward(polygon, heading, a, b) { a } else { predecessor(a, polygon.size) }
+  claim turn(side(polygon, i), side(polygon, predecessor(b, polygon.size))) >= 0
   claim turn(side(polygon, i), side(polygon, b)) <= 0
   claim breadth(polygon, i, b).is_at_most(squared_spread(heading, polygon[b], polygon[a]))
 
@@ -183,7 +186,7 @@ proof fn closing_keeps_grip(polygon: [Vector], heading: Vector, a: Int, b: Int, 
   if i == a {
     rising_sides_converge(
       side(polygon, a),
-      side(polygon, previous(polygon, b)),
+      side(polygon, predecessor(b, polygon.size)),
       polygon[a],
       polygon[b],
       back,
