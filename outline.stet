@@ -67,6 +67,16 @@ pub type Outline {
 
 pub Outline is Equal
 
+// Whether this is the summary of the points in `seen`: it has the farthest of them each way.
+//
+// The claims use it to speak of the whole stream, which isn't stored. A call that makes or changes
+// a summary says which stream it then summarizes. A call that asks a question says that its answer
+// is true of every stream that the summary could have come from.
+pub spec fn Outline.summarizes(self, seen: [Point]) -> Bool {
+  @farthest.size == (if seen.size == 0 { 0 } else { @directions.list.size })
+    and every i, kept in @farthest { is_farthest(kept, @directions.list[i], seen) }
+}
+
 // Two summaries can't be merged, since neither knows how far it reaches in the other's directions.
 pub data DifferentDirections {}
 
@@ -208,6 +218,16 @@ pub fn Outline.inner(self) -> List<Point> {
   claim is_convex(places(result)) by { inner_is_convex(self, result) }
 
   without_repeats(@farthest)
+}
+
+// Whether the line through one of the kept points cuts `query` off.
+pub spec fn Outline.cuts_off(self, query: Point) -> Bool {
+  any i, kept in @farthest { is_beyond(query, kept, @directions.list[i]) }
+}
+
+// Whether none of the lines cuts a vertex off.
+pub spec fn Outline.has_behind_every_line(self, vertex: Corner) -> Bool {
+  every i, kept in @farthest { lead(ahead(@directions.list[i]), vertex, kept) <= 0 }
 }
 
 // Returns the vertices of a convex polygon that holds every point of the stream. Its sides are the
@@ -482,21 +502,4 @@ pub fn Outline.proximity(self, other: Outline, margin: Margin) -> Proximity {
   if @farthest.is_empty() or other.farthest.is_empty() { return :apart }
   if separation.are_within(@inner_corners(), other.inner_corners(), margin) { return :near }
   if separation.are_within(@outer(), other.outer(), margin) { :undecided } else { :apart }
-}
-
-// Whether this is the summary of the points in `seen`. The claims use it to speak of the whole
-// stream, which isn't stored.
-pub spec fn Outline.summarizes(self, seen: [Point]) -> Bool {
-  @farthest.size == (if seen.size == 0 { 0 } else { @directions.list.size })
-    and every i, kept in @farthest { is_farthest(kept, @directions.list[i], seen) }
-}
-
-// Whether the line through one of the kept points cuts `query` off.
-pub spec fn Outline.cuts_off(self, query: Point) -> Bool {
-  any i, kept in @farthest { is_beyond(query, kept, @directions.list[i]) }
-}
-
-// Whether none of the lines cuts a vertex off.
-pub spec fn Outline.has_behind_every_line(self, vertex: Corner) -> Bool {
-  every i, kept in @farthest { lead(ahead(@directions.list[i]), vertex, kept) <= 0 }
 }
