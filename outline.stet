@@ -393,6 +393,42 @@ pub fn Outline.locate(self, query: Point) -> Verdict {
   if convex.polygon_has(@farthest, query) { :inside } else { :undecided }
 }
 
+// What a distance is measured to. A point is its own inner and outer polygon.
+type Target = point(Point) | summary(read Outline)
+
+fn Target.is_empty(self) -> Bool { self is :summary(other) and other.farthest.is_empty() }
+
+fn Target.inner_corners(self) -> List<Corner> {
+  match self {
+    :point(point) => [corner_at(point)]
+    :summary(other) => other.inner_corners()
+  }
+}
+
+fn Target.outer(self) -> List<Corner> {
+  match self {
+    :point(point) => [corner_at(point)]
+    :summary(other) => other.outer()
+  }
+}
+
+// The full outlines are no closer than the outer polygons, and no farther than the inner ones.
+fn Outline.bound_distance(self, target: Target) -> Bounds? {
+  if @farthest.is_empty() or target.is_empty() { return none }
+  Bounds {
+    low: separation.distance(@outer(), target.outer()).low,
+    high: separation.distance(@inner_corners(), target.inner_corners()).high,
+  }
+}
+
+// So only the inner polygons can show that they're near, and only the outer ones that they're
+// apart. This compares the exact distances, since `bound_distance` rounds them.
+fn Outline.judge_distance(self, target: Target, margin: Margin) -> Proximity {
+  if @farthest.is_empty() or target.is_empty() { return :apart }
+  if separation.are_within(@inner_corners(), target.inner_corners(), margin) { return :near }
+  if separation.are_within(@outer(), target.outer(), margin) { :undecided } else { :apart }
+}
+
 // Bounds the distance from a point to the whole stream's convex outline, which is 0 inside it.
 // Returns none if the summary is empty.
 pub fn Outline.distance_to_point(self, query: Point) -> Bounds? {
@@ -405,7 +441,7 @@ pub fn Outline.distance_to_point(self, query: Point) -> Bounds? {
         and distance_is_at_most(corners_at(seen), target, square_of(bounds.high))
     }
   } by {
-    polygons_bound_distance_to_point(self, seen, query)
+    polygons_bound_distance(self, seen, :point(query), [query])
   }
 
   claim if result is some(bounds) {
@@ -413,11 +449,7 @@ pub fn Outline.distance_to_point(self, query: Point) -> Bounds? {
       and is_rounded_up(bounds.high, corners_at(@inner()), target)
   }
 
-  if @farthest.is_empty() { return none }
-  Bounds {
-    low: separation.distance(@outer(), [corner_at(query)]).low,
-    high: separation.distance(@inner_corners(), [corner_at(query)]).high,
-  }
+  @bound_distance(:point(query))
 }
 
 // Returns `:inside` for a point that's at most `margin` from the inner polygon, `:outside` for one
@@ -431,12 +463,12 @@ pub fn Outline.locate_within(self, query: Point, margin: Margin) -> Verdict {
       (result == :inside) == distance_is_at_most(corners_at(seen), target, limit)
     }
   } by {
-    polygons_bound_distance_to_point(self, seen, query)
+    polygons_bound_distance(self, seen, :point(query), [query])
   }
 
   claim (result == :inside) == distance_is_at_most(corners_at(@inner()), target, limit)
   claim (result == :outside) == not distance_is_at_most(@outer(), target, limit) by {
-    polygons_bound_distance_to_point(self, @farthest, query)
+    polygons_bound_distance(self, @farthest, :point(query), [query])
   }
 
   claim if margin == 0 { result == @locate(query) } by {
@@ -445,9 +477,11 @@ pub fn Outline.locate_within(self, query: Point, margin: Margin) -> Verdict {
     corners_keep_within(query, @farthest, @inner())
   }
 
-  if @farthest.is_empty() { return :outside }
-  if separation.are_within(@inner_corners(), [corner_at(query)], margin) { return :inside }
-  if separation.are_within(@outer(), [corner_at(query)], margin) { :undecided } else { :outside }
+  match @judge_distance(:point(query), margin) {
+    :near => :inside
+    :apart => :outside
+    :undecided => :undecided
+  }
 }
 
 // Bounds the distance between the convex outlines of two whole streams, which is 0 if they meet.
@@ -463,7 +497,7 @@ pub fn Outline.distance_to(self, other: Outline) -> Bounds? {
       }
     }
   } by {
-    polygons_bound_distance(self, ours, other, theirs)
+    polygons_bound_distance(self, ours, :summary(other), theirs)
   }
 
   claim if result is some(bounds) {
@@ -471,11 +505,7 @@ pub fn Outline.distance_to(self, other: Outline) -> Bounds? {
       and is_rounded_up(bounds.high, corners_at(@inner()), corners_at(other.inner()))
   }
 
-  if @farthest.is_empty() or other.farthest.is_empty() { return none }
-  Bounds {
-    low: separation.distance(@outer(), other.outer()).low,
-    high: separation.distance(@inner_corners(), other.inner_corners()).high,
-  }
+  @bound_distance(:summary(other))
 }
 
 // Returns `:near` if the inner polygons are at most `margin` apart, `:apart` if the outer polygons
@@ -490,16 +520,14 @@ pub fn Outline.proximity(self, other: Outline, margin: Margin) -> Proximity {
       }
     }
   } by {
-    polygons_bound_distance(self, ours, other, theirs)
+    polygons_bound_distance(self, ours, :summary(other), theirs)
   }
 
   claim (result == :near)
     == distance_is_at_most(corners_at(@inner()), corners_at(other.inner()), limit)
   claim (result == :apart) == not distance_is_at_most(@outer(), other.outer(), limit) by {
-    polygons_bound_distance(self, @farthest, other, other.farthest)
+    polygons_bound_distance(self, @farthest, :summary(other), other.farthest)
   }
 
-  if @farthest.is_empty() or other.farthest.is_empty() { return :apart }
-  if separation.are_within(@inner_corners(), other.inner_corners(), margin) { return :near }
-  if separation.are_within(@outer(), other.outer(), margin) { :undecided } else { :apart }
+  @judge_distance(:summary(other), margin)
 }

@@ -264,41 +264,25 @@ proof fn crossing_leads(outline: Outline, i: Size, vertex: Corner, other: Corner
   wins_ties(u, v, a, b)
 }
 
-proof fn polygons_bound_distance(a: Outline, in_a: List<Point>, b: Outline, in_b: List<Point>) {
+// The same as `Outline.summarizes`, where a point is a stream by itself.
+spec fn Target.summarizes(self, seen: [Point]) -> Bool {
+  match self {
+    :point(point) => seen == [point]
+    :summary(other) => other.summarizes(seen)
+  }
+}
+
+proof fn polygons_bound_distance(a: Outline, in_a: List<Point>, b: Target, in_b: List<Point>) {
   require a.summarizes(in_a), b.summarizes(in_b)
   require in_a.size <= Size.max_items(), in_b.size <= Size.max_items()
   claim is_no_farther(a.outer(), b.outer(), corners_at(in_a), corners_at(in_b))
-  claim is_no_farther(
-    corners_at(in_a),
-    corners_at(in_b),
-    corners_at(a.inner()),
-    corners_at(b.inner()),
-  )
+  claim is_no_farther(corners_at(in_a), corners_at(in_b), a.inner_corners(), b.inner_corners())
 
   // Each outer polygon covers its stream, which covers its inner polygon.
   outer_covers(a.outer(), in_a)
   outer_covers(b.outer(), in_b)
   covers_are_no_farther(a.outer(), b.outer(), corners_at(in_a), corners_at(in_b))
   more_points_cover(in_a, a.inner())
-  more_points_cover(in_b, b.inner())
-  covers_are_no_farther(
-    corners_at(in_a),
-    corners_at(in_b),
-    corners_at(a.inner()),
-    corners_at(b.inner()),
-  )
-}
-
-proof fn polygons_bound_distance_to_point(outline: Outline, seen: List<Point>, query: Point) {
-  require outline.summarizes(seen), seen.size <= Size.max_items()
-
-  spec target = corners_at([query])
-  claim is_no_farther(outline.outer(), target, corners_at(seen), target)
-  claim is_no_farther(corners_at(seen), target, corners_at(outline.inner()), target)
-
-  more_points_cover([query], [query])
-  outer_covers(outline.outer(), seen)
-  covers_are_no_farther(outline.outer(), target, corners_at(seen), target)
-  more_points_cover(seen, outline.inner())
-  covers_are_no_farther(corners_at(seen), target, corners_at(outline.inner()), target)
+  more_points_cover(in_b, if b is :summary(other) { other.inner() } else { in_b })
+  covers_are_no_farther(corners_at(in_a), corners_at(in_b), a.inner_corners(), b.inner_corners())
 }
