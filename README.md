@@ -1,8 +1,15 @@
 # outline
 
-A Stet package that keeps the extent of a stream of points in the plane, without keeping the stream. It stores only the farthest point in each of a fixed set of directions. Those points form an **inner polygon**, and the lines through them form an **outer polygon**. The stream's full convex outline lies between the two, which bounds its width, diameter and area, and its distance from a point or another outline.
+This Stet package is for programs that need to know how far a stream of positions has spread, and can't keep every position. A robot's logger, for example, can ask how much ground the robot has ranged over, whether a point is within that ground, and whether it kept clear of a forbidden zone.
 
-Add it to a program with `stet add DIR geometry/outline`, where DIR is this folder.
+You choose some directions, and a **summary** keeps only the farthest point in each, however long the stream is. Summaries from different robots or days can be merged.
+
+The answers are about the stream's **full outline**, which is the convex shape that a rubber band would make round all of its points. The kept points form an **inner polygon**, the lines through them form an **outer polygon**, and the full outline lies between the two. So a size or a distance comes as a range that holds the true one, and a verdict is `:undecided` when the two polygons don't settle it.
+
+## Getting started
+Add the package to your program with `stet add DIR geometry/outline`, where DIR is this folder. Your program proves again that the package can't panic, which takes about half a minute the first time.
+
+Put this in src/main.stet, and run it with `stet run src/main.stet`. The comments show what it prints.
 
 ```stet
 import geometry/outline { Directions, Outline, Point }
@@ -26,14 +33,19 @@ fn main() {
 
 demo/main.stet maps where two robots have been. To see it, run `stet build demo/main.stet -o tmp/demo && tmp/demo`.
 
+## Units
+A point's coordinates are any Ints, which are whole 64-bit numbers, so pick a small unit such as millimeters. Lengths and margins are in the same unit, and areas are in its square. The y axis points up.
+
+## Printing bounds
+A size or a distance comes as `Bounds { low, high }`, which are floats that were rounded outward. Printed `Bounds` are rounded outward too, so the decimals still hold the true value. **If you print `low` or `high` by itself, it's rounded either way,** like any float, and may end up on the wrong side.
+
 ## Checking clearance
-Did a robot keep half a meter clear of a forbidden zone? Positions here are in millimeters.
+Did a robot keep half a meter clear of a forbidden zone? Ask for their `proximity` at that **margin**. Positions here are in millimeters.
 
 ```stet
 import geometry/outline { Directions, Outline, Point }
 
 fn clearance(robot: Outline, zone: Outline) -> Text {
-  // An empty summary is apart from everything, so a dead logger or a missing zone would pass.
   if robot.inner().is_empty() or zone.inner().is_empty() { return "There was nothing to check." }
 
   match robot.proximity(zone, 500) {
@@ -55,11 +67,17 @@ fn main() {
 }
 ```
 
+**Check for empty summaries first,** as the example does, or a dead logger or a missing zone would pass. At any margin, every summary is apart from an empty one, and every point is outside it.
+
 Only `:apart` shows that it kept clear, and **"apart" covers only the logged positions and the ground between them.** A robot can cross the zone after one log ends and before the next begins, and each log is still apart from it. So merge a journey's logs first, or start each log with the last position of the one before.
 
 **"Near" speaks of the outlines, and doesn't mean that the robots themselves came close.** An outline fills in all the ground between its positions, and knows nothing of time. So a robot that drove round the zone at a safe distance is near it, and so are two robots that used one aisle on different days.
 
+A distance is the shortest straight line, at any angle. It's 0 when two things touch or cross, or one holds the other. Any two summaries can be compared, whatever their directions, and swapping them changes no answer.
+
 ## Choosing directions
+`Directions.spread(n)` gives 4n directions, spread roughly evenly, and `Directions.of` takes a list of your own. More directions usually give tighter bounds.
+
 **If new directions include all the old ones, a verdict on the same points that was settled stays the same.** So when you're told `:undecided` too often, add to the directions that you have. `spread(n)` includes `spread(m)` when n is a multiple of m, and `Directions.of(a.list + b.list)` includes both `a` and `b`.
 
 Just having more of them can settle less. Two diagonal lanes can be `:apart` in 8 directions and `:undecided` in 100, which lack the diagonals. In 104, which include the 8, they're `:apart` again.
@@ -88,10 +106,21 @@ fn main() {
 
 **Thinning works exactly when the summary has every new direction.** Its points make no difference, so you can try your choice on an empty summary before the robot sets out. A spread of 256 directions includes those of 16 and 8, but one of 12 or 100 doesn't include the 8. To suit any archive, start with `Directions.of(fine.list + archive.directions.list)`.
 
-In a direction that the summary lacks, the farthest point may be gone. So thinning fails with `UnknownReach`, since a guess could leave real positions outside the new outer polygon. Adding `inner()` to a new summary is such a guess, so don't do that instead.
+In a direction that the summary lacks, the farthest point may be gone. So thinning fails with `UnknownReach`, since a guess could leave real positions outside the new outer polygon. **Don't get round that by adding `inner()` to a new summary in those directions.** It's just such a guess, and nothing will warn you.
+
+## Saving a summary
+To save a summary or send it elsewhere, write its `directions.list` and its `inner()`. Adding those points to a new `Outline` with the same directions gives the same summary. If you want other directions, restore it first and then [thin it](#thinning-a-summary).
+
+**Use a format that keeps Ints exact.** JavaScript's `JSON.parse`, for one, rounds those beyond 2⁵³, and a summary that's restored from rounded points can call a real position outside.
 
 ## Numbers from outside
-A margin, a spread's size or a direction that's out of range panics in the caller. So when the numbers come from a settings file or a user, make each with its `of`, which takes any Ints and returns `none` if it refuses them.
+A margin, a spread's size or a direction that's out of range panics in the caller, though a negative literal for a margin doesn't compile. So when the numbers come from a settings file or a user, make each with its `of`, which takes any Ints.
+
+| Call | What it does |
+|-|-|
+| `Margin.of(n)` | Returns n as a margin, or `none` if it's negative. |
+| `PerQuadrant.of(n)` | Returns n as a size for `spread`, or `none` unless it's from 1 to 2³¹ − 1. |
+| `Direction.of(x, y)` | Returns that direction, or `none` if both numbers are 0 or either is beyond ±(2³¹ − 1). That range keeps the outer polygon's vertices exact. |
 
 ```stet
 import geometry/outline { Direction, Directions, Margin, PerQuadrant }
@@ -115,42 +144,30 @@ fn main() {
 }
 ```
 
-`PerQuadrant.of` doesn't know how much memory you have, so it accepts a spread that's too large to fit. Add a limit of your own if the number might be huge.
+**Put a limit of your own on a spread's size.** Only memory limits the number of directions, and `PerQuadrant.of` doesn't know how much you have, so it accepts a spread that's too large to fit.
+
+## Speed and memory
+Memory, and the time of each call on a summary, are proportional to the number of directions. For two summaries, the time is proportional to the sum of their directions. Thinning takes one binary search for each new direction.
+
+With 16 directions, a summary adds or locates about ten million points a second, and answers about 50,000 questions of distance or margin. Measuring one with four million takes over 400 MB.
 
 ## Calls
 | Call | What it does |
 |-|-|
-| `Directions.spread(n)` | Returns 4n directions, spread roughly evenly: each gap is 0.63 to 1.28 times an even share. More directions usually give tighter bounds. |
-| `Directions.of(list)` | Makes a set from your own, such as `Direction { x: 2, y: -1 }`. It fails with `Unbounded` if they leave a gap of a half turn or more. |
-| `Direction.of(x, y)` | Returns that direction, or `none` if both numbers are 0 or either is beyond ±(2³¹ − 1). |
-| `PerQuadrant.of(n)` | Returns n as a size for `spread`, or `none` unless it's from 1 to 2³¹ − 1. |
-| `Margin.of(n)` | Returns n as a margin, or `none` if it's negative. |
+| `Directions.spread(n)` | Returns 4n directions. Each gap, which is the angle from one to the next, is 0.63 to 1.28 times an even share. |
+| `Directions.of(list)` | Makes a set from your own, such as `Direction { x: 2, y: -1 }`. Their order doesn't matter, and those that point the same way count as one. It fails with `Unbounded` if they leave a gap of a half turn or more. |
 | `Outline.new(directions)` | Starts an empty summary. |
 | `add(point)`, `add_all(points)` | Adds to the stream. |
 | `merge(other)` | Adds another summary's stream. It fails with `DifferentDirections`, and changes nothing, unless they have the same directions. |
-| `thinned(directions)` | Returns the summary of the same stream in those directions, and leaves this one as it was. It fails with `MoreDirections` if there are more of them than this one has, or else with `UnknownReach` if this one lacks any of them. That names the first one missing, counterclockwise from the positive x axis. |
-| `inner()` | Returns the inner polygon's vertices, as `Point`s. |
-| `outer()` | Returns the outer polygon's vertices, as exact fractions: `Corner { x, y, denominator }`. A corner's `approximate()` gives two floats for drawing. |
-| `width()`, `diameter()`, `area()` | Returns `Bounds { low, high }`, which are floats that were rounded outward. The width is the least breadth between two parallel lines that hold every point, at any angle. |
+| `thinned(directions)` | Returns the summary of the same stream in those directions, and leaves this one as it was. It fails with `MoreDirections` if there are more of them than this one has, or else with `UnknownReach` if this one lacks any of them. That names the first one missing, counterclockwise from the positive x axis, in lowest terms. |
+| `inner()` | Returns the inner polygon's vertices, as `Point`s. They run counterclockwise and never repeat, so a segment has two, a point has one, and an empty summary has none. |
+| `outer()` | Returns the outer polygon's vertices in the same way, as exact fractions: `Corner { x, y, denominator }`. A corner's `approximate()` gives two floats for drawing. |
+| `width()`, `diameter()`, `area()` | Returns `Bounds`, from the inner polygon's size up to the outer one's. An empty summary's are 0. The width is the least breadth between two parallel lines that hold every point, at any angle. |
 | `locate(point)` | Returns `:inside`, `:outside` or `:undecided`. The boundary counts as inside. |
-| `distance_to_point(point)` | Returns `Bounds?`, from the point's distance to the outer polygon up to its distance to the inner one. |
+| `distance_to_point(point)` | Returns `Bounds?`, from the point's distance to the outer polygon up to its distance to the inner one. It's `none` if the summary is empty. |
 | `locate_within(point, margin)` | Returns `:inside` if the point is at most `margin` from the inner polygon, `:outside` if it's more than that from the outer one, and otherwise `:undecided`. A margin of 0 is the same as `locate`. |
-| `distance_to(other)` | Returns `Bounds?`, from the distance between two summaries' outer polygons up to that between their inner ones. Their directions may differ. |
+| `distance_to(other)` | Returns `Bounds?`, from the distance between two summaries' outer polygons up to that between their inner ones. It's `none` if either summary is empty. |
 | `proximity(other, margin)` | Returns `:near` if the inner polygons are at most `margin` apart, `:apart` if the outer ones are more than that apart, and otherwise `:undecided`. A margin of 0 asks whether they meet. |
-
-A distance is the shortest straight line, at any angle, and is 0 when two things touch or cross, or one holds the other. An empty summary has no distance from anything, so its bounds are `none`. At any margin, every point is outside it and every summary is apart from it.
-
-A `Margin` is an Int that isn't negative, in the coordinates' unit. A negative literal doesn't compile.
-
-A point's coordinates are any Ints, so pick a unit such as millimeters. A direction's components are within ±(2³¹ − 1), which keeps every corner exact. Vertices run counterclockwise, with y pointing up, and never repeat: a segment has two, a point has one, and an empty summary has none.
-
-Printed `Bounds` are rounded outward too, so the decimals still hold the true size. If you print `low` or `high` by itself, it's rounded either way, like any float.
-
-To save a summary or send it elsewhere, write its `directions.list` and its `inner()`, in any format that keeps Ints exact. Adding those points to a new `Outline` with those directions gives the same summary.
-
-Memory, and the time of each call on a summary, are proportional to the number of directions. With 16, it adds or locates about ten million points a second, and answers about 50,000 questions of distance or margin. For two summaries, the time is proportional to the sum of their directions. Thinning takes one binary search for each new direction.
-
-**Only memory limits the number of directions.** `Directions.spread` accepts up to 2³¹ − 1 for each quadrant, and measuring with a million takes over 400 MB. So if you read that number from outside, limit it yourself.
 
 ## What's proved
 These hold for any points and any directions.
@@ -196,14 +213,14 @@ These hold for any points and any directions.
 - Nothing in the package panics or overflows, given enough memory. Every thinning ends, and so does every question of size, distance or margin.
 
 **What the proofs leave out**
-- Your own code can still panic as it makes an argument: a negative margin, a spread of less than 1, the direction (0, 0), or a spread or component beyond ±(2³¹ − 1). So use `Margin.of`, `PerQuadrant.of` and `Direction.of` for numbers from outside.
+- Your own code can still panic as it makes an argument that's [out of range](#numbers-from-outside).
 - The bounds are proved as floats. How they're printed is only tested.
 - Thinning from 256 spread directions to 16 always works because the first set includes the second. Which spreads include which is only tested.
 - Arithmetic on large numbers comes from Stet's `big` package, whose claims are proved separately.
 
-Most of the claims' terms are defined in three files, which call none of the code that they judge: terms.stet for the geometry, ratio.stet for a float's exact value, and sizes.stet for the true sizes and distances. There, the true area is that of the largest convex polygon whose vertices were all added. The true distance is the width of the widest straight strip that fits between two sets of points, or 0 if none does.
+A promise about one call is a claim on that call, mostly in outline.stet and directions.stet. The others are laws in proved.stet, under the same headings as here. To read a file without its proofs, run `stet doc measure.stet --code`.
 
-A program that adds the package proves again that it can't panic, which takes about half a minute the first time. To read a file without its proofs, run `stet doc measure.stet --code`.
+Most of the claims' terms are defined in three files, which call none of the code that they judge: terms.stet for the geometry, ratio.stet for a float's exact value, and sizes.stet for the true sizes and distances. There, the true area is that of the largest convex polygon whose vertices were all added. The true distance is the width of the widest straight strip that fits between two sets of points, or 0 if none does.
 
 ## What's only tested
 - The bounds are finite. They're also compared with a slow, exact model that keeps every point, on generated streams and at the ends of Int's range.

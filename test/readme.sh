@@ -15,7 +15,7 @@ prints() {
   printf '%s\n' "$@" | diff - printed.txt
 }
 
-example 'outline' | prints '3 and 4 vertices' '600 to 750' '50 to 50' inside undecided outside
+example 'Getting started' | prints '3 and 4 vertices' '600 to 750' '50 to 50' inside undecided outside
 example 'Thinning a summary' | prints '1020 to 1432'
 
 # Its `set_up` can't panic, whatever numbers it's given.
