@@ -11,7 +11,7 @@ import ./proofs/nesting { covers, covers_are_no_farther, more_points_cover, pair
 import ./proofs/shortest { same_ways_are_members }
 import ./ratio { Ratio, square_of }
 import ./sizes { squared_span }
-import ./terms { ahead, comes_before, corners_at, has_ways_of, is_enclosed, place }
+import ./terms { ahead, comes_before, corners_at, has_ways_of, place }
 
 // ---- Merging and saving ----
 
@@ -186,7 +186,6 @@ pub fn settled_locate_within_stays(
   (before, after) = (coarse.locate_within(query, margin), fine.locate_within(query, margin))
   spec target = corners_at([query])
   proof polygons_close_in(coarse, fine, seen)
-  proof more_points_cover([query], [query])
   proof covers_are_no_farther(coarse.outer(), target, fine.outer(), target)
   proof covers_are_no_farther(corners_at(fine.inner()), target, corners_at(coarse.inner()), target)
   before == :undecided or after == before

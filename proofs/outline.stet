@@ -278,10 +278,12 @@ proof fn polygons_bound_distance(a: Outline, in_a: List<Point>, b: Target, in_b:
   claim is_no_farther(a.outer(), b.outer(), corners_at(in_a), corners_at(in_b))
   claim is_no_farther(corners_at(in_a), corners_at(in_b), a.inner_corners(), b.inner_corners())
 
-  // Each outer polygon covers its stream, which covers its inner polygon.
+  // Each outer polygon covers its stream.
   outer_covers(a.outer(), in_a)
   outer_covers(b.outer(), in_b)
   covers_are_no_farther(a.outer(), b.outer(), corners_at(in_a), corners_at(in_b))
+
+  // Each stream covers its inner polygon.
   more_points_cover(in_a, a.inner())
   more_points_cover(in_b, if b is :summary(other) { other.inner() } else { in_b })
   covers_are_no_farther(corners_at(in_a), corners_at(in_b), a.inner_corners(), b.inner_corners())

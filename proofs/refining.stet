@@ -10,7 +10,6 @@ proof fn polygons_close_in(coarse: Outline, fine: Outline, seen: [Point]) {
   lines_are_kept(coarse, fine, seen)
   prove coarse.summarizes(coarse.farthest)
   more_points_cover(fine.inner(), coarse.inner())
-  prove every vertex in fine.outer() { is_enclosed(vertex, coarse.outer()) }
 }
 
 // In a direction that they share, two summaries of one stream keep the same point.
