@@ -1,6 +1,6 @@
 # outline
 
-This Stet package is for programs that need to know how far a stream of positions has spread, and can't keep every position. A robot's logger, for example, can ask how much ground the robot has ranged over, whether a point is within that ground, and whether it kept clear of a forbidden zone.
+This Stet package is for programs that need the extent of a stream of positions, and can't keep every position. A robot's logger, for example, can ask how much ground the robot has ranged over, whether a point is within that ground, and whether it kept clear of a forbidden zone.
 
 You choose some directions, and a **summary** keeps only the farthest point in each, however long the stream is. Summaries from different robots or days can be merged.
 
